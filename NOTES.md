@@ -1,0 +1,13 @@
+# Notes
+
+## Open questions
+- **How are amounts set inside a combination?** SPEC.md only says that the best combination wins. Here its transfers are filled one at a time, the greatest gain first. If they compete both for a short source and for a nearly full destination, some other split of the same combination could score more. Listing the alternatives as separate combinations lets the scheduler compare them.
+- **May the scheduler stop everything?** Only if the user lists an empty combination, since SPEC.md has the user list what's permitted. Without one, the best combination runs even at a negative score, and its running costs can outrun a budget.
+
+## Rules that must always hold
+1. The combination that I'm given is one that I allowed, and no allowed one scores higher.
+2. I'm never told to change over for a tie.
+3. A tick's orders, taken together, never take more than a queue holds.
+4. A tick's orders, taken together, never send a queue more than it can fit.
+5. My debts follow what I report, to the unit, and not what was ordered. No overspending is forgotten.
+6. A call that's refused changes nothing.
