@@ -1,0 +1,124 @@
+// The description of a network: its queues, budgets, transfers and permitted combinations.
+
+part of backpressure
+
+// Each kind of id counts from 0, in the order of adding. An id doesn't record which network it came
+// from, so use it only with that one.
+pub type QueueId = index of Network.queues
+pub type BudgetId = index of Network.budgets
+pub type TransferId = index of Network.transfers
+pub type CombinationId = index of Network.combinations
+
+// A queue with no capacity can fit anything.
+pub data Queue { capacity: Amount? }
+
+// The limit is what may be spent in a tick, on average.
+pub data Budget { limit: Amount }
+
+pub data Cost { budget: BudgetId, amount: Amount }
+
+pub data Transfer {
+  from: QueueId,
+  to: QueueId?,                 // With none, the items leave the network.
+  rate: Amount,                 // The most items that it can move in a tick.
+  unit_costs: List<Cost> = [],  // Spent for each item that moves.
+}
+
+// Transfers that may run at the same time. One with no transfers lets the network stand idle.
+pub data Combination {
+  transfers: List<TransferId>,
+  running_costs: List<Cost> = [],  // Spent in each tick that it runs, even if nothing moves.
+  start_costs: List<Cost> = [],    // Spent each time that it takes over.
+  changeover: Amount = 0,          // Taken off its score while it isn't the one running.
+}
+
+pub type Network {
+  pub readonly queues: List<Queue>,
+  pub readonly budgets: List<Budget>,
+  pub readonly transfers: List<Transfer>,
+  pub readonly combinations: List<Combination>,
+}
+  claim every transfer in @transfers { is_sound_transfer(transfer, @queues.size, @budgets.size) }
+  claim every combination in @combinations {
+    is_sound_combination(combination, @transfers.size, @budgets.size)
+  }
+
+pub fn Network.new() -> Network {
+  Network { queues: [], budgets: [], transfers: [], combinations: [] }
+}
+
+pub fn Network.add_queue(edit self, capacity: Amount? = none) -> QueueId {
+  @queues.push(Queue { capacity })
+  QueueId.at(@queues, @queues.size - 1)
+}
+
+pub fn Network.add_budget(edit self, limit: Amount) -> BudgetId {
+  @budgets.push(Budget { limit })
+  BudgetId.at(@budgets, @budgets.size - 1)
+}
+
+pub fn Network.add_transfer(edit self, take transfer: Transfer) -> TransferId fails Problem {
+  claim succeeds == is_sound_transfer(old transfer, @queues.size, @budgets.size)
+  claim if fails { identical(self, old self) }
+
+  if Int(transfer.from) >= @queues.size { fail :unknown_queue(transfer.from) }
+  if transfer.to is some(to) {
+    if Int(to) >= @queues.size { fail :unknown_queue(to) }
+
+    // This one could never gain anything, so its items would wait without explanation.
+    if to == transfer.from { fail :feeds_itself(to) }
+  }
+
+  @check_costs(transfer.unit_costs)
+  @transfers.push(transfer)
+  TransferId.at(@transfers, @transfers.size - 1)
+}
+
+pub fn Network.add_combination(edit self, take combination: Combination) -> CombinationId
+    fails Problem {
+  claim succeeds == is_sound_combination(old combination, @transfers.size, @budgets.size)
+  claim if fails { identical(self, old self) }
+
+  var listed = Set<TransferId>()
+  for at, id in combination.transfers {
+    invariant every other: TransferId {
+      listed.has(other) == combination.transfers[..at].has(other)
+    }
+
+    if Int(id) >= @transfers.size { fail :unknown_transfer(id) }
+
+    // A transfer that's listed twice would be ordered to run at twice its rate.
+    if listed.has(id) { fail :repeated_transfer(id) }
+    listed.add(id)
+  }
+
+  @check_costs(combination.running_costs)
+  @check_costs(combination.start_costs)
+  @combinations.push(combination)
+  CombinationId.at(@combinations, @combinations.size - 1)
+}
+
+fn Network.check_costs(self, costs: [Cost]) fails Problem {
+  for cost in costs {
+    if Int(cost.budget) >= @budgets.size { fail :unknown_budget(cost.budget) }
+  }
+}
+
+spec fn are_sound_costs(costs: [Cost], budgets: Int) -> Bool {
+  every cost in costs { Int(cost.budget) < budgets }
+}
+
+spec fn is_sound_transfer(transfer: Transfer, queues: Int, budgets: Int) -> Bool {
+  Int(transfer.from) < queues
+    and (if transfer.to is some(to) { Int(to) < queues and to != transfer.from })
+    and are_sound_costs(transfer.unit_costs, budgets)
+}
+
+spec fn is_sound_combination(combination: Combination, transfers: Int, budgets: Int) -> Bool {
+  ids = combination.transfers
+  (every i, id in ids {
+    Int(id) < transfers and every j in 0..i { ids[j] != id }
+  })
+    and are_sound_costs(combination.running_costs, budgets)
+    and are_sound_costs(combination.start_costs, budgets)
+}
