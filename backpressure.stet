@@ -5,18 +5,38 @@ pub module
 
 must only panic explicitly
 
-part network
+part network, debts
 
 // A count of items, or of whole units of a budget.
 pub type Amount = Int where it >= 0
+
+// An order to move some items, or a report that they moved.
+pub data Move { transfer: TransferId, amount: Amount }
+
+pub type Scheduler {
+  pub readonly network: Network,
+  pub readonly debts: List<Amount>,      // One for each budget, in the order that they were added.
+  pub readonly running: CombinationId?,  // What ran in the last tick that was recorded.
+}
+  claim @debts.size == @network.budgets.size
+
+// Starts with no debts, and with nothing running.
+pub fn Scheduler.new(take network: Network) -> Scheduler {
+  claim result.running is none and every debt in result.debts { debt == 0 }
+
+  debts = List<Amount>.filled(network.budgets.size, 0)
+  Scheduler { network, debts, running: none }
+}
 
 // Why a call was refused. A call that's refused changes nothing.
 pub type Problem =
   | unknown_queue(QueueId)
   | unknown_budget(BudgetId)
   | unknown_transfer(TransferId)
+  | unknown_combination(CombinationId)
   | feeds_itself(QueueId)
   | repeated_transfer(TransferId)
+  | debt_too_large(BudgetId)
 
 Problem is Shown {
   fn text(self) -> Text {
@@ -24,8 +44,10 @@ Problem is Shown {
       :unknown_queue(id) => "the network has no queue {id}"
       :unknown_budget(id) => "the network has no budget {id}"
       :unknown_transfer(id) => "the network has no transfer {id}"
+      :unknown_combination(id) => "the network has no combination {id}"
       :feeds_itself(id) => "a transfer can't lead from queue {id} back into it"
       :repeated_transfer(id) => "a combination lists transfer {id} twice"
+      :debt_too_large(id) => "the debt of budget {id} wouldn't fit in an Int"
     }
   }
 }

@@ -1,0 +1,106 @@
+// Keeps the debts, from reports of what actually happened.
+
+part of backpressure
+
+// Ends a tick. Call it once for every tick, even an idle one, since that's what pays debts off.
+//
+// The report needn't match any plan. More or less may have moved than was ordered, even by a
+// transfer outside the combination that ran, and all of it is charged. If a transfer is reported
+// twice, its amounts add up.
+pub fn Scheduler.record(edit self, ran: CombinationId?, moved: [Move]) fails Problem {
+  spec before = old self
+
+  claim succeeds
+    == (is_sound_report(before.network, ran, moved)
+      and every b in 0..@debts.size { balance_after(before, ran, moved, b) <= Int.max_value() })
+
+  claim if succeeds {
+    every b, debt in @debts { debt == max(balance_after(before, ran, moved, b), 0) }
+  }
+
+  claim if succeeds { @running == ran } else { identical(self, before) }
+  claim identical(@network, before.network)
+
+  // With the limit taken off first, a balance only grows, so it overflows only if the debt would.
+  var balances = List.filled_by(@debts.size, b => @debts[b] - @network.budgets[b].limit)
+
+  if ran is some(id) {
+    combination = @network.combinations.get(Int(id)) else fail :unknown_combination(id)
+    charge(edit balances, combination.running_costs, 1)
+    if ran != @running { charge(edit balances, combination.start_costs, 1) }
+  }
+
+  for at, move in moved {
+    invariant every b, balance in balances { balance == balance_after(before, ran, moved[..at], b) }
+
+    // Later moves can only add to a balance, so one that overflows here would in the end.
+    prove every b in 0..balances.size {
+      balance_after(before, ran, moved[..at + 1], b) <= balance_after(before, ran, moved, b)
+    }
+
+    transfer = @network.transfers.get(Int(move.transfer)) else fail :unknown_transfer(move.transfer)
+    charge(edit balances, transfer.unit_costs, move.amount)
+  }
+
+  // A limit that went unused isn't saved up, or a quiet spell would pay for an unchecked burst.
+  @debts = balances.map(balance => Amount(max(balance, 0)))
+  @running = ran
+}
+
+fn charge(edit balances: [Int], costs: [Cost], times: Amount) fails Problem {
+  proved require are_sound_costs(costs, balances.size)
+
+  claim succeeds == every b in 0..balances.size {
+    (old balances)[b] + times * cost_to(b, costs) <= Int.max_value()
+  }
+
+  claim if succeeds {
+    every b, balance in balances { balance == (old balances)[b] + times * cost_to(b, costs) }
+  }
+
+  for at, cost in costs {
+    invariant every b, balance in balances {
+      balance == (old balances)[b] + times * cost_to(b, costs[..at])
+    }
+
+    edit balance = balances[Int(cost.budget)]
+    balance = Int.of(balance + i128(cost.amount) * times) else fail :debt_too_large(cost.budget)
+  }
+}
+
+pub spec fn is_sound_report(network: Network, ran: CombinationId?, moved: [Move]) -> Bool {
+  (if ran is some(id) { Int(id) < network.combinations.size })
+    and every move in moved { Int(move.transfer) < network.transfers.size }
+}
+
+// A budget's debt after a tick, or if it's negative, how much of the limit went unused.
+pub spec fn balance_after(before: Scheduler, ran: CombinationId?, moved: [Move], b: Int) -> Int {
+  (before.debts.get(b) else 0)
+    + spending(before, ran, moved, b)
+    - (before.network.budgets.get(b)?.limit else 0)
+}
+
+// What a tick spends of one budget.
+pub spec fn spending(before: Scheduler, ran: CombinationId?, moved: [Move], b: Int) -> Int {
+  fixed_spending(before, ran, b) + moved.sum(move => move_spending(before.network, move, b))
+}
+
+spec fn fixed_spending(before: Scheduler, ran: CombinationId?, b: Int) -> Int {
+  id = ran else return 0
+  combination = before.network.combinations.get(Int(id)) else return 0
+  start = if ran == before.running { 0 } else { cost_to(b, combination.start_costs) }
+  cost_to(b, combination.running_costs) + start
+}
+
+spec fn move_spending(network: Network, move: Move, b: Int) -> Int {
+  claim result >= 0
+
+  transfer = network.transfers.get(Int(move.transfer)) else return 0
+  move.amount * cost_to(b, transfer.unit_costs)
+}
+
+spec fn cost_to(b: Int, costs: [Cost]) -> Int {
+  claim result >= 0
+
+  costs.sum(cost => if Int(cost.budget) == b { cost.amount } else { 0 })
+}
