@@ -5,7 +5,7 @@ pub module
 
 must only panic explicitly
 
-part network, debts
+part network, debts, orders
 
 // A count of items, or of whole units of a budget.
 pub type Amount = Int where it >= 0
