@@ -5,27 +5,31 @@ pub module
 
 must only panic explicitly
 
-part network, debts, orders
+part network, debts, orders, plans
 
 // A count of items, or of whole units of a budget.
 pub type Amount = Int where it >= 0
+
+// How much a difference in backlogs counts for, against debts and changeovers.
+pub type Weight = Int where it >= 1
 
 // An order to move some items, or a report that they moved.
 pub data Move { transfer: TransferId, amount: Amount }
 
 pub type Scheduler {
   pub readonly network: Network,
+  pub readonly pressure_weight: Weight,
   pub readonly debts: List<Amount>,      // One for each budget, in the order that they were added.
   pub readonly running: CombinationId?,  // What ran in the last tick that was recorded.
 }
   claim @debts.size == @network.budgets.size
 
 // Starts with no debts, and with nothing running.
-pub fn Scheduler.new(take network: Network) -> Scheduler {
+pub fn Scheduler.new(take network: Network, pressure_weight: Weight = 1) -> Scheduler {
   claim result.running is none and every debt in result.debts { debt == 0 }
 
   debts = List<Amount>.filled(network.budgets.size, 0)
-  Scheduler { network, debts, running: none }
+  Scheduler { network, pressure_weight, debts, running: none }
 }
 
 // Why a call was refused. A call that's refused changes nothing.
@@ -36,7 +40,9 @@ pub type Problem =
   | unknown_combination(CombinationId)
   | feeds_itself(QueueId)
   | repeated_transfer(TransferId)
+  | wrong_backlog_count(Size)
   | debt_too_large(BudgetId)
+  | score_too_large
 
 Problem is Shown {
   fn text(self) -> Text {
@@ -47,7 +53,9 @@ Problem is Shown {
       :unknown_combination(id) => "the network has no combination {id}"
       :feeds_itself(id) => "a transfer can't lead from queue {id} back into it"
       :repeated_transfer(id) => "a combination lists transfer {id} twice"
+      :wrong_backlog_count(queues) => "there must be one backlog for each queue, {queues} in all"
       :debt_too_large(id) => "the debt of budget {id} wouldn't fit in an Int"
+      :score_too_large => "a part of a score wouldn't fit in an i128"
     }
   }
 }

@@ -19,7 +19,7 @@ pub fn Scheduler.record(edit self, ran: CombinationId?, moved: [Move]) fails Pro
   }
 
   claim if succeeds { @running == ran } else { identical(self, before) }
-  claim identical(@network, before.network)
+  claim identical(@network, before.network) and @pressure_weight == before.pressure_weight
 
   // With the limit taken off first, a balance only grows, so it overflows only if the debt would.
   var balances = List.filled_by(@debts.size, b => @debts[b] - @network.budgets[b].limit)

@@ -114,11 +114,15 @@ spec fn is_sound_transfer(transfer: Transfer, queues: Int, budgets: Int) -> Bool
     and are_sound_costs(transfer.unit_costs, budgets)
 }
 
-spec fn is_sound_combination(combination: Combination, transfers: Int, budgets: Int) -> Bool {
-  ids = combination.transfers
-  (every i, id in ids {
+// Each id names a transfer, and none is there twice.
+spec fn are_sound_ids(ids: [TransferId], transfers: Int) -> Bool {
+  every i, id in ids {
     Int(id) < transfers and every j in 0..i { ids[j] != id }
-  })
+  }
+}
+
+spec fn is_sound_combination(combination: Combination, transfers: Int, budgets: Int) -> Bool {
+  are_sound_ids(combination.transfers, transfers)
     and are_sound_costs(combination.running_costs, budgets)
     and are_sound_costs(combination.start_costs, budgets)
 }

@@ -7,9 +7,7 @@ part of backpressure
 // orders are safe in any sequence, and if any of them fall short.
 fn fill_orders(network: Network, backlogs: [Amount], ids: [TransferId]) -> List<Move> {
   proved require backlogs.size == network.queues.size
-  proved require every i, id in ids {
-    Int(id) < network.transfers.size and every j in 0..i { ids[j] != id }
-  }
+  proved require are_sound_ids(ids, network.transfers.size)
 
   claim never_overdraws(network, backlogs, result) and never_overfills(network, backlogs, result)
   claim every order in result { ids.has(order.transfer) and order.amount > 0 }

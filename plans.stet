@@ -1,0 +1,166 @@
+// Works out what one combination would move, and what that's worth.
+
+part of backpressure
+
+pub data Plan {
+  combination: CombinationId,
+  // The greatest gain comes first. A transfer that's to move nothing is left out.
+  orders: List<Move>,
+  score: i128,
+}
+
+// Returns the orders and the score that one combination would have. The backlogs are in the order
+// that the queues were added.
+pub fn Scheduler.plan(self, backlogs: [Amount], id: CombinationId) -> Plan fails Problem {
+  claim if succeeds { is_sound_request(@network, backlogs, [id]) }
+  claim if is_sound_request(@network, backlogs, [id]) { succeeds or fails :score_too_large }
+  claim if succeeds {
+    result.combination == id and is_right_plan(self, backlogs, result)
+  }
+
+  @check_backlogs(backlogs)
+  combination = @network.combinations.get(Int(id)) else fail :unknown_combination(id)
+  orders = fill_orders(@network, backlogs, @ranked(backlogs, combination.transfers))
+  var charges = @price(combination.running_costs)
+  if @running != id {
+    charges = add(add(charges, @price(combination.start_costs)), combination.changeover)
+  }
+
+  Plan { combination: id, score: @benefit(backlogs, orders) - charges, orders }
+}
+
+fn Scheduler.check_backlogs(self, backlogs: [Amount]) fails Problem {
+  if backlogs.size != @network.queues.size { fail :wrong_backlog_count(@network.queues.size) }
+}
+
+type Candidate { id: TransferId, gain: i128 }
+
+// Returns the transfers that gain something, with the greatest gain first. Those that tie stay in
+// the order that they were listed.
+fn Scheduler.ranked(self, backlogs: [Amount], ids: [TransferId]) -> List<TransferId> fails Problem {
+  proved require backlogs.size == @network.queues.size
+  proved require are_sound_ids(ids, @network.transfers.size)
+
+  claim succeeds or fails :score_too_large
+  claim if succeeds { are_sound_ids(result, @network.transfers.size) }
+  claim if succeeds {
+    every id in result { ids.has(id) and gain_of(self, backlogs, id) > 0 }
+  }
+
+  claim if succeeds {
+    every id in ids {
+      if gain_of(self, backlogs, id) > 0 { result.has(id) }
+    }
+  }
+
+  var candidates = List<Candidate>()
+  for at, id in ids {
+    invariant every candidate in candidates {
+      ids[..at].has(candidate.id) and gain_of(self, backlogs, candidate.id) > 0
+    }
+
+    invariant every i, candidate in candidates {
+      every j in 0..i { candidates[j].id != candidate.id }
+    }
+
+    invariant every done in ids[..at] {
+      if gain_of(self, backlogs, done) > 0 {
+        any candidate in candidates { candidate.id == done }
+      }
+    }
+
+    gain = @gain(backlogs, id)
+    if gain > 0 { candidates.push(Candidate { id, gain }) }
+  }
+
+  candidates.sort_with((a, b) => a.gain > b.gain)
+  candidates.map(candidate => candidate.id)
+}
+
+fn Scheduler.benefit(self, backlogs: [Amount], orders: [Move]) -> i128 fails Problem {
+  proved require backlogs.size == @network.queues.size
+  proved require every order in orders { Int(order.transfer) < @network.transfers.size }
+
+  claim succeeds or fails :score_too_large
+  claim if succeeds { result == benefit_of(self, backlogs, orders) }
+
+  var total = i128(0)
+  for order in orders {
+    worth = @gain(backlogs, order.transfer).checked_mul(order.amount) else fail :score_too_large
+    total = add(total, worth)
+  }
+
+  total
+}
+
+// Returns what moving one item is worth.
+fn Scheduler.gain(self, backlogs: [Amount], id: TransferId) -> i128 fails Problem {
+  proved require backlogs.size == @network.queues.size and Int(id) < @network.transfers.size
+
+  claim succeeds or fails :score_too_large
+  claim if succeeds { result == gain_of(self, backlogs, id) }
+
+  transfer = @network.transfers[id]
+  waiting_ahead = if transfer.to is some(to) { backlogs[Int(to)] } else { 0 }
+  pressure = i128(@pressure_weight) * (backlogs[Int(transfer.from)] - waiting_ahead)
+  pressure.checked_sub(@price(transfer.unit_costs)) else fail :score_too_large
+}
+
+// Returns what some costs take off a score. A budget that isn't in debt is free to spend.
+fn Scheduler.price(self, costs: [Cost]) -> i128 fails Problem {
+  proved require are_sound_costs(costs, @debts.size)
+
+  claim succeeds or fails :score_too_large
+  claim if succeeds { result == price_of(self, costs) and result >= 0 }
+
+  var total = i128(0)
+  for cost in costs {
+    total = add(total, i128(@debts[Int(cost.budget)]) * cost.amount)
+  }
+
+  total
+}
+
+fn add(a: i128, b: i128) -> i128 fails Problem { a.checked_add(b) else fail :score_too_large }
+
+pub spec fn is_sound_request(network: Network, backlogs: [Amount], ids: [CombinationId]) -> Bool {
+  backlogs.size == network.queues.size and every id in ids { Int(id) < network.combinations.size }
+}
+
+// The orders are safe, they're for just those of the combination's transfers that gain something,
+// none could be larger, and the score is theirs.
+pub spec fn is_right_plan(scheduler: Scheduler, backlogs: [Amount], plan: Plan) -> Bool {
+  network = scheduler.network
+  combination = network.combinations.get(Int(plan.combination)) else return false
+  start = price_of(scheduler, combination.start_costs) + combination.changeover
+  charges = price_of(scheduler, combination.running_costs)
+    + if scheduler.running == plan.combination { 0 } else { start }
+
+  never_overdraws(network, backlogs, plan.orders)
+    and never_overfills(network, backlogs, plan.orders)
+    and keeps_to_rates(network, plan.orders)
+    and (every order in plan.orders {
+      combination.transfers.has(order.transfer)
+        and order.amount > 0
+        and gain_of(scheduler, backlogs, order.transfer) > 0
+    })
+    and (every id in combination.transfers {
+      if gain_of(scheduler, backlogs, id) > 0 { is_saturated(network, backlogs, plan.orders, id) }
+    })
+    and plan.score == benefit_of(scheduler, backlogs, plan.orders) - charges
+}
+
+spec fn benefit_of(scheduler: Scheduler, backlogs: [Amount], orders: [Move]) -> Int {
+  orders.sum(order => order.amount * gain_of(scheduler, backlogs, order.transfer))
+}
+
+spec fn gain_of(scheduler: Scheduler, backlogs: [Amount], id: TransferId) -> Int {
+  transfer = scheduler.network.transfers.get(Int(id)) else return 0
+  ahead = if transfer.to is some(to) { backlog_of(backlogs, to) } else { 0 }
+  scheduler.pressure_weight * (backlog_of(backlogs, transfer.from) - ahead)
+    - price_of(scheduler, transfer.unit_costs)
+}
+
+spec fn price_of(scheduler: Scheduler, costs: [Cost]) -> Int {
+  costs.sum(cost => (scheduler.debts.get(Int(cost.budget)) else 0) * cost.amount)
+}
