@@ -5,7 +5,7 @@ pub module
 
 must only panic explicitly
 
-part network, debts, orders, plans
+part network, debts, orders, plans, choice
 
 // A count of items, or of whole units of a budget.
 pub type Amount = Int where it >= 0

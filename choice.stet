@@ -1,0 +1,81 @@
+// Picks the best of the combinations that are allowed.
+
+part of backpressure
+
+// Returns the best plan of all, or none if the network has no combinations. Choosing changes
+// nothing, so follow it with `record`.
+pub fn Scheduler.choose(self, backlogs: [Amount]) -> Plan? fails Problem {
+  claim if backlogs.size == @network.queues.size {
+    succeeds or fails :score_too_large
+  } else {
+    fails
+  }
+
+  claim if succeeds { (result is none) == @network.combinations.is_empty() }
+  claim if succeeds and result is some(best) {
+    is_right_plan(self, backlogs, best) and every id: CombinationId {
+      if Int(id) < @network.combinations.size { holds_against(@running, best, @plan(backlogs, id)) }
+    }
+  }
+
+  @choose_among(backlogs, List.filled_by(@network.combinations.size, n => CombinationId(n)))
+}
+
+// Returns the best plan among the combinations that are allowed in this tick, or none if there are
+// none. A tie goes to the one that's running, and otherwise to the one that was added first.
+pub fn Scheduler.choose_among(self, backlogs: [Amount], allowed: [CombinationId]) -> Plan?
+    fails Problem {
+  claim if is_sound_request(@network, backlogs, allowed) {
+    succeeds or fails :score_too_large
+  } else {
+    fails
+  }
+
+  claim if succeeds { (result is none) == allowed.is_empty() }
+  claim if succeeds and result is some(best) {
+    allowed.has(best.combination)
+      and best == @plan(backlogs, best.combination)
+      and is_right_plan(self, backlogs, best)
+  }
+
+  claim if succeeds and result is some(best) {
+    every id in allowed { holds_against(@running, best, @plan(backlogs, id)) }
+  }
+
+  @check_backlogs(backlogs)
+  var leader: Plan? = none
+  for at, id in allowed {
+    invariant is_sound_request(@network, backlogs, allowed[..at])
+    invariant (leader is none) == (at == 0)
+    invariant if leader is some(best) {
+      allowed.has(best.combination)
+        and best == @plan(backlogs, best.combination)
+        and is_right_plan(self, backlogs, best)
+    }
+
+    invariant if leader is some(best) {
+      every done in allowed[..at] { holds_against(@running, best, @plan(backlogs, done)) }
+    }
+
+    plan = @plan(backlogs, id)
+    if leader is some(best) and not @prefers(plan, best) { continue }
+    leader = plan
+  }
+
+  leader
+}
+
+fn Scheduler.prefers(self, plan: Plan, other: Plan) -> Bool {
+  if plan.score != other.score { return plan.score > other.score }
+  if @running == other.combination { return false }
+  @running == plan.combination or plan.combination < other.combination
+}
+
+// The rival scores no higher than the winner, and if they tie, the tie was settled rightly.
+pub spec fn holds_against(running: CombinationId?, winner: Plan, rival: Plan) -> Bool {
+  rival.score <= winner.score
+    and if rival.score == winner.score {
+      running == winner.combination
+        or (running != rival.combination and winner.combination <= rival.combination)
+    }
+}
