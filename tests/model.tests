@@ -1,0 +1,148 @@
+// Compares the package with a slow model on random networks. The model moves one item at a time,
+// and prices a whole tick's spending at once. It calls none of the package's functions.
+import backpressure {
+  Amount, BudgetId, Combination, CombinationId, Cost, Move, Network, Plan, QueueId, Scheduler,
+  Transfer, TransferId, Weight,
+}
+import random { Rng }
+
+type Model { network: Network, weight: Int, debts: List<Int>, running: CombinationId? = none }
+
+fn Model.spending(self, ran: CombinationId?, moved: [Move]) -> List<Int> {
+  var bills = List<Cost>()
+  if ran is some(id) {
+    bills.extend(@network.combinations[id].running_costs)
+    if ran != @running { bills.extend(@network.combinations[id].start_costs) }
+  }
+
+  for move in moved {
+    for _ in 0..move.amount { bills.extend(@network.transfers[move.transfer].unit_costs) }
+  }
+
+  var spent = List.filled(@debts.size, 0)
+  for bill in bills { spent[Int(bill.budget)] += bill.amount }
+  spent
+}
+
+fn Model.record(edit self, ran: CombinationId?, moved: [Move]) {
+  for b, spent in @spending(ran, moved) {
+    @debts[b] = max(0, @debts[b] + spent - @network.budgets[b].limit)
+  }
+
+  @running = ran
+}
+
+fn Model.score(self, backlogs: [Amount], ran: CombinationId?, moved: [Move]) -> Int {
+  var score = 0
+  for move in moved {
+    transfer = @network.transfers[move.transfer]
+    score += @weight * move.amount * backlogs[Int(transfer.from)]
+    if transfer.to is some(to) { score -= @weight * move.amount * backlogs[Int(to)] }
+  }
+
+  for b, spent in @spending(ran, moved) { score -= @debts[b] * spent }
+  if ran is some(id) and ran != @running { score -= @network.combinations[id].changeover }
+  score
+}
+
+fn Model.plan(self, backlogs: [Amount], id: CombinationId) -> Plan {
+  var left = backlogs.map(n => Int(n)), filled = backlogs.map(n => Int(n))
+  var moved = Map<TransferId, Int>()
+  loop {
+    var next: TransferId? = none, best_gain = 0
+    for candidate in @network.combinations[id].transfers {
+      transfer = @network.transfers[candidate]
+      if moved.get(candidate) == transfer.rate or transfer.rate == 0 { continue }
+      if left[Int(transfer.from)] == 0 { continue }
+      if transfer.to is some(to) and @network.queues[to].capacity is some(capacity) {
+        if filled[Int(to)] >= capacity { continue }
+      }
+
+      gain = @score(backlogs, none, [Move { transfer: candidate, amount: 1 }])
+      if gain > best_gain { (next, best_gain) = (candidate, gain) }
+    }
+
+    chosen = next else break
+    moved.increment(chosen)
+    left[Int(@network.transfers[chosen].from)] -= 1
+    if @network.transfers[chosen].to is some(to) { filled[Int(to)] += 1 }
+  }
+
+  orders = moved.map((transfer, amount) => Move { transfer, amount })
+  Plan { combination: id, orders, score: @score(backlogs, id, orders) }
+}
+
+fn Model.choose(self, backlogs: [Amount], allowed: [CombinationId]) -> Plan? {
+  plans = allowed.map(id => @plan(backlogs, id))
+  plans.min_by(plan => (-Int(plan.score), @running != plan.combination, Int(plan.combination)))
+}
+
+// Returns up to `most` different numbers below `count`, in any order.
+fn some_of(edit rng: Rng, count: Size, most: Size) -> List<Int> {
+  var numbers = List.filled_by(count, n => Int(n))
+  rng.shuffle(edit numbers)
+  numbers.truncate(rng.below(most + 1))
+  numbers
+}
+
+fn random_costs(edit rng: Rng) -> List<Cost> {
+  List.filled_by(rng.below(3), _ => Cost { budget: BudgetId(rng.below(2)), amount: rng.below(3) })
+}
+
+// The numbers are small, so that ties and shortages are common.
+fn random_network(edit rng: Rng) -> Network {
+  var network = Network.new()
+  for _ in 0..4 {
+    _ = network.add_queue(if rng.below(3) == 0 { none } else { rng.below(9) })
+  }
+
+  for _ in 0..2 { _ = network.add_budget(rng.below(8)) }
+  for _ in 0..7 {
+    (from, to) = (QueueId(rng.below(4)), QueueId(rng.below(4)))
+    _ = network.add_transfer(Transfer {
+      from,
+      to: if to == from { none } else { to },
+      rate: rng.below(6),
+      unit_costs: random_costs(edit rng),
+    })
+  }
+
+  for _ in 0..4 {
+    _ = network.add_combination(Combination {
+      transfers: some_of(edit rng, 7, 6).map(n => TransferId(n)),
+      running_costs: random_costs(edit rng),
+      start_costs: random_costs(edit rng),
+      changeover: rng.below(3),
+    })
+  }
+
+  network
+}
+
+test "plans, choices and debts agree with the model" (seed: u32) {
+  var rng = random.new(seed)
+  network = random_network(edit rng)
+  weight: Weight = 1 + rng.below(4)
+  var scheduler = Scheduler.new(network, weight), model = Model { network, weight, debts: [0, 0] }
+  all = List.filled_by(4, n => CombinationId(n))
+
+  for _ in 0..12 {
+    backlogs = List.filled_by(4, _ => Amount(rng.below(10)))
+    allowed = some_of(edit rng, 4, 4).map(n => CombinationId(n))
+    for id in all {
+      expect scheduler.plan(backlogs, id) == model.plan(backlogs, id)
+    }
+
+    expect scheduler.choose(backlogs) == model.choose(backlogs, all)
+    best = scheduler.choose_among(backlogs, allowed)
+    expect best == model.choose(backlogs, allowed)
+
+    // What happens isn't always what was planned.
+    ran = if rng.below(4) == 0 { CombinationId(rng.below(4)) } else { best?.combination }
+    moved =
+      (best?.orders else []).map(order => Move { ..order, amount: rng.below(order.amount + 2) })
+    scheduler.record(ran, moved)
+    model.record(ran, moved)
+    expect scheduler.debts.map(debt => Int(debt)) == model.debts and scheduler.running == ran
+  }
+}
