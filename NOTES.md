@@ -3,6 +3,7 @@
 ## Open questions
 - **How are amounts set inside a combination?** SPEC.md only says that the best combination wins. Here its transfers are filled one at a time, the greatest gain first. If they compete both for a short source and for a nearly full destination, some other split of the same combination could score more. Listing the alternatives as separate combinations lets the scheduler compare them.
 - **May the scheduler stop everything?** Only if the user lists an empty combination, since SPEC.md has the user list what's permitted. Without one, the best combination runs even at a negative score, and its running costs can outrun a budget.
+- **What gives way when arrivals need more than a limit pays for?** SPEC.md makes debt a deterrent and not a ban. So if queues have no capacities, they grow until they outweigh any debt, and spending stays over the limit. README.md gives two ways to make the limit win.
 
 ## Rules that must always hold
 1. The combination that I'm given is one that I allowed, and no allowed one scores higher.
