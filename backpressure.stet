@@ -32,6 +32,19 @@ pub fn Scheduler.new(take network: Network, pressure_weight: Weight = 1) -> Sche
   Scheduler { network, pressure_weight, debts, running: none }
 }
 
+// Takes up the `debts` and `running` of an earlier scheduler, so that a restart or a change to the
+// network doesn't forgive what was overspent.
+pub fn Scheduler.restore(edit self, debts: [Amount], running: CombinationId?) fails Problem {
+  claim succeeds == (debts.size == @network.budgets.size and is_sound_report(@network, running, []))
+  claim if succeeds { @debts == debts and @running == running } else { identical(self, old self) }
+  claim identical(@network, old @network) and @pressure_weight == old @pressure_weight
+
+  if debts.size != @debts.size { fail :wrong_debt_count(@debts.size) }
+  if running is some(id) and Int(id) >= @network.combinations.size { fail :unknown_combination(id) }
+  @debts = copy debts
+  @running = running
+}
+
 // Why a call was refused. A call that's refused changes nothing.
 pub type Problem =
   | unknown_queue(QueueId)
@@ -41,6 +54,7 @@ pub type Problem =
   | feeds_itself(QueueId)
   | repeated_transfer(TransferId)
   | wrong_backlog_count(Size)
+  | wrong_debt_count(Size)
   | debt_too_large(BudgetId)
   | score_too_large
 
@@ -54,6 +68,7 @@ Problem is Shown {
       :feeds_itself(id) => "a transfer can't lead from queue {id} back into it"
       :repeated_transfer(id) => "a combination lists transfer {id} twice"
       :wrong_backlog_count(queues) => "there must be one backlog for each queue, {queues} in all"
+      :wrong_debt_count(budgets) => "there must be one debt for each budget, {budgets} in all"
       :debt_too_large(id) => "the debt of budget {id} wouldn't fit in an Int"
       :score_too_large => "a part of a score wouldn't fit in an i128"
     }

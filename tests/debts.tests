@@ -88,3 +88,19 @@ test "a debt is exact up to the largest Int, even if the spending is larger" {
   scheduler.record(idle, pumped(Int.max_value()))
   expect scheduler.debts == [Int.max_value(), 0]
 }
+
+test "a restored scheduler carries on as the first one would" {
+  var first = station(), second = station()
+  first.record(pumping, pumped(30))
+  second.restore(first.debts, first.running)
+  expect second.choose([200]) == first.choose([200])
+  second.record(pumping, pumped(1))
+  expect second.debts == [54, 2]
+}
+
+test "state that doesn't fit the network isn't restored" {
+  var scheduler = station()
+  expect scheduler.restore([1], pumping) fails :wrong_debt_count(2)
+  expect scheduler.restore([1, 2], CombinationId(2)) fails :unknown_combination(_)
+  expect scheduler.debts == [0, 0] and scheduler.running is none
+}
