@@ -26,6 +26,7 @@ pub type Scheduler {
 
 // Starts with no debts, and with nothing running.
 pub fn Scheduler.new(take network: Network, pressure_weight: Weight = 1) -> Scheduler {
+  claim identical(result.network, old network) and result.pressure_weight == pressure_weight
   claim result.running is none and every debt in result.debts { debt == 0 }
 
   debts = List<Amount>.filled(network.budgets.size, 0)

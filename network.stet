@@ -48,17 +48,28 @@ pub fn Network.new() -> Network {
 }
 
 pub fn Network.add_queue(edit self, capacity: Amount? = none) -> QueueId {
+  claim identical(self, Network { ..old self, queues: @queues })
+  claim @queues == old @queues + [Queue { capacity }] and Int(result) == old @queues.size
+
   @queues.push(Queue { capacity })
   QueueId.at(@queues, @queues.size - 1)
 }
 
 pub fn Network.add_budget(edit self, limit: Amount) -> BudgetId {
+  claim identical(self, Network { ..old self, budgets: @budgets })
+  claim @budgets == old @budgets + [Budget { limit }] and Int(result) == old @budgets.size
+
   @budgets.push(Budget { limit })
   BudgetId.at(@budgets, @budgets.size - 1)
 }
 
 pub fn Network.add_transfer(edit self, take transfer: Transfer) -> TransferId fails Problem {
   claim succeeds == is_sound_transfer(old transfer, @queues.size, @budgets.size)
+  claim identical(self, Network { ..old self, transfers: @transfers })
+  claim if succeeds {
+    @transfers == old @transfers + [old transfer] and Int(result) == old @transfers.size
+  }
+
   claim if fails { identical(self, old self) }
 
   if Int(transfer.from) >= @queues.size { fail :unknown_queue(transfer.from) }
@@ -77,6 +88,11 @@ pub fn Network.add_transfer(edit self, take transfer: Transfer) -> TransferId fa
 pub fn Network.add_combination(edit self, take combination: Combination) -> CombinationId
     fails Problem {
   claim succeeds == is_sound_combination(old combination, @transfers.size, @budgets.size)
+  claim identical(self, Network { ..old self, combinations: @combinations })
+  claim if succeeds {
+    @combinations == old @combinations + [old combination] and Int(result) == old @combinations.size
+  }
+
   claim if fails { identical(self, old self) }
 
   var listed = Set<TransferId>()
