@@ -12,3 +12,14 @@
 4. A tick's orders, taken together, never send a queue more than it can fit.
 5. My debts follow what I report, to the unit, and not what was ordered. No overspending is forgotten.
 6. A call that's refused changes nothing.
+
+## Other rules that a user would notice
+- The first combination to run pays its changeover and start costs, and so does one that follows a tick in which nothing ran.
+- A queue may be reported as over its capacity. It's then sent nothing.
+- Items that are ordered into a queue aren't sent on in the same tick, and items that are ordered out make no room in it.
+- Transfers with equal gains are served in the order that their combination lists them.
+- A report may have more than was ordered, or a transfer outside the combination that ran. All of it is charged.
+- Two costs for the same budget add up, and so do two reports of the same transfer in one tick.
+- A budget with no debt is free to spend. So a combination can keep running with nothing to move, in a tie with idleness, until its running costs make a debt.
+- There's no limit on waiting. A few items wait for as long as moving them is worth less than the changeover.
+- A transfer from a queue to itself is refused, and so is a combination that lists a transfer twice.

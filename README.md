@@ -1,3 +1,92 @@
 # backpressure
 
-A Stet package that chooses which compatible transfers to run in a network of queues, from observed backlogs alone.
+A Stet package that chooses which compatible transfers to run in a network of queues, such as conveyors, relays or intersections. It favors transfers from long queues into short ones, and keeps overspending as a debt that makes costly choices less attractive. It needs no forecast of arrivals, and does no input or output.
+
+## Using it
+
+Add it to your project with `stet add PATH/TO/THIS/FOLDER local/backpressure`. Describe the network once, and then in each tick call `choose`, carry out the orders, and `record` what happened.
+
+```stet
+import local/backpressure { Combination, Cost, Move, Network, Scheduler, Transfer }
+
+fn main() {
+  var network = Network.new()
+  dock = network.add_queue()
+  sorter = network.add_queue(capacity: 10)
+  power = network.add_budget(limit: 4)  // For each tick, on average.
+
+  unit_costs: List<Cost> = [Cost { budget: power, amount: 2 }]
+  feed = network.add_transfer(Transfer { from: dock, to: sorter, rate: 5, unit_costs })
+  ship = network.add_transfer(Transfer { from: sorter, to: none, rate: 3 })
+
+  // Feeding and shipping can't run together, and the empty combination lets both stop.
+  _ = network.add_combination(Combination { transfers: [] })
+  _ = network.add_combination(Combination { transfers: [feed], changeover: 2 })
+  _ = network.add_combination(Combination { transfers: [ship], changeover: 2 })
+  var scheduler = Scheduler.new(network)
+
+  // The backlogs are in the order that the queues were added.
+  plan = scheduler.choose([30, 6]) else panic("there are combinations")
+  for order in plan.orders { Console.print("transfer {order.transfer}: move {order.amount}") }
+  Console.print("score {plan.score}")
+
+  // Only three of them moved.
+  scheduler.record(plan.combination, [Move { transfer: feed, amount: 3 }])
+  Console.print("debts {scheduler.debts}")
+}
+```
+```text
+transfer 0: move 4
+score 94
+debts [2]
+```
+
+demo/main.stet is a longer program, which runs a parcel depot through a rush.
+
+| Call on a Scheduler | What it does |
+|-|-|
+| `choose(backlogs)` | Returns the best Plan, which is a combination, its orders and its score. It changes nothing. |
+| `choose_among(backlogs, allowed)` | The same, among the combinations that are allowed just now. It returns none if none are. |
+| `plan(backlogs, combination)` | Returns one combination's Plan, to show why it won or lost. |
+| `record(ran, moved)` | Ends a tick. Call it for every tick, with none if nothing ran, since that's what pays debts off. |
+| `restore(debts, running)` | Takes up an earlier scheduler's `debts` and `running`, after a restart. |
+
+A call that's refused fails with a `Problem`. Amounts are whole numbers from 0 up, so count fractional costs in a smaller unit.
+
+## How it decides
+
+Each `Cost` is an amount of one budget. A transfer has `unit_costs` for each item, and a combination has `running_costs` for each tick and `start_costs` for each time that it takes over. Its `changeover` only lowers its score, and spends nothing.
+
+    price of costs = the sum of amount × that budget's debt
+    gain           = pressure_weight × (source's backlog − destination's) − price of unit_costs
+    score          = the sum over orders of amount × gain − price of running_costs
+                     − (changeover + price of start_costs, unless it's already running)
+    new debt       = max(0, debt + what the tick spent − limit)
+
+Items that leave the network count as going to an empty queue. Within a combination, the transfers with a positive gain each get as much as they can move, the greatest gain first. A tie between combinations goes to the one that's running, and otherwise to the one that was added first.
+
+- **Raise the weight if your costs are large.** Spending pauses when debt × cost outweighs pressure, so one dear tick can stall a network of short queues. With `Scheduler.new(network, pressure_weight: 20)`, debts run higher before that happens, and the limit is met over a longer time. Scale changeovers to match.
+- **List an empty combination if the network may stop.** Otherwise something always runs, whatever it costs.
+- **A limit is an average, and debt only deters.** If arrivals need more than the limit pays for, queues with no capacity grow until they outweigh any debt. To make the limit win, give every queue a capacity and list an empty combination that costs nothing. Or use `choose_among` to allow only that one while a debt is too high.
+
+A choice takes time in proportion to the transfers that the allowed combinations list, apart from a sort of each. That was about 0.1 µs a transfer, or 6 ms for 1,000 combinations of 100.
+
+## What's proved
+
+- The chosen combination is an allowed one, none of those scores higher, and ties go as above. There's no plan only if nothing is allowed.
+- A plan's score is exactly the formula above, applied to its orders.
+- A plan's orders together never take more than a queue holds, or send more than a queue can fit. Each is for a transfer of the combination that has a positive gain, and is within its rate.
+- No transfer with a positive gain is left short, unless its source is emptied or its destination is filled.
+- Each debt follows the formula exactly, from what was reported. Over any run of reports, spending exceeds the limits by no more than the debt has grown.
+- While an empty combination with no costs or changeover is allowed, the chosen score is never negative.
+- A transfer, a combination, a report or a restored state is refused just when it doesn't fit the network, or a debt would pass the largest Int. A refusal changes nothing.
+- A well-formed request for a plan can fail only as `:score_too_large`.
+- No arithmetic overflows, and no index is out of range, in a network with fewer than 2^32 parts of each kind.
+
+## What's only tested
+
+- That competing transfers are served in order of gain. Whole plans, choices and debts are compared with a slow model on random networks.
+- That debts stay small, so that spending stays near the limit, and that a load which the limit can carry is carried. These depend on the arrivals, and are tested on one relay network and the demo.
+- That `:score_too_large` happens only when part of a score passes 127 bits.
+
+At run time, Stet checks that an amount isn't negative and a weight is at least 1, and panics otherwise. Use `Amount.of(n)` on a number from outside.
