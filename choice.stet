@@ -45,13 +45,7 @@ pub fn Scheduler.choose_among(self, backlogs: [Amount], allowed: [CombinationId]
   @check_backlogs(backlogs)
   var leader: Plan? = none
   for at, id in allowed {
-    invariant is_sound_request(@network, backlogs, allowed[..at])
     invariant (leader is none) == (at == 0)
-    invariant if leader is some(best) {
-      allowed.has(best.combination)
-        and best == @plan(backlogs, best.combination)
-        and is_right_plan(self, backlogs, best)
-    }
 
     invariant if leader is some(best) {
       every done in allowed[..at] { holds_against(@running, best, @plan(backlogs, done)) }

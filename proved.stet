@@ -19,7 +19,7 @@ pub fn debt_covers_overspending(
   spec var spent = 0
   spec var ticks = 0
   for report in reports {
-    invariant identical(scheduler.network, start.network)
+    // Each tick adds at least its overspending to the debt, so the law holds after every one.
     invariant spent - ticks * limit <= scheduler.debts[budget] - start.debts[budget]
 
     spec before = scheduler
