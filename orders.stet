@@ -13,6 +13,15 @@ fn fill_orders(network: Network, backlogs: [Amount], ids: [TransferId]) -> List<
   claim every order in result { ids.has(order.transfer) and order.amount > 0 }
   claim keeps_to_rates(network, result)
   claim every id in ids { is_saturated(network, backlogs, result, id) }
+  claim every i, order in result {
+    is_saturated(network, backlogs, result[..i + 1], order.transfer)
+  }
+
+  claim every i, order in result {
+    every id in ids[..position_in(ids, order.transfer)] {
+      is_saturated(network, backlogs, result[..i], id)
+    }
+  }
 
   // These are Maps so that the work depends on the combination's size, and not the network's.
   var taken = Map<QueueId, Amount>(), sent = Map<QueueId, Amount>(), orders = List<Move>()
@@ -32,6 +41,17 @@ fn fill_orders(network: Network, backlogs: [Amount], ids: [TransferId]) -> List<
     invariant every order in orders { ids[..at].has(order.transfer) and order.amount > 0 }
     invariant keeps_to_rates(network, orders)
     invariant every done in ids[..at] { is_saturated(network, backlogs, orders, done) }
+    invariant every i, order in orders {
+      is_saturated(network, backlogs, orders[..i + 1], order.transfer)
+    }
+
+    invariant every i, order in orders {
+      every done in ids[..position_in(ids, order.transfer)] {
+        is_saturated(network, backlogs, orders[..i], done)
+      }
+    }
+
+    prove position_in(ids, id) == at
 
     transfer = network.transfers[id]
     already_taken = taken.get(transfer.from) else 0
@@ -116,6 +136,8 @@ spec fn sent_to(network: Network, orders: [Move], queue: QueueId) -> Int {
     }
   )
 }
+
+spec fn position_in(ids: [TransferId], id: TransferId) -> Int { ids.find(id) else ids.size }
 
 spec fn backlog_of(backlogs: [Amount], queue: QueueId) -> Int { backlogs.get(Int(queue)) else 0 }
 

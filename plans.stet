@@ -53,8 +53,25 @@ fn Scheduler.ranked(self, backlogs: [Amount], ids: [TransferId]) -> List<Transfe
     }
   }
 
+  claim if succeeds {
+    every i, id in result {
+      every j in 0..i { outranks(self, backlogs, ids, result[j], id) }
+    }
+  }
+
   var candidates = List<Candidate>()
   for at, id in ids {
+    invariant every candidate in candidates {
+      candidate.gain == gain_of(self, backlogs, candidate.id)
+        and position_in(ids, candidate.id) < at
+    }
+
+    invariant every i, candidate in candidates {
+      every j in 0..i {
+        position_in(ids, candidates[j].id) < position_in(ids, candidate.id)
+      }
+    }
+
     invariant every candidate in candidates {
       ids[..at].has(candidate.id) and gain_of(self, backlogs, candidate.id) > 0
     }
@@ -69,6 +86,7 @@ fn Scheduler.ranked(self, backlogs: [Amount], ids: [TransferId]) -> List<Transfe
       }
     }
 
+    prove position_in(ids, id) == at
     gain = @gain(backlogs, id)
     if gain > 0 { candidates.push(Candidate { id, gain }) }
   }
@@ -128,7 +146,7 @@ pub spec fn is_sound_request(network: Network, backlogs: [Amount], ids: [Combina
 }
 
 // The orders are safe, they're for just those of the combination's transfers that gain something,
-// none could be larger, and the score is theirs.
+// none could be larger, they're served by rank, and the score is theirs.
 pub spec fn is_right_plan(scheduler: Scheduler, backlogs: [Amount], plan: Plan) -> Bool {
   network = scheduler.network
   combination = network.combinations.get(Int(plan.combination)) else return false
@@ -147,7 +165,38 @@ pub spec fn is_right_plan(scheduler: Scheduler, backlogs: [Amount], plan: Plan) 
     and (every id in combination.transfers {
       if gain_of(scheduler, backlogs, id) > 0 { is_saturated(network, backlogs, plan.orders, id) }
     })
+    and is_served_by_rank(scheduler, backlogs, combination.transfers, plan.orders)
     and plan.score == benefit_of(scheduler, backlogs, plan.orders) - charges
+}
+
+// Each order takes all that the earlier ones left for it, and none is given while a transfer that
+// outranks it could still move more.
+pub spec fn is_served_by_rank(
+  scheduler: Scheduler,
+  backlogs: [Amount],
+  listed: [TransferId],
+  orders: [Move],
+) -> Bool {
+  every i, order in orders {
+    is_saturated(scheduler.network, backlogs, orders[..i + 1], order.transfer)
+      and every id in listed {
+        if outranks(scheduler, backlogs, listed, id, order.transfer) {
+          is_saturated(scheduler.network, backlogs, orders[..i], id)
+        }
+      }
+  }
+}
+
+// Transfer `a` gains more than `b`, or gains the same and is listed first.
+spec fn outranks(
+  scheduler: Scheduler,
+  backlogs: [Amount],
+  listed: [TransferId],
+  a: TransferId,
+  b: TransferId,
+) -> Bool {
+  lead = gain_of(scheduler, backlogs, a) - gain_of(scheduler, backlogs, b)
+  lead > 0 or (lead == 0 and position_in(listed, a) < position_in(listed, b))
 }
 
 spec fn benefit_of(scheduler: Scheduler, backlogs: [Amount], orders: [Move]) -> Int {

@@ -82,6 +82,22 @@ test "debt turns the choice from a costly combination to a cheap one, until it's
   }
 }
 
+test "a combination is judged by its best transfer, when its transfers compete for items" {
+  var network = Network.new()
+  source = network.add_queue()
+  buffer = network.add_queue()
+  exit = network.add_transfer(Transfer { from: source, to: none, rate: 10 })
+  park = network.add_transfer(Transfer { from: source, to: buffer, rate: 10 })
+  drain = network.add_transfer(Transfer { from: buffer, to: none, rate: 10 })
+  _ = network.add_combination(Combination { transfers: [drain] })
+  transfers: List<TransferId> = if each(true, false) { [park, exit] } else { [exit, park] }
+  either = network.add_combination(Combination { transfers })
+
+  // Parking the items would score 10, and lose to the 81 for draining the buffer.
+  expect Scheduler.new(network).choose([10, 9])
+    == Plan { combination: either, orders: [Move { transfer: exit, amount: 10 }], score: 100 }
+}
+
 test "with nothing allowed there's no plan" {
   expect junction().choose_among([1, 2, 3], []) is none
   expect Scheduler.new(Network.new()).choose([]) is none
