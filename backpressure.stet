@@ -6,6 +6,7 @@ pub module
 must only panic explicitly
 
 part network, debts, orders, plans, choice
+part proofs/one_plan
 
 // A count of items, or of whole units of a budget.
 pub type Amount = Int where it >= 0
