@@ -37,26 +37,18 @@ type Candidate { id: TransferId, gain: i128 }
 
 // Returns the transfers that gain something, with the greatest gain first. Those that tie stay in
 // the order that they were listed.
-fn Scheduler.ranked(self, backlogs: [Amount], ids: [TransferId]) -> List<TransferId> fails Problem {
+fn Scheduler.ranked(self, backlogs: [Amount], ids: [TransferId]) -> List<TransferId> {
   proved require backlogs.size == @network.queues.size
   proved require are_sound_ids(ids, @network.transfers.size)
 
-  claim succeeds or fails :score_too_large
-  claim if succeeds { are_sound_ids(result, @network.transfers.size) }
-  claim if succeeds {
-    every id in result { ids.has(id) and gain_of(self, backlogs, id) > 0 }
+  claim are_sound_ids(result, @network.transfers.size)
+  claim every id in result { ids.has(id) and gain_of(self, backlogs, id) > 0 }
+  claim every id in ids {
+    if gain_of(self, backlogs, id) > 0 { result.has(id) }
   }
 
-  claim if succeeds {
-    every id in ids {
-      if gain_of(self, backlogs, id) > 0 { result.has(id) }
-    }
-  }
-
-  claim if succeeds {
-    every i, id in result {
-      every j in 0..i { outranks(self, backlogs, ids, result[j], id) }
-    }
+  claim every i, id in result {
+    every j in 0..i { outranks(self, backlogs, ids, result[j], id) }
   }
 
   var candidates = List<Candidate>()
@@ -97,7 +89,7 @@ fn Scheduler.ranked(self, backlogs: [Amount], ids: [TransferId]) -> List<Transfe
 
 fn Scheduler.benefit(self, backlogs: [Amount], orders: [Move]) -> i128 fails Problem {
   proved require backlogs.size == @network.queues.size
-  proved require every order in orders { Int(order.transfer) < @network.transfers.size }
+  proved require every order in orders { gain_of(self, backlogs, order.transfer) > 0 }
 
   claim succeeds or fails :score_too_large
   claim if succeeds { result == benefit_of(self, backlogs, orders) }
@@ -111,24 +103,26 @@ fn Scheduler.benefit(self, backlogs: [Amount], orders: [Move]) -> i128 fails Pro
   total
 }
 
-// Returns what moving one item is worth.
-fn Scheduler.gain(self, backlogs: [Amount], id: TransferId) -> i128 fails Problem {
+// Returns what moving one item gains, or 0 if it loses.
+fn Scheduler.gain(self, backlogs: [Amount], id: TransferId) -> i128 {
   proved require backlogs.size == @network.queues.size and Int(id) < @network.transfers.size
 
-  claim succeeds or fails :score_too_large
-  claim if succeeds { result == gain_of(self, backlogs, id) }
+  claim result == max(gain_of(self, backlogs, id), 0)
 
   transfer = @network.transfers[id]
   waiting_ahead = if transfer.to is some(to) { backlogs[Int(to)] } else { 0 }
   pressure = i128(@pressure_weight) * (backlogs[Int(transfer.from)] - waiting_ahead)
-  pressure.checked_sub(@price(transfer.unit_costs)) else fail :score_too_large
+
+  // A price that's too large to work out is more than any pressure.
+  price = @price(transfer.unit_costs) catch _ { return 0 }
+  if pressure > price { pressure - price } else { 0 }
 }
 
 // Returns what some costs take off a score. A budget that isn't in debt is free to spend.
 fn Scheduler.price(self, costs: [Cost]) -> i128 fails Problem {
   proved require are_sound_costs(costs, @debts.size)
 
-  claim succeeds or fails :score_too_large
+  claim if price_of(self, costs) <= i128.max_value() { succeeds } else { fails :score_too_large }
   claim if succeeds { result == price_of(self, costs) and result >= 0 }
 
   var total = i128(0)
@@ -211,5 +205,7 @@ spec fn gain_of(scheduler: Scheduler, backlogs: [Amount], id: TransferId) -> Int
 }
 
 spec fn price_of(scheduler: Scheduler, costs: [Cost]) -> Int {
+  claim result >= 0
+
   costs.sum(cost => (scheduler.debts.get(Int(cost.budget)) else 0) * cost.amount)
 }
