@@ -22,5 +22,6 @@
 - Two costs for the same budget add up, and so do two reports of the same transfer in one tick.
 - A budget with no debt is free to spend. So a combination can keep running with nothing to move, in a tie with idleness, until its running costs make a debt.
 - There's no limit on waiting. A few items wait for as long as moving them is worth less than the changeover.
+- A choice is refused as `:score_too_large` if any allowed combination's plan is, even one that would have lost.
 - A transfer that debt has priced out is just left out of a plan, however large its price.
 - A transfer from a queue to itself is refused, and so is a combination that lists a transfer twice.

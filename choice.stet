@@ -11,6 +11,10 @@ pub fn Scheduler.choose(self, backlogs: [Amount]) -> Plan? fails Problem {
     fails
   }
 
+  claim if backlogs.size == @network.queues.size {
+    fails == any id: CombinationId { is_too_large(self, backlogs, id) }
+  }
+
   claim if succeeds { (result is none) == @network.combinations.is_empty() }
   claim if succeeds and result is some(best) {
     is_right_plan(self, backlogs, best) and every id: CombinationId {
@@ -29,6 +33,10 @@ pub fn Scheduler.choose_among(self, backlogs: [Amount], allowed: [CombinationId]
     succeeds or fails :score_too_large
   } else {
     fails
+  }
+
+  claim if is_sound_request(@network, backlogs, allowed) {
+    fails == any id in allowed { is_too_large(self, backlogs, id) }
   }
 
   claim if succeeds { (result is none) == allowed.is_empty() }

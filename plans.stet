@@ -13,7 +13,10 @@ pub data Plan {
 // that the queues were added.
 pub fn Scheduler.plan(self, backlogs: [Amount], id: CombinationId) -> Plan fails Problem {
   claim if succeeds { is_sound_request(@network, backlogs, [id]) }
-  claim if is_sound_request(@network, backlogs, [id]) { succeeds or fails :score_too_large }
+  claim if is_sound_request(@network, backlogs, [id]) {
+    if is_too_large(self, backlogs, id) { fails :score_too_large } else { succeeds }
+  }
+
   claim if succeeds {
     result.combination == id and is_right_plan(self, backlogs, result)
   }
@@ -21,6 +24,15 @@ pub fn Scheduler.plan(self, backlogs: [Amount], id: CombinationId) -> Plan fails
   @check_backlogs(backlogs)
   combination = @network.combinations.get(Int(id)) else fail :unknown_combination(id)
   orders = fill_orders(@network, backlogs, @ranked(backlogs, combination.transfers))
+
+  // These are the only right orders, so they settle whether the score is too large.
+  prove are_right_orders(self, backlogs, combination.transfers, orders)
+  prove every other: List<Move> {
+    if are_right_orders(self, backlogs, combination.transfers, other) { other == orders }
+  } by {
+    right_orders_agree(self, backlogs, combination.transfers, other, orders)
+  }
+
   var charges = @price(combination.running_costs)
   if @running != id {
     charges = add(add(charges, @price(combination.start_costs)), combination.changeover)
@@ -91,11 +103,20 @@ fn Scheduler.benefit(self, backlogs: [Amount], orders: [Move]) -> i128 fails Pro
   proved require backlogs.size == @network.queues.size
   proved require every order in orders { gain_of(self, backlogs, order.transfer) > 0 }
 
-  claim succeeds or fails :score_too_large
-  claim if succeeds { result == benefit_of(self, backlogs, orders) }
+  spec exact = benefit_of(self, backlogs, orders)
+
+  claim if exact <= i128.max_value() {
+    succeeds and result == exact
+  } else {
+    fails :score_too_large
+  }
 
   var total = i128(0)
-  for order in orders {
+  for at, order in orders {
+    invariant total == benefit_of(self, backlogs, orders[..at]) and total >= 0
+
+    // Later orders can only add to the total, so one that overflows here would in the end.
+    prove benefit_of(self, backlogs, orders[..at + 1]) <= exact
     worth = @gain(backlogs, order.transfer).checked_mul(order.amount) else fail :score_too_large
     total = add(total, worth)
   }
@@ -139,28 +160,44 @@ pub spec fn is_sound_request(network: Network, backlogs: [Amount], ids: [Combina
   backlogs.size == network.queues.size and every id in ids { Int(id) < network.combinations.size }
 }
 
-// The orders are safe, they're for just those of the combination's transfers that gain something,
-// none could be larger, they're served by rank, and the score is theirs.
+// The orders are the right ones for the combination, and the score is theirs.
 pub spec fn is_right_plan(scheduler: Scheduler, backlogs: [Amount], plan: Plan) -> Bool {
-  network = scheduler.network
-  combination = network.combinations.get(Int(plan.combination)) else return false
-  start = price_of(scheduler, combination.start_costs) + combination.changeover
-  charges = price_of(scheduler, combination.running_costs)
-    + if scheduler.running == plan.combination { 0 } else { start }
+  combination = scheduler.network.combinations.get(Int(plan.combination)) else return false
+  are_right_orders(scheduler, backlogs, combination.transfers, plan.orders)
+    and plan.score
+      == benefit_of(scheduler, backlogs, plan.orders) - charges_of(scheduler, plan.combination)
+}
 
-  never_overdraws(network, backlogs, plan.orders)
-    and never_overfills(network, backlogs, plan.orders)
-    and keeps_to_rates(network, plan.orders)
-    and (every order in plan.orders {
-      combination.transfers.has(order.transfer)
+// What the combination's right orders gain, or what it's charged, wouldn't fit in an i128.
+pub spec fn is_too_large(scheduler: Scheduler, backlogs: [Amount], id: CombinationId) -> Bool {
+  combination = scheduler.network.combinations.get(Int(id)) else return false
+  charges_of(scheduler, id) > i128.max_value() or any orders: List<Move> {
+    are_right_orders(scheduler, backlogs, combination.transfers, orders)
+      and benefit_of(scheduler, backlogs, orders) > i128.max_value()
+  }
+}
+
+// The orders are safe, they're for just those of the listed transfers that gain something, none
+// could be larger, and they're served by rank.
+pub spec fn are_right_orders(
+  scheduler: Scheduler,
+  backlogs: [Amount],
+  listed: [TransferId],
+  orders: [Move],
+) -> Bool {
+  network = scheduler.network
+  never_overdraws(network, backlogs, orders)
+    and never_overfills(network, backlogs, orders)
+    and keeps_to_rates(network, orders)
+    and (every order in orders {
+      listed.has(order.transfer)
         and order.amount > 0
         and gain_of(scheduler, backlogs, order.transfer) > 0
     })
-    and (every id in combination.transfers {
-      if gain_of(scheduler, backlogs, id) > 0 { is_saturated(network, backlogs, plan.orders, id) }
+    and (every id in listed {
+      if gain_of(scheduler, backlogs, id) > 0 { is_saturated(network, backlogs, orders, id) }
     })
-    and is_served_by_rank(scheduler, backlogs, combination.transfers, plan.orders)
-    and plan.score == benefit_of(scheduler, backlogs, plan.orders) - charges
+    and is_served_by_rank(scheduler, backlogs, listed, orders)
 }
 
 // Each order takes all that the earlier ones left for it, and none is given while a transfer that
@@ -195,6 +232,12 @@ spec fn outranks(
 
 spec fn benefit_of(scheduler: Scheduler, backlogs: [Amount], orders: [Move]) -> Int {
   orders.sum(order => order.amount * gain_of(scheduler, backlogs, order.transfer))
+}
+
+spec fn charges_of(scheduler: Scheduler, id: CombinationId) -> Int {
+  combination = scheduler.network.combinations.get(Int(id)) else return 0
+  start = price_of(scheduler, combination.start_costs) + combination.changeover
+  price_of(scheduler, combination.running_costs) + if scheduler.running == id { 0 } else { start }
 }
 
 spec fn gain_of(scheduler: Scheduler, backlogs: [Amount], id: TransferId) -> Int {

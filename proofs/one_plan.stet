@@ -10,30 +10,54 @@ pub proof fn right_plans_agree(scheduler: Scheduler, backlogs: [Amount], a: Plan
 
   claim a == b
 
-  shorter = min(a.orders.size, b.orders.size)
-  first_orders_agree(scheduler, backlogs, a, b, shorter)
-  if shorter < a.orders.size { next_order_is_matched(scheduler, backlogs, a, b, shorter) }
-  if shorter < b.orders.size { next_order_is_matched(scheduler, backlogs, b, a, shorter) }
-  prove a.orders == b.orders
+  listed = scheduler.network.combinations[a.combination].transfers
+  right_orders_agree(scheduler, backlogs, listed, a.orders, b.orders)
+}
+
+proof fn right_orders_agree(
+  scheduler: Scheduler,
+  backlogs: [Amount],
+  listed: [TransferId],
+  a: [Move],
+  b: [Move],
+) {
+  require are_right_orders(scheduler, backlogs, listed, a)
+  require are_right_orders(scheduler, backlogs, listed, b)
+
+  claim a == b
+
+  shorter = min(a.size, b.size)
+  first_orders_agree(scheduler, backlogs, listed, a, b, shorter)
+  if shorter < a.size {
+    next_order_is_matched(scheduler, backlogs, listed, a, b, shorter)
+  }
+
+  if shorter < b.size {
+    next_order_is_matched(scheduler, backlogs, listed, b, a, shorter)
+  }
+
+  prove a == b
 }
 
 proof fn first_orders_agree(
   scheduler: Scheduler,
   backlogs: [Amount],
-  a: Plan,
-  b: Plan,
+  listed: [TransferId],
+  a: [Move],
+  b: [Move],
   count: Int,
 ) {
-  require is_right_plan(scheduler, backlogs, a), is_right_plan(scheduler, backlogs, b)
-  require a.combination == b.combination, 0 <= count <= min(a.orders.size, b.orders.size)
+  require are_right_orders(scheduler, backlogs, listed, a)
+  require are_right_orders(scheduler, backlogs, listed, b)
+  require 0 <= count <= min(a.size, b.size)
 
-  claim a.orders[..count] == b.orders[..count]
+  claim a[..count] == b[..count]
 
   if count > 0 {
-    first_orders_agree(scheduler, backlogs, a, b, count - 1)
-    next_order_is_matched(scheduler, backlogs, a, b, count - 1)
-    next_order_is_matched(scheduler, backlogs, b, a, count - 1)
-    prove a.orders[count - 1] == b.orders[count - 1]
+    first_orders_agree(scheduler, backlogs, listed, a, b, count - 1)
+    next_order_is_matched(scheduler, backlogs, listed, a, b, count - 1)
+    next_order_is_matched(scheduler, backlogs, listed, b, a, count - 1)
+    prove a[count - 1] == b[count - 1]
   }
 }
 
@@ -41,26 +65,27 @@ proof fn first_orders_agree(
 proof fn next_order_is_matched(
   scheduler: Scheduler,
   backlogs: [Amount],
-  a: Plan,
-  b: Plan,
+  listed: [TransferId],
+  a: [Move],
+  b: [Move],
   at: Int,
 ) {
-  require is_right_plan(scheduler, backlogs, a), is_right_plan(scheduler, backlogs, b)
-  require a.combination == b.combination, 0 <= at < a.orders.size, at <= b.orders.size
-  require a.orders[..at] == b.orders[..at]
+  require are_right_orders(scheduler, backlogs, listed, a)
+  require are_right_orders(scheduler, backlogs, listed, b)
+  require 0 <= at < a.size, at <= b.size
+  require a[..at] == b[..at]
 
-  spec listed = scheduler.network.combinations[a.combination].transfers
-  spec next = a.orders[at]
+  spec next = a[at]
 
-  claim at < b.orders.size
-    and not outranks(scheduler, backlogs, listed, next.transfer, b.orders[at].transfer)
-    and if b.orders[at].transfer == next.transfer { b.orders[at].amount >= next.amount }
+  claim at < b.size
+    and not outranks(scheduler, backlogs, listed, next.transfer, b[at].transfer)
+    and if b[at].transfer == next.transfer { b[at].amount >= next.amount }
 
-  less_would_not_saturate(scheduler.network, backlogs, a.orders, at, 0)
-  prove at < b.orders.size
-  if b.orders[at].transfer == next.transfer and b.orders[at].amount < next.amount {
-    less_would_not_saturate(scheduler.network, backlogs, a.orders, at, b.orders[at].amount)
-    prove b.orders[..at + 1] == a.orders[..at] + [Move { ..next, amount: b.orders[at].amount }]
+  less_would_not_saturate(scheduler.network, backlogs, a, at, 0)
+  prove at < b.size
+  if b[at].transfer == next.transfer and b[at].amount < next.amount {
+    less_would_not_saturate(scheduler.network, backlogs, a, at, b[at].amount)
+    prove b[..at + 1] == a[..at] + [Move { ..next, amount: b[at].amount }]
   }
 }
 

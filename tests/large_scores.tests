@@ -1,9 +1,85 @@
 // The line between a large score that's exact and one that's refused.
 import backpressure {
-  Amount, BudgetId, Combination, CombinationId, Cost, Move, Network, Plan, Scheduler, Transfer,
+  Amount, Combination, CombinationId, Cost, Move, Network, Plan, Scheduler, Transfer, Weight,
 }
 
 const most = Int.max_value()
+const first = CombinationId(0)
+const idle = CombinationId(1)
+
+// One budget is as deep in debt as it can be, and the second combination is idle and free.
+fn indebted(running: [Amount], start: [Amount], changeover: Amount) -> Scheduler {
+  var network = Network.new()
+  budget = network.add_budget(limit: 1)
+  _ = network.add_combination(Combination {
+    transfers: [],
+    running_costs: running.map(amount => Cost { budget, amount }),
+    start_costs: start.map(amount => Cost { budget, amount }),
+    changeover,
+  })
+
+  _ = network.add_combination(Combination { transfers: [] })
+  var scheduler = Scheduler.new(network)
+  scheduler.restore([most], none)
+  scheduler
+}
+
+// Each queue has its own way out, and they all run together.
+fn exits(rates: [Amount], unit_cost: Amount = 0, weight: Weight = 1) -> Scheduler {
+  var network = Network.new()
+  unit_costs: List<Cost> = [Cost { budget: network.add_budget(limit: 0), amount: unit_cost }]
+  transfers = rates.map(rate => {
+    from = network.add_queue()
+    network.add_transfer(Transfer { from, to: none, rate, unit_costs })
+  })
+
+  _ = network.add_combination(Combination { transfers })
+  var scheduler = Scheduler.new(network, weight)
+  scheduler.restore([most], none)
+  scheduler
+}
+
+// The largest i128 is most × (most + most + 4) + 1.
+test "charges are exact up to the largest i128, and refused from one more" {
+  amounts: List<Amount> = [most, most, 4]
+  split = each(0..=3)
+  (running, start) = (amounts[..split], amounts[split..])
+  expect indebted(running, start, changeover: 1).plan([], first).score == -i128.max_value()
+  expect indebted(running, start, changeover: 2).plan([], first) fails :score_too_large
+}
+
+test "one price that passes the largest i128 is refused" {
+  expect indebted([most, most, 5], [], changeover: 0).plan([], first) fails :score_too_large
+  expect indebted([], [most, most, 5], changeover: 0).plan([], first) fails :score_too_large
+}
+
+test "gains are exact up to the largest i128, and refused from one more" {
+  scheduler = exits([most, most, 4, 1])
+  expect scheduler.plan([most, most, most, 1], first).score == i128.max_value()
+  expect scheduler.plan([most, most, most, 2], first) fails :score_too_large
+}
+
+test "a huge pressure and a huge price cancel before they're multiplied by the amount" {
+  expect exits([most], unit_cost: most - 1, weight: most).plan([most], first).score
+    == i128(most) * most
+}
+
+test "start costs can't get the running combination refused" {
+  var scheduler = indebted([], [most, most, most], changeover: most)
+  scheduler.restore([most], first)
+  expect scheduler.choose([]) == Plan { combination: first, orders: [], score: 0 }
+}
+
+test "a score that's too large stops a choice only while its combination is allowed" {
+  var scheduler = indebted([most, most, 5], [], changeover: 0)
+  expect scheduler.choose([]) fails :score_too_large
+  expect scheduler.choose_among([], [idle, first]) fails :score_too_large
+  expect scheduler.choose_among([], [idle])?.combination == idle
+
+  // Paying off one unit of the debt is enough.
+  scheduler.record(idle, [])
+  expect scheduler.choose([])?.combination == idle
+}
 
 test "a transfer that debt has priced beyond an i128 is left out, like any that loses" {
   var network = Network.new()

@@ -146,3 +146,67 @@ test "plans, choices and debts agree with the model" (seed: u32) {
     expect scheduler.debts.map(debt => Int(debt)) == model.debts and scheduler.running == ran
   }
 }
+
+fn scaled_costs(costs: [Cost], factor: Amount) -> List<Cost> {
+  costs.map(cost => Cost { ..cost, amount: cost.amount * factor })
+}
+
+// Splits each item into `parts`, which multiplies every gain by that, and every score by its
+// square. It drops the changeovers, which couldn't grow enough to keep up.
+fn subdivided(network: Network, parts: Amount) -> Network {
+  var fine = Network.new()
+  for queue in network.queues {
+    _ = fine.add_queue(queue.capacity.map(n => Amount(n * parts)))
+  }
+
+  for budget in network.budgets { _ = fine.add_budget(budget.limit) }
+  for transfer in network.transfers {
+    unit_costs = scaled_costs(transfer.unit_costs, parts)
+    _ = fine.add_transfer(Transfer { ..transfer, rate: transfer.rate * parts, unit_costs })
+  }
+
+  for combination in network.combinations {
+    _ = fine.add_combination(Combination {
+      transfers: combination.transfers,
+      running_costs: scaled_costs(combination.running_costs, parts * parts),
+      start_costs: scaled_costs(combination.start_costs, parts * parts),
+    })
+  }
+
+  fine
+}
+
+test "scores 2^120 times the model's are exact, or refused just when a part is too large" (
+  seed: u32,
+) {
+  var rng = random.new(seed)
+  network = random_network(edit rng)
+  (parts, factor) = (1 << 30, 1 << 60)
+  for _ in 0..12 {
+    debts = List.filled_by(2, _ => Int(rng.below(8)))
+    model = Model {
+      network: subdivided(network, 1),
+      weight: 1 + rng.below(7),
+      debts,
+      running: CombinationId(rng.below(4)),
+    }
+
+    var scheduler = Scheduler.new(subdivided(network, parts), model.weight * factor)
+    scheduler.restore(debts.map(debt => Amount(debt * factor)), model.running)
+
+    backlogs = List.filled_by(4, _ => Amount(rng.below(10)))
+    large_backlogs = backlogs.map(backlog => Amount(backlog * parts))
+    id = CombinationId(rng.below(4))
+    small = model.plan(backlogs, id)
+    charges = -model.score(backlogs, id, [])
+    if charges >= 128 or small.score + charges >= 128 {
+      expect scheduler.plan(large_backlogs, id) fails :score_too_large
+    } else {
+      expect scheduler.plan(large_backlogs, id) == Plan {
+        combination: id,
+        orders: small.orders.map(order => Move { ..order, amount: order.amount * parts }),
+        score: small.score * factor * parts * parts,
+      }
+    }
+  }
+}
