@@ -5,8 +5,8 @@ pub module
 
 must only panic explicitly
 
-part network, debts, orders, plans, choice
-part proofs/one_plan
+part network, debts, orders, plans, choice, bounds
+part proofs/one_plan, proofs/sums
 
 // A count of items, or of whole units of a budget.
 pub type Amount = Int where it >= 0
