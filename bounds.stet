@@ -29,9 +29,85 @@ pub proof fn debts_alone_are_never_too_large(
       benefit_of(scheduler, backlogs, orders) <= i128.max_value()
     }
   } by {
-    benefit_is_bounded(scheduler, backlogs, backlogs, combination.transfers, orders)
+    benefit_is_bounded(scheduler, backlogs, backlogs, combination.transfers, orders, 0)
     relief_is_bounded(network, scheduler.pressure_weight, backlogs, combination.transfers)
   }
+}
+
+// A plan that doesn't run at a loss spends less as the debt grows, and in the end nothing.
+pub proof fn debt_curbs_spending(
+  scheduler: Scheduler,
+  backlogs: [Amount],
+  ceilings: [Amount],
+  plan: Plan,
+  ran: CombinationId?,
+  moved: [Move],
+  b: Size,
+) {
+  require is_right_plan(scheduler, backlogs, plan), plan.score >= 0, keeps_to(plan, ran, moved)
+  require stays_within(backlogs, ceilings), b < scheduler.debts.size
+
+  spec network = scheduler.network
+  spec combination = network.combinations[plan.combination]
+  spec spent = spending(scheduler, ran, moved, b)
+  spec debt = scheduler.debts[b]
+
+  claim 0 <= spent <= most_spending(network, ceilings, combination, b)
+  claim debt * spent
+    <= most_relief(network, scheduler.pressure_weight, ceilings, combination.transfers)
+  claim if debt > stopping_debt(network, scheduler.pressure_weight, ceilings, combination, b) {
+    spent == 0
+  }
+
+  fixed = fixed_spending(scheduler, plan.combination, b)
+  planned = spending(scheduler, plan.combination, plan.orders, b)
+  relief = most_relief(network, scheduler.pressure_weight, ceilings, combination.transfers)
+  fewer_moves_spend_less(network, moved, plan.orders, b)
+  prove 0 <= spent <= planned
+  spending_is_bounded(scheduler, backlogs, ceilings, combination.transfers, plan.orders, b)
+
+  // The score has paid for all that the plan spends, at the price of the debt.
+  price_covers_budget(scheduler, combination.running_costs, b)
+  price_covers_budget(scheduler, combination.start_costs, b)
+  prove debt * fixed <= charges_of(scheduler, plan.combination)
+  benefit_is_bounded(scheduler, backlogs, ceilings, combination.transfers, plan.orders, b)
+  prove debt * planned <= relief
+  mul_monotonic(spent, planned, debt)
+  if planned > 0 {
+    least = max(cost_to(b, combination.running_costs), 1)
+    mul_monotonic(least, planned, debt)
+    prove debt <= relief / least
+  }
+}
+
+// The report is of the plan's combination or of none, and no transfer moved more than was ordered.
+pub spec fn keeps_to(plan: Plan, ran: CombinationId?, moved: [Move]) -> Bool {
+  (ran is none or ran == plan.combination)
+    and every id: TransferId { moved_by(moved, id) <= moved_by(plan.orders, id) }
+}
+
+// Above this debt, a combination can't spend any of the budget except at a loss.
+pub spec fn stopping_debt(
+  network: Network,
+  weight: Weight,
+  ceilings: [Amount],
+  combination: Combination,
+  b: Int,
+) -> Int {
+  most_relief(network, weight, ceilings, combination.transfers)
+    / max(cost_to(b, combination.running_costs), 1)
+}
+
+// The most that a combination's orders can spend of one budget in a tick.
+pub spec fn most_spending(
+  network: Network,
+  ceilings: [Amount],
+  combination: Combination,
+  b: Int,
+) -> Int {
+  cost_to(b, combination.running_costs)
+    + cost_to(b, combination.start_costs)
+    + combination.transfers.sum(id => most_moved(network, ceilings, id) * unit_cost(network, id, b))
 }
 
 // The most pressure that some transfers can relieve in a tick.
@@ -56,6 +132,13 @@ spec fn most_pressure(network: Network, weight: Weight, ceilings: [Amount], id: 
 
   transfer = network.transfers.get(Int(id)) else return 0
   weight * backlog_of(ceilings, transfer.from)
+}
+
+spec fn unit_cost(network: Network, id: TransferId, b: Int) -> Int {
+  claim result >= 0
+
+  transfer = network.transfers.get(Int(id)) else return 0
+  cost_to(b, transfer.unit_costs)
 }
 
 pub spec fn stays_within(backlogs: [Amount], ceilings: [Amount]) -> Bool {

@@ -104,11 +104,17 @@ pub spec fn is_saturated(
   id: TransferId,
 ) -> Bool {
   transfer = network.transfers.get(Int(id)) else return false
-  orders.sum(order => if order.transfer == id { order.amount } else { 0 }) >= transfer.rate
+  moved_by(orders, id) >= transfer.rate
     or taken_from(network, orders, transfer.from) >= backlog_of(backlogs, transfer.from)
     or (transfer.to is some(to)
       and capacity_of(network, to) is some(capacity)
       and backlog_of(backlogs, to) + sent_to(network, orders, to) >= capacity)
+}
+
+spec fn moved_by(moves: [Move], id: TransferId) -> Int {
+  claim result >= 0
+
+  moves.sum(move => if move.transfer == id { move.amount } else { 0 })
 }
 
 spec fn taken_from(network: Network, orders: [Move], queue: QueueId) -> Int {

@@ -106,7 +106,7 @@ proof fn less_would_not_saturate(
   claim not is_saturated(network, backlogs, orders[..at] + [Move { transfer: id, amount }], id)
 
   transfer = network.transfers[id]
-  prove orders[..at].sum(order => if order.transfer == id { order.amount } else { 0 }) == 0
+  prove moved_by(orders[..at], id) == 0
   prove taken_from(network, orders[..at], transfer.from) + orders[at].amount
     <= taken_from(network, orders, transfer.from)
   if transfer.to is some(to) {

@@ -27,38 +27,123 @@ proof fn relief_is_bounded(
   }
 }
 
+// The orders' gains, with one budget's price added back, are no more than the pressure relieved.
 proof fn benefit_is_bounded(
   scheduler: Scheduler,
   backlogs: [Amount],
   ceilings: [Amount],
   listed: [TransferId],
   orders: [Move],
+  b: Int,
 ) {
   require are_right_orders(scheduler, backlogs, listed, orders), stays_within(backlogs, ceilings)
 
   spec network = scheduler.network
   spec weight = scheduler.pressure_weight
+  spec debt = scheduler.debts.get(b) else 0
 
-  claim benefit_of(scheduler, backlogs, orders) <= most_relief(network, weight, ceilings, listed)
+  claim benefit_of(scheduler, backlogs, orders)
+      + debt * orders.sum(move => move_spending(network, move, b))
+    <= most_relief(network, weight, ceilings, listed)
 
+  gains_come_from_pressure(scheduler, backlogs, ceilings, orders, b)
   orders_are_bounded(network, backlogs, ceilings, orders)
-  prove every order in orders {
-    order.amount * gain_of(scheduler, backlogs, order.transfer)
-      <= order.amount * most_pressure(network, weight, ceilings, order.transfer)
-  } by {
-    mul_monotonic(
-      gain_of(scheduler, backlogs, order.transfer),
-      most_pressure(network, weight, ceilings, order.transfer),
-      order.amount,
-    )
-  }
-
   total_is_bounded(
     orders,
     listed,
     id => most_moved(network, ceilings, id),
     id => most_pressure(network, weight, ceilings, id),
   )
+}
+
+proof fn gains_come_from_pressure(
+  scheduler: Scheduler,
+  backlogs: [Amount],
+  ceilings: [Amount],
+  orders: [Move],
+  b: Int,
+) {
+  require stays_within(backlogs, ceilings)
+
+  spec network = scheduler.network
+  spec weight = scheduler.pressure_weight
+  spec debt = scheduler.debts.get(b) else 0
+
+  claim benefit_of(scheduler, backlogs, orders)
+      + debt * orders.sum(move => move_spending(network, move, b))
+    <= orders.sum(order => order.amount * most_pressure(network, weight, ceilings, order.transfer))
+
+  if orders.last() is some(last) {
+    gains_come_from_pressure(scheduler, backlogs, ceilings, orders[..orders.size - 1], b)
+    if network.transfers.get(Int(last.transfer)) is some(transfer) {
+      price_covers_budget(scheduler, transfer.unit_costs, b)
+    }
+
+    mul_monotonic(
+      gain_of(scheduler, backlogs, last.transfer) + debt * unit_cost(network, last.transfer, b),
+      most_pressure(network, weight, ceilings, last.transfer),
+      last.amount,
+    )
+  }
+}
+
+proof fn price_covers_budget(scheduler: Scheduler, costs: [Cost], b: Int) {
+  claim (scheduler.debts.get(b) else 0) * cost_to(b, costs) <= price_of(scheduler, costs)
+}
+
+proof fn spending_is_bounded(
+  scheduler: Scheduler,
+  backlogs: [Amount],
+  ceilings: [Amount],
+  listed: [TransferId],
+  orders: [Move],
+  b: Int,
+) {
+  require are_right_orders(scheduler, backlogs, listed, orders), stays_within(backlogs, ceilings)
+
+  spec network = scheduler.network
+
+  claim orders.sum(move => move_spending(network, move, b))
+    <= listed.sum(id => most_moved(network, ceilings, id) * unit_cost(network, id, b))
+
+  orders_are_bounded(network, backlogs, ceilings, orders)
+  total_is_bounded(
+    orders,
+    listed,
+    id => most_moved(network, ceilings, id),
+    id => unit_cost(network, id, b),
+  )
+}
+
+proof fn fewer_moves_spend_less(network: Network, moved: [Move], orders: [Move], b: Int) {
+  require every id: TransferId { moved_by(moved, id) <= moved_by(orders, id) }
+
+  claim moved.sum(move => move_spending(network, move, b))
+    <= orders.sum(move => move_spending(network, move, b))
+
+  decreases moved.size
+
+  if moved.last() is some(last) {
+    id = last.transfer
+    spending_splits(network, moved, id, b)
+    spending_splits(network, orders, id, b)
+    fewer_moves_spend_less(network, apart_from(moved, id), apart_from(orders, id), b)
+    mul_monotonic(moved_by(moved, id), moved_by(orders, id), unit_cost(network, id, b))
+  }
+}
+
+// One transfer's moves can be counted apart from the rest.
+proof fn spending_splits(network: Network, moves: [Move], id: TransferId, b: Int) {
+  claim moves.sum(move => move_spending(network, move, b))
+    == moved_by(moves, id) * unit_cost(network, id, b)
+      + apart_from(moves, id).sum(move => move_spending(network, move, b))
+  claim every other: TransferId {
+    moved_by(apart_from(moves, id), other) == if other == id { 0 } else { moved_by(moves, other) }
+  }
+}
+
+spec fn apart_from(moves: [Move], id: TransferId) -> [Move] {
+  moves.filter(move => move.transfer != id)
 }
 
 proof fn orders_are_bounded(
