@@ -22,7 +22,20 @@ pub fn Scheduler.choose(self, backlogs: [Amount]) -> Plan? fails Problem {
     }
   }
 
-  @choose_among(backlogs, List.filled_by(@network.combinations.size, n => CombinationId(n)))
+  claim if succeeds and result is some(best) {
+    every rival: Plan {
+      if is_right_plan(self, backlogs, rival) { holds_against(@running, best, rival) }
+    }
+  }
+
+  all = List.filled_by(@network.combinations.size, n => CombinationId(n))
+  prove every id: CombinationId {
+    if Int(id) < all.size { all.has(id) }
+  } by {
+    prove all[Int(id)] == id
+  }
+
+  @choose_among(backlogs, all)
 }
 
 // Returns the best plan among the combinations that are allowed in this tick, or none if there are
@@ -50,6 +63,15 @@ pub fn Scheduler.choose_among(self, backlogs: [Amount], allowed: [CombinationId]
     every id in allowed { holds_against(@running, best, @plan(backlogs, id)) }
   }
 
+  // This goes by the rules alone, and not by what `plan` returns.
+  claim if succeeds and result is some(best) {
+    every rival: Plan {
+      if allowed.has(rival.combination) and is_right_plan(self, backlogs, rival) {
+        holds_against(@running, best, rival)
+      }
+    }
+  }
+
   @check_backlogs(backlogs)
   var leader: Plan? = none
   for at, id in allowed {
@@ -59,7 +81,21 @@ pub fn Scheduler.choose_among(self, backlogs: [Amount], allowed: [CombinationId]
       every done in allowed[..at] { holds_against(@running, best, @plan(backlogs, done)) }
     }
 
+    invariant if leader is some(best) {
+      every rival: Plan {
+        if allowed[..at].has(rival.combination) and is_right_plan(self, backlogs, rival) {
+          holds_against(@running, best, rival)
+        }
+      }
+    }
+
     plan = @plan(backlogs, id)
+    prove every rival: Plan {
+      if rival.combination == id and is_right_plan(self, backlogs, rival) { rival == plan }
+    } by {
+      right_plans_agree(self, backlogs, rival, plan)
+    }
+
     if leader is some(best) and not @prefers(plan, best) { continue }
     leader = plan
   }

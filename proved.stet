@@ -1,8 +1,5 @@
 // Laws about several calls. This file is only here for its proofs, and users can't import it.
-import ./backpressure {
-  Amount, CombinationId, Move, Plan, Scheduler, holds_against, is_right_plan, right_plans_agree,
-  spending,
-}
+import ./backpressure { Amount, CombinationId, Move, Plan, Scheduler, spending }
 
 pub data Report { ran: CombinationId?, moved: List<Move> }
 
@@ -52,26 +49,4 @@ pub fn never_runs_at_a_loss(
   claim if succeeds { result is some(best) and best.score >= 0 }
 
   scheduler.choose_among(backlogs, allowed)
-}
-
-// The winner holds against any right plan for an allowed combination, whoever worked that plan out.
-pub fn no_right_plan_beats_the_choice(
-  scheduler: Scheduler,
-  backlogs: [Amount],
-  allowed: [CombinationId],
-  rival: Plan,
-) -> Plan? {
-  require allowed.has(rival.combination)
-
-  claim if succeeds and is_right_plan(scheduler, backlogs, rival) {
-    result is some(best) and holds_against(scheduler.running, best, rival)
-  }
-
-  best = scheduler.choose_among(backlogs, allowed)
-  own = scheduler.plan(backlogs, rival.combination)
-  prove if is_right_plan(scheduler, backlogs, rival) { own == rival } by {
-    right_plans_agree(scheduler, backlogs, own, rival)
-  }
-
-  best
 }
