@@ -1,0 +1,220 @@
+// Long runs with several budgets and every kind of cost, and the edges of the promise that the
+// limit wins. The tests do their own accounts, and work out their own bounds from README.md.
+import backpressure {
+  Amount, BudgetId, Combination, Cost, Move, Network, QueueId, Scheduler, Transfer,
+}
+import random { Rng }
+
+const ticks = 1000
+
+type Plant { scheduler: Scheduler, backlogs: List<Amount>, spent: List<Int>, delivered: Int = 0 }
+
+fn Plant.new(take scheduler: Scheduler) -> Plant {
+  backlogs = List<Amount>.filled(scheduler.network.queues.size, 0)
+  spent = List.filled(scheduler.network.budgets.size, 0)
+  Plant { scheduler, backlogs, spent }
+}
+
+// Items that don't fit are turned away.
+fn Plant.admit(edit self, queue: Size, count: Amount) {
+  capacity = @scheduler.network.queues[QueueId(queue)].capacity else Int.max_value()
+  @backlogs[queue] = min(@backlogs[queue] + count, capacity)
+}
+
+// Carries out the best plan, except that each order falls short by `jammed` items.
+fn Plant.tick(edit self, jammed: Amount = 0) {
+  network = @scheduler.network
+  plan = @scheduler.choose(@backlogs) else panic("there are combinations")
+  combination = network.combinations[plan.combination]
+  var bills = copy combination.running_costs
+  if @scheduler.running != plan.combination { bills.extend(combination.start_costs) }
+
+  moved = plan.orders.map(order => Move { ..order, amount: max(order.amount - jammed, 0) })
+  for move in moved {
+    transfer = network.transfers[move.transfer]
+    for _ in 0..move.amount { bills.extend(transfer.unit_costs) }
+    @backlogs[Int(transfer.from)] -= move.amount
+    if transfer.to is some(to) {
+      @backlogs[Int(to)] += move.amount
+    } else {
+      @delivered += move.amount
+    }
+  }
+
+  for bill in bills { @spent[Int(bill.budget)] += bill.amount }
+  @scheduler.record(plan.combination, moved)
+}
+
+fn share_of(budget: Size, costs: [Cost]) -> Int {
+  costs.filter(cost => Int(cost.budget) == budget).sum(cost => Int(cost.amount))
+}
+
+fn debt_bound(scheduler: Scheduler, budget: Size) -> Int {
+  network = scheduler.network
+  var bound = 0
+  for combination in network.combinations {
+    running = share_of(budget, combination.running_costs)
+    var relief = 0, dearest = running + share_of(budget, combination.start_costs)
+    for id in combination.transfers {
+      transfer = network.transfers[id]
+      capacity = network.queues[transfer.from].capacity else panic("every queue has a capacity")
+      load = min(transfer.rate, capacity)
+      relief += scheduler.pressure_weight * load * capacity
+      dearest += load * share_of(budget, transfer.unit_costs)
+    }
+
+    bound = max(bound, relief / max(running, 1) + dearest - network.budgets[BudgetId(budget)].limit)
+  }
+
+  bound
+}
+
+fn random_costs(edit rng: Rng) -> List<Cost> {
+  List.filled_by(rng.below(4), _ => Cost { budget: BudgetId(rng.below(3)), amount: rng.below(6) })
+}
+
+// The limits are low, so that a scheduler that ignored its debts would soon pass the bound.
+fn random_network(edit rng: Rng) -> Network {
+  var network = Network.new()
+  for _ in 0..3 { _ = network.add_queue(capacity: 1 + rng.below(8)) }
+  for _ in 0..3 { _ = network.add_budget(limit: rng.below(3)) }
+  ids = List.filled_by(5, _ => {
+    (from, to) = (QueueId(rng.below(3)), QueueId(rng.below(3)))
+    network.add_transfer(Transfer {
+      from,
+      to: if to <= from { none } else { to },
+      rate: 1 + rng.below(4),
+      unit_costs: random_costs(edit rng),
+    })
+  })
+
+  for _ in 0..3 {
+    _ = network.add_combination(Combination {
+      transfers: ids.filter(_ => rng.below(2) == 0),
+      running_costs: random_costs(edit rng),
+      start_costs: random_costs(edit rng),
+      changeover: rng.below(3),
+    })
+  }
+
+  // It comes last, so that it loses every tie that it can.
+  _ = network.add_combination(Combination { transfers: [] })
+  network
+}
+
+test "on an overloaded network with capacities, no budget is ever overspent by more than its bound" (
+  seed: u32,
+) {
+  var rng = random.new(seed)
+  var plant = Plant.new(Scheduler.new(random_network(edit rng), 1 + rng.below(3)))
+  bounds = List.filled_by(3, b => debt_bound(plant.scheduler, b))
+  limits = plant.scheduler.network.budgets.map(budget => budget.limit)
+  for elapsed in 1..=ticks {
+    plant.admit(rng.below(3), rng.below(9))
+    plant.tick(jammed: if rng.below(5) == 0 { rng.below(4) } else { 0 })
+    for b, bound in bounds {
+      expect plant.spent[b] - elapsed * limits[b] <= plant.scheduler.debts[b] <= bound
+    }
+  }
+}
+
+// An item takes 2 of fuel, a tick of pumping takes 4 of power, and a start takes 10 of wear.
+fn pump(fuel_limit: Amount, power_limit: Amount, wear_limit: Amount) -> Plant {
+  var network = Network.new()
+  tank = network.add_queue(capacity: 12)
+  fuel = network.add_budget(fuel_limit)
+  power = network.add_budget(power_limit)
+  wear = network.add_budget(wear_limit)
+  unit_costs: List<Cost> = [Cost { budget: fuel, amount: 2 }]
+  drain = network.add_transfer(Transfer { from: tank, to: none, rate: 4, unit_costs })
+  _ = network.add_combination(Combination { transfers: [] })
+  _ = network.add_combination(Combination {
+    transfers: [drain],
+    running_costs: [Cost { budget: power, amount: 4 }],
+    start_costs: [Cost { budget: wear, amount: 10 }],
+  })
+
+  Plant.new(Scheduler.new(network))
+}
+
+// A scheduler that never ran anything would keep every limit too.
+test "under overload, as much is delivered as the tightest budget pays for" {
+  (fuel_limit, power_limit, paid_for) = each((2, 4, 1), (6, 4, 3), (8, 2, 2), (6, 1, 1), (8, 4, 4))
+  var plant = pump(fuel_limit, power_limit, wear_limit: 5)
+  for _ in 0..ticks {
+    plant.admit(0, 5)
+    plant.tick()
+  }
+
+  expect ticks * paid_for * 99 / 100 <= plant.delivered <= ticks * paid_for * 102 / 100
+}
+
+test "a budget that only starts spend is kept, though switching in every tick would score more" {
+  var network = Network.new()
+  wear = network.add_budget(limit: 1)
+  _ = network.add_combination(Combination { transfers: [] })
+  for _ in 0..2 {
+    road = network.add_queue(capacity: 4)
+    exit = network.add_transfer(Transfer { from: road, to: none, rate: 4 })
+    start_costs: List<Cost> = [Cost { budget: wear, amount: 5 }]
+    _ = network.add_combination(Combination { transfers: [exit], start_costs })
+  }
+
+  var plant = Plant.new(Scheduler.new(network))
+  for tick in 0..ticks {
+    plant.admit(tick % 2, 4)
+    plant.tick()
+  }
+
+  expect ticks * 99 / 100 <= plant.spent[0] <= ticks + debt_bound(plant.scheduler, 0)
+}
+
+// A queue that holds 5 loses an item in each tick that it drips, for 1 of a budget with a limit
+// of 0.
+fn tap(idle_cost: Amount = 0) -> Plant {
+  var network = Network.new()
+  from = network.add_queue(capacity: 5)
+  budget = network.add_budget(limit: 0)
+  drip = network.add_transfer(Transfer { from, to: none, rate: 1 })
+  _ = network.add_combination(Combination {
+    transfers: [drip],
+    running_costs: [Cost { budget, amount: 1 }],
+  })
+
+  _ = network.add_combination(Combination {
+    transfers: [],
+    running_costs: [Cost { budget, amount: idle_cost }],
+  })
+
+  Plant.new(Scheduler.new(network))
+}
+
+test "a debt can reach its bound exactly" {
+  var plant = tap()
+  for _ in 0..ticks {
+    plant.admit(0, 5)
+    plant.tick()
+  }
+
+  expect plant.scheduler.debts == [6] and debt_bound(plant.scheduler, 0) == 6
+}
+
+test "a capacity doesn't hold the limit if the backlog is let past it" {
+  var plant = tap()
+  for _ in 0..ticks {
+    plant.backlogs[0] += 5
+    plant.tick()
+  }
+
+  expect plant.scheduler.debts == [ticks]
+}
+
+test "a capacity doesn't hold the limit if idleness costs as much as running" {
+  var plant = tap(idle_cost: 1)
+  for _ in 0..ticks {
+    plant.admit(0, 5)
+    plant.tick()
+  }
+
+  expect plant.scheduler.debts == [ticks]
+}
