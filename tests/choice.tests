@@ -98,6 +98,23 @@ test "a combination is judged by its best transfer, when its transfers compete f
     == Plan { combination: either, orders: [Move { transfer: exit, amount: 10 }], score: 100 }
 }
 
+// This is the first open question in NOTES.md.
+test "a split that beats serving by gain is found only if it's listed as a combination" {
+  var network = Network.new()
+  long = network.add_queue()
+  short = network.add_queue()
+  bin = network.add_queue(capacity: 5)
+  yard = network.add_queue()
+  long_to_bin = network.add_transfer(Transfer { from: long, to: bin, rate: 5 })
+  long_to_yard = network.add_transfer(Transfer { from: long, to: yard, rate: 5 })
+  short_to_bin = network.add_transfer(Transfer { from: short, to: bin, rate: 5 })
+  _ = network.add_combination(Combination { transfers: [long_to_yard, short_to_bin, long_to_bin] })
+  expect Scheduler.new(network).choose([5, 4, 0, 1])?.score == 5 * 5
+
+  _ = network.add_combination(Combination { transfers: [long_to_yard, short_to_bin] })
+  expect Scheduler.new(network).choose([5, 4, 0, 1])?.score == 5 * 4 + 4 * 4
+}
+
 test "with nothing allowed there's no plan" {
   expect junction().choose_among([1, 2, 3], []) is none
   expect Scheduler.new(Network.new()).choose([]) is none
