@@ -1,7 +1,7 @@
 # Notes
 
 ## Open questions
-- **How are amounts set inside a combination?** SPEC.md only says that the best combination wins. Here its transfers are filled one at a time, the greatest gain first. If they compete both for a short source and for a nearly full destination, some other split of the same combination could score more. Listing the alternatives as separate combinations lets the scheduler compare them.
+- **How are amounts set inside a combination?** SPEC.md only says that the best combination wins. Here its transfers are filled one at a time, the greatest gain first. If they compete both for a short source and for a nearly full destination, some other split of the same combination could score more (36 against 25, in tests/choice.tests). Listing the alternatives as separate combinations lets the scheduler compare them.
 - **May the scheduler stop everything?** Only if the user lists an empty combination, since SPEC.md has the user list what's permitted. Without one, the best combination runs even at a negative score, and its running costs can outrun a budget.
 - **What gives way when arrivals need more than a limit pays for?** SPEC.md makes debt a deterrent and not a ban. So if queues have no capacities, they grow until they outweigh any debt, and spending stays over the limit. README.md gives two ways to make the limit win.
 
@@ -12,6 +12,9 @@
 4. A tick's orders, taken together, never send a queue more than it can fit.
 5. My debts follow what I report, to the unit, and not what was ordered. No overspending is forgotten.
 6. A call that's refused changes nothing.
+7. Within a combination, no transfer gets items or room that one with a greater gain could have used.
+8. A score is exact, and it's refused only if its gains or its charges wouldn't fit in an i128.
+9. If my backlogs stay within capacities, idleness is free and allowed, and I do no more than I'm told, then my overspending has a bound, however long I run.
 
 ## Other rules that a user would notice
 - The first combination to run pays its changeover and start costs, and so does one that follows a tick in which nothing ran.

@@ -63,30 +63,60 @@ Each `Cost` is an amount of one budget. A transfer has `unit_costs` for each ite
                      − (changeover + price of start_costs, unless it's already running)
     new debt       = max(0, debt + what the tick spent − limit)
 
-Items that leave the network count as going to an empty queue. Within a combination, the transfers with a positive gain each get as much as they can move, the greatest gain first. A tie between combinations goes to the one that's running, and otherwise to the one that was added first.
+Items that leave the network count as going to an empty queue. Within a combination, the transfers with a positive gain each get as much as they can move, the greatest gain first, and equal gains as they're listed. A tie between combinations goes to the one that's running, and otherwise to the one that was added first.
 
 - **Raise the weight if your costs are large.** Spending pauses when debt × cost outweighs pressure, so one dear tick can stall a network of short queues. With `Scheduler.new(network, pressure_weight: 20)`, debts run higher before that happens, and the limit is met over a longer time. Scale changeovers to match.
 - **List an empty combination if the network may stop.** Otherwise something always runs, whatever it costs.
-- **A limit is an average, and debt only deters.** If arrivals need more than the limit pays for, queues with no capacity grow until they outweigh any debt. To make the limit win, give every queue a capacity and list an empty combination that costs nothing. Or use `choose_among` to allow only that one while a debt is too high.
+- **A limit is an average, and debt only deters.** If arrivals need more than the limit pays for, queues with no capacity grow until they outweigh any debt. The next section says how to make the limit win.
 
 A choice takes time in proportion to the transfers that the allowed combinations list, apart from a sort of each. That was about 0.1 µs a transfer, or 6 ms for 1,000 combinations of 100.
 
+## Making the limit win
+
+List an empty combination with no costs and no changeover, and always allow it. Run the chosen combination or none, and move no more than was ordered. Then do either of these:
+
+- **Give every queue a capacity, and turn away arrivals that don't fit.** A capacity only limits what the scheduler sends, so a backlog that you let grow past it can still outweigh any debt.
+- **Set a cutoff.** Use `choose_among` to allow only the empty combination while a debt is above it.
+
+To find how high a budget's debt can then go, work this out for each combination, with just that budget's costs:
+
+    load         = the smaller of a transfer's rate and its source's capacity
+    dearest tick = running_costs + start_costs + the sum of load × unit_costs
+    stops above  = pressure_weight × (the sum of load × source's capacity) / max(1, running_costs),
+                   or the cutoff if that's lower
+    bound        = stops above + dearest tick − limit
+
+The debt never passes the largest of those bounds, or the debt that you started with if that's larger. Some networks reach the bound exactly. Those whose costs are mostly unit costs or start costs can stay far below it.
+
 ## What's proved
 
-- The chosen combination is an allowed one, none of those scores higher, and ties go as above. There's no plan only if nothing is allowed.
-- A plan's score is exactly the formula above, applied to its orders.
+**Plans and choices**
 - A plan's orders together never take more than a queue holds, or send more than a queue can fit. Each is for a transfer of the combination that has a positive gain, and is within its rate.
 - No transfer with a positive gain is left short, unless its source is emptied or its destination is filled.
-- Each debt follows the formula exactly, from what was reported. Over any run of reports, spending exceeds the limits by no more than the debt has grown.
+- Transfers are served by gain, and then as listed. Each takes all that the earlier ones left for it.
+- A plan's score is exactly the formula above, applied to its orders.
+- Those rules allow only one plan for a combination, so its score doesn't depend on how the code works it out.
+- The chosen combination is an allowed one, none of those scores higher by those rules, and ties go as above. There's no plan only if nothing is allowed. This compares combinations: a split of one combination that isn't by gain can score more (see NOTES.md).
 - While an empty combination with no costs or changeover is allowed, the chosen score is never negative.
+
+**Debts and limits**
+- Each debt follows the formula exactly, from what was reported. Over any run of reports, spending exceeds the limits by no more than the debt has grown.
+- If you keep to a plan whose score isn't negative, then debt × what the tick spends is at most pressure_weight × the sum of load × source's capacity, while backlogs are within their capacities.
+- On the conditions in "Making the limit win", a debt stays within its bound, and all that's spent exceeds all the ticks' limits by no more than that. That holds for any network, any arrivals and any length of run, provided that the bound fits in an Int.
+- These count only the reports that were accepted, and take your word for the backlogs and for what moved.
+
+**Refusals**
 - A transfer, a combination, a report or a restored state is refused just when it doesn't fit the network, or a debt would pass the largest Int. A refusal changes nothing.
-- A well-formed request for a plan can fail only as `:score_too_large`.
+- A well-formed request for a plan is refused just when the orders' total gain, or the total that's taken off it, passes the largest i128. It then fails as `:score_too_large`. A well-formed choice is refused just when an allowed combination's plan would be, even one that would have lost.
+- No debt can cause that while each of these fits in an Int: pressure_weight × each backlog, and for each combination, the sum of its rates, the sum of its running costs and the sum of its start costs.
 - No arithmetic overflows, and no index is out of range, in a network with fewer than 2^32 parts of each kind.
 
 ## What's only tested
 
-- That competing transfers are served in order of gain. Whole plans, choices and debts are compared with a slow model on random networks.
-- That debts stay small, so that spending stays near the limit, and that a load which the limit can carry is carried. These depend on the arrivals, and are tested on one relay network and the demo.
-- That `:score_too_large` happens only when part of a score passes 127 bits.
+- That a load which the limits can carry is carried, and that under overload about as much is delivered as they pay for. These are tested on a relay, a pump with three budgets, and the demo.
+- That with no capacities and no cutoff, spending stays near the limit under a load that it can carry. That depends on the arrivals, and is tested on the relay.
+- Which `Problem` a refusal names, apart from `:score_too_large`.
+
+As a check on the claims themselves, plans, choices and debts are also compared with a slow model on random networks, and plans again with scores near 2^127. The bound on debts is tried in long runs on random networks.
 
 At run time, Stet checks that an amount isn't negative and a weight is at least 1, and panics otherwise. Use `Amount.of(n)` on a number from outside.
