@@ -22,8 +22,9 @@ pub proof fn debts_alone_are_never_too_large(
 
   claim not is_too_large(scheduler, backlogs, id)
 
+  // The two prices and the benefit are each at most the square of the largest Int.
   price_is_bounded(scheduler, combination.running_costs)
-  price_is_bounded(scheduler, combination.start_costs)
+  price_is_bounded(scheduler, combination.start_costs)  // Even both prices together fit.
   prove every orders: List<Move> {
     if are_right_orders(scheduler, backlogs, combination.transfers, orders) {
       benefit_of(scheduler, backlogs, orders) <= i128.max_value()
@@ -60,10 +61,7 @@ pub proof fn debt_curbs_spending(
   }
 
   fixed = fixed_spending(scheduler, plan.combination, b)
-  planned = spending(scheduler, plan.combination, plan.orders, b)
-  relief = most_relief(network, scheduler.pressure_weight, ceilings, combination.transfers)
   fewer_moves_spend_less(network, moved, plan.orders, b)
-  prove 0 <= spent <= planned
   spending_is_bounded(scheduler, backlogs, ceilings, combination.transfers, plan.orders, b)
 
   // The score has paid for all that the plan spends, at the price of the debt.
@@ -71,13 +69,6 @@ pub proof fn debt_curbs_spending(
   price_covers_budget(scheduler, combination.start_costs, b)
   prove debt * fixed <= charges_of(scheduler, plan.combination)
   benefit_is_bounded(scheduler, backlogs, ceilings, combination.transfers, plan.orders, b)
-  prove debt * planned <= relief
-  mul_monotonic(spent, planned, debt)
-  if planned > 0 {
-    least = max(cost_to(b, combination.running_costs), 1)
-    mul_monotonic(least, planned, debt)
-    prove debt <= relief / least
-  }
 }
 
 // The report is of the plan's combination or of none, and no transfer moved more than was ordered.

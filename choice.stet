@@ -31,8 +31,6 @@ pub fn Scheduler.choose(self, backlogs: [Amount]) -> Plan? fails Problem {
   all = List.filled_by(@network.combinations.size, n => CombinationId(n))
   prove every id: CombinationId {
     if Int(id) < all.size { all.has(id) }
-  } by {
-    prove all[Int(id)] == id
   }
 
   @choose_among(backlogs, all)
@@ -76,10 +74,6 @@ pub fn Scheduler.choose_among(self, backlogs: [Amount], allowed: [CombinationId]
   var leader: Plan? = none
   for at, id in allowed {
     invariant (leader is none) == (at == 0)
-
-    invariant if leader is some(best) {
-      every done in allowed[..at] { holds_against(@running, best, @plan(backlogs, done)) }
-    }
 
     invariant if leader is some(best) {
       every rival: Plan {

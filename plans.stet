@@ -80,10 +80,6 @@ fn Scheduler.ranked(self, backlogs: [Amount], ids: [TransferId]) -> List<Transfe
       ids[..at].has(candidate.id) and gain_of(self, backlogs, candidate.id) > 0
     }
 
-    invariant every i, candidate in candidates {
-      every j in 0..i { candidates[j].id != candidate.id }
-    }
-
     invariant every done in ids[..at] {
       if gain_of(self, backlogs, done) > 0 {
         any candidate in candidates { candidate.id == done }

@@ -47,6 +47,8 @@ pub fn never_runs_at_a_loss(
 
   claim if succeeds { result is some(best) and best.score >= 0 }
 
+  // Standing idle scores 0, and the choice holds against it.
+  prove is_right_plan(scheduler, backlogs, Plan { combination: idle, orders: [], score: 0 })
   scheduler.choose_among(backlogs, allowed)
 }
 
@@ -79,8 +81,6 @@ pub fn the_limit_wins(
     // The law holds after every tick, for as long as the user keeps to its conditions.
     invariant if applies { is_debt_bound(scheduler, budget, ceilings, cutoff, bound) }
     invariant overspent <= scheduler.debts[budget]
-    invariant identical(scheduler.network, start.network)
-      and scheduler.pressure_weight == start.pressure_weight
 
     spec before = scheduler
     Report { ran, moved } = tick.report
@@ -101,8 +101,6 @@ pub fn the_limit_wins(
     prove if applies { before.debts[budget] + spent - limit <= bound } by {
       if chosen is some(plan) {
         one_tick_keeps_the_bound(before, tick, plan, budget, idle, ceilings, cutoff, bound)
-      } else {
-        prove spent == 0
       }
     }
 
@@ -156,7 +154,6 @@ proof fn one_tick_keeps_the_bound(
   debt_curbs_spending(
     scheduler, tick.backlogs, ceilings, plan, tick.report.ran, tick.report.moved, b,
   )
-  prove if plan.combination == idle { spent == 0 }
 }
 
 // Allows only idleness while the budget's debt is above the cutoff.

@@ -35,8 +35,6 @@ proof fn right_orders_agree(
   if shorter < b.size {
     next_order_is_matched(scheduler, backlogs, listed, b, a, shorter)
   }
-
-  prove a == b
 }
 
 proof fn first_orders_agree(
@@ -57,7 +55,6 @@ proof fn first_orders_agree(
     first_orders_agree(scheduler, backlogs, listed, a, b, count - 1)
     next_order_is_matched(scheduler, backlogs, listed, a, b, count - 1)
     next_order_is_matched(scheduler, backlogs, listed, b, a, count - 1)
-    prove a[count - 1] == b[count - 1]
   }
 }
 
@@ -82,10 +79,11 @@ proof fn next_order_is_matched(
     and if b[at].transfer == next.transfer { b[at].amount >= next.amount }
 
   less_would_not_saturate(scheduler.network, backlogs, a, at, 0)
+
+  // The next transfer could still move something, so `b` can't end here.
   prove at < b.size
   if b[at].transfer == next.transfer and b[at].amount < next.amount {
     less_would_not_saturate(scheduler.network, backlogs, a, at, b[at].amount)
-    prove b[..at + 1] == a[..at] + [Move { ..next, amount: b[at].amount }]
   }
 }
 
@@ -104,12 +102,4 @@ proof fn less_would_not_saturate(
 
   claim not is_saturated(network, backlogs, orders[..at], id)
   claim not is_saturated(network, backlogs, orders[..at] + [Move { transfer: id, amount }], id)
-
-  transfer = network.transfers[id]
-  prove moved_by(orders[..at], id) == 0
-  prove taken_from(network, orders[..at], transfer.from) + orders[at].amount
-    <= taken_from(network, orders, transfer.from)
-  if transfer.to is some(to) {
-    prove sent_to(network, orders[..at], to) + orders[at].amount <= sent_to(network, orders, to)
-  }
 }

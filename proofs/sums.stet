@@ -78,12 +78,6 @@ proof fn gains_come_from_pressure(
     if network.transfers.get(Int(last.transfer)) is some(transfer) {
       price_covers_budget(scheduler, transfer.unit_costs, b)
     }
-
-    mul_monotonic(
-      gain_of(scheduler, backlogs, last.transfer) + debt * unit_cost(network, last.transfer, b),
-      most_pressure(network, weight, ceilings, last.transfer),
-      last.amount,
-    )
   }
 }
 
@@ -106,7 +100,6 @@ proof fn spending_is_bounded(
   claim orders.sum(move => move_spending(network, move, b))
     <= listed.sum(id => most_moved(network, ceilings, id) * unit_cost(network, id, b))
 
-  orders_are_bounded(network, backlogs, ceilings, orders)
   total_is_bounded(
     orders,
     listed,
@@ -128,7 +121,6 @@ proof fn fewer_moves_spend_less(network: Network, moved: [Move], orders: [Move],
     spending_splits(network, moved, id, b)
     spending_splits(network, orders, id, b)
     fewer_moves_spend_less(network, apart_from(moved, id), apart_from(orders, id), b)
-    mul_monotonic(moved_by(moved, id), moved_by(orders, id), unit_cost(network, id, b))
   }
 }
 
@@ -157,8 +149,6 @@ proof fn orders_are_bounded(
 
   claim every order in orders {
     order.amount <= most_moved(network, ceilings, order.transfer)
-  } by {
-    prove order.amount <= taken_from(network, orders, network.transfers[order.transfer].from)
   }
 }
 
@@ -183,7 +173,5 @@ proof fn total_is_bounded(
   if orders.last() is some(last) {
     at = position_in(listed, last.transfer)
     total_is_bounded(orders[..orders.size - 1], listed.without(at), most, worth)
-    sum_without(listed, at, id => most(id) * worth(id))
-    mul_monotonic(last.amount, most(last.transfer), worth(last.transfer))
   }
 }
