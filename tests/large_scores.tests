@@ -70,15 +70,30 @@ test "start costs can't get the running combination refused" {
   expect scheduler.choose([]) == Plan { combination: first, orders: [], score: 0 }
 }
 
-test "a score that's too large stops a choice only while its combination is allowed" {
-  var scheduler = indebted([most, most, 5], [], changeover: 0)
-  expect scheduler.choose([]) fails :score_too_large
-  expect scheduler.choose_among([], [idle, first]) fails :score_too_large
-  expect scheduler.choose_among([], [idle])?.combination == idle
+test "a combination that debt has priced beyond an i128 loses, like any that costs too much" {
+  amounts: List<Amount> = [most, most, 5]
+  split = each(0..=3)
+  scheduler = indebted(amounts[..split], amounts[split..], changeover: 0)
+  expect scheduler.choose([]) == Plan { combination: idle, orders: [], score: 0 }
+  expect scheduler.choose_among([], [idle, first])?.combination == idle
 
-  // Paying off one unit of the debt is enough.
-  scheduler.record(idle, [])
-  expect scheduler.choose([])?.combination == idle
+  // By itself it has to be chosen, and there's no score to give for it.
+  expect scheduler.choose_among([], [first]) fails :score_too_large
+}
+
+test "charges beyond an i128 still win, if the gains bring them above a rival's" {
+  var network = Network.new()
+  from = network.add_queue()
+  budget = network.add_budget(limit: 0)
+  exit = network.add_transfer(Transfer { from, to: none, rate: most })
+  dear = Cost { budget, amount: most }
+  _ = network.add_combination(Combination { transfers: [], running_costs: [dear, dear] })
+  busy =
+    network.add_combination(Combination { transfers: [exit], running_costs: [dear, dear, dear] })
+  var scheduler = Scheduler.new(network, pressure_weight: 2)
+  scheduler.restore([most], none)
+  best = scheduler.choose([most])
+  expect best?.combination == busy and best?.score == -i128(most) * most
 }
 
 test "a transfer that debt has priced beyond an i128 is left out, like any that loses" {
