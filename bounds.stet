@@ -27,7 +27,7 @@ pub proof fn debts_alone_are_never_too_large(
   price_is_bounded(scheduler, combination.start_costs)  // Even both prices together fit.
   prove every orders: List<Move> {
     if are_right_orders(scheduler, backlogs, combination.transfers, orders) {
-      benefit_of(scheduler, backlogs, orders) <= i128.max_value()
+      0 <= benefit_of(scheduler, backlogs, orders) <= i128.max_value()
     }
   } by {
     benefit_is_bounded(scheduler, backlogs, backlogs, combination.transfers, orders, 0)

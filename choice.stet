@@ -12,7 +12,11 @@ pub fn Scheduler.choose(self, backlogs: [Amount]) -> Plan? fails Problem {
   }
 
   claim if backlogs.size == @network.queues.size {
-    fails == any id: CombinationId { is_too_large(self, backlogs, id) }
+    fails
+      == ((any id: CombinationId { gains_too_much(self, backlogs, id) })
+        or (not @network.combinations.is_empty() and every id: CombinationId {
+          if Int(id) < @network.combinations.size { loses_too_much(self, backlogs, id) }
+        }))
   }
 
   claim if succeeds { (result is none) == @network.combinations.is_empty() }
@@ -46,8 +50,11 @@ pub fn Scheduler.choose_among(self, backlogs: [Amount], allowed: [CombinationId]
     fails
   }
 
+  // However dear some combinations are, they don't stop another from being chosen.
   claim if is_sound_request(@network, backlogs, allowed) {
-    fails == any id in allowed { is_too_large(self, backlogs, id) }
+    fails
+      == ((any id in allowed { gains_too_much(self, backlogs, id) })
+        or (not allowed.is_empty() and every id in allowed { loses_too_much(self, backlogs, id) }))
   }
 
   claim if succeeds { (result is none) == allowed.is_empty() }

@@ -164,12 +164,25 @@ pub spec fn is_right_plan(scheduler: Scheduler, backlogs: [Amount], plan: Plan) 
       == benefit_of(scheduler, backlogs, plan.orders) - charges_of(scheduler, plan.combination)
 }
 
-// What the combination's right orders gain, or what it's charged, wouldn't fit in an i128.
 pub spec fn is_too_large(scheduler: Scheduler, backlogs: [Amount], id: CombinationId) -> Bool {
+  gains_too_much(scheduler, backlogs, id) or loses_too_much(scheduler, backlogs, id)
+}
+
+// What the combination's right orders gain is above the largest i128.
+pub spec fn gains_too_much(scheduler: Scheduler, backlogs: [Amount], id: CombinationId) -> Bool {
   combination = scheduler.network.combinations.get(Int(id)) else return false
-  charges_of(scheduler, id) > i128.max_value() or any orders: List<Move> {
+  any orders: List<Move> {
     are_right_orders(scheduler, backlogs, combination.transfers, orders)
       and benefit_of(scheduler, backlogs, orders) > i128.max_value()
+  }
+}
+
+// The combination's score is below the smallest i128, and so below that of any Plan.
+pub spec fn loses_too_much(scheduler: Scheduler, backlogs: [Amount], id: CombinationId) -> Bool {
+  combination = scheduler.network.combinations.get(Int(id)) else return false
+  any orders: List<Move> {
+    are_right_orders(scheduler, backlogs, combination.transfers, orders)
+      and benefit_of(scheduler, backlogs, orders) - charges_of(scheduler, id) < i128.min_value()
   }
 }
 

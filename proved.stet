@@ -1,7 +1,7 @@
 // Laws about several calls. This file is only here for its proofs, and users can't import it.
 import ./backpressure {
-  Amount, CombinationId, Move, Network, Plan, Scheduler, debt_curbs_spending, is_right_plan,
-  keeps_to, most_spending, spending, stays_within, stopping_debt,
+  Amount, CombinationId, Move, Network, Plan, Scheduler, debt_curbs_spending, gains_too_much,
+  is_right_plan, is_sound_request, keeps_to, most_spending, spending, stays_within, stopping_debt,
 }
 
 pub data Report { ran: CombinationId?, moved: List<Move> }
@@ -35,7 +35,7 @@ pub fn debt_covers_overspending(
 }
 
 // While the network is allowed to stand idle for free, it's never told to do something that costs
-// more than it gains.
+// more than it gains, and no debt or cost can leave it without a plan.
 pub fn never_runs_at_a_loss(
   scheduler: Scheduler,
   backlogs: [Amount],
@@ -46,6 +46,9 @@ pub fn never_runs_at_a_loss(
   require is_free_and_empty(scheduler.network, idle)
 
   claim if succeeds { result is some(best) and best.score >= 0 }
+  claim if fails and is_sound_request(scheduler.network, backlogs, allowed) {
+    any id in allowed { gains_too_much(scheduler, backlogs, id) }
+  }
 
   // Standing idle scores 0, and the choice holds against it.
   prove is_right_plan(scheduler, backlogs, Plan { combination: idle, orders: [], score: 0 })
