@@ -13,7 +13,7 @@
 5. My debts follow what I report, to the unit, and not what was ordered. No overspending is forgotten.
 6. A call that's refused changes nothing.
 7. Within a combination, no transfer gets items or room that one with a greater gain could have used.
-8. A score is exact, and it's refused only if its gains or its charges wouldn't fit in an i128.
+8. A score is exact, and no combination is so costly that it stops me being given a better one.
 9. If my backlogs stay within capacities, idleness is free and allowed, and I do no more than I'm told, then my overspending has a bound, however long I run.
 
 ## Other rules that a user would notice
@@ -25,6 +25,5 @@
 - Two costs for the same budget add up, and so do two reports of the same transfer in one tick.
 - A budget with no debt is free to spend. So a combination can keep running with nothing to move, in a tie with idleness, until its running costs make a debt.
 - There's no limit on waiting. A few items wait for as long as moving them is worth less than the changeover.
-- A choice is refused as `:score_too_large` if any allowed combination's plan is, even one that would have lost.
 - A transfer that debt has priced out is just left out of a plan, however large its price.
 - A transfer from a queue to itself is refused, and so is a combination that lists a transfer twice.

@@ -107,8 +107,9 @@ The debt never passes the largest of those bounds, or the debt that you started 
 
 **Refusals**
 - A transfer, a combination, a report or a restored state is refused just when it doesn't fit the network, or a debt would pass the largest Int. A refusal changes nothing.
-- A well-formed request for a plan is refused just when the orders' total gain, or the total that's taken off it, passes the largest i128. It then fails as `:score_too_large`. A well-formed choice is refused just when an allowed combination's plan would be, even one that would have lost.
-- No debt can cause that while each of these fits in an Int: pressure_weight × each backlog, and for each combination, the sum of its rates, the sum of its running costs and the sum of its start costs.
+- A well-formed request for a plan is refused just when the orders' total gain is above the largest i128, or the score is below the smallest. It then fails as `:score_too_large`.
+- A well-formed choice is refused just when an allowed combination's total gain is that high, or something is allowed and every allowed score is that low. So while idleness is free and allowed, no debt or cost gets a choice refused.
+- No debt gets even a plan refused while each of these fits in an Int: pressure_weight × each backlog, and for each combination, the sum of its rates, the sum of its running costs and the sum of its start costs.
 - No arithmetic overflows, and no index is out of range, in a network with fewer than 2^32 parts of each kind.
 
 ## What's only tested

@@ -22,7 +22,9 @@ pub fn Scheduler.choose(self, backlogs: [Amount]) -> Plan? fails Problem {
   claim if succeeds { (result is none) == @network.combinations.is_empty() }
   claim if succeeds and result is some(best) {
     is_right_plan(self, backlogs, best) and every id: CombinationId {
-      if Int(id) < @network.combinations.size { holds_against(@running, best, @plan(backlogs, id)) }
+      if Int(id) < @network.combinations.size and not loses_too_much(self, backlogs, id) {
+        holds_against(@running, best, @plan(backlogs, id))
+      }
     }
   }
 
@@ -65,7 +67,9 @@ pub fn Scheduler.choose_among(self, backlogs: [Amount], allowed: [CombinationId]
   }
 
   claim if succeeds and result is some(best) {
-    every id in allowed { holds_against(@running, best, @plan(backlogs, id)) }
+    every id in allowed {
+      loses_too_much(self, backlogs, id) or holds_against(@running, best, @plan(backlogs, id))
+    }
   }
 
   // This goes by the rules alone, and not by what `plan` returns.
@@ -80,7 +84,8 @@ pub fn Scheduler.choose_among(self, backlogs: [Amount], allowed: [CombinationId]
   @check_backlogs(backlogs)
   var leader: Plan? = none
   for at, id in allowed {
-    invariant (leader is none) == (at == 0)
+    invariant (leader is none)
+      == every done in allowed[..at] { loses_too_much(self, backlogs, done) }
 
     invariant if leader is some(best) {
       every rival: Plan {
@@ -90,7 +95,15 @@ pub fn Scheduler.choose_among(self, backlogs: [Amount], allowed: [CombinationId]
       }
     }
 
-    plan = @plan(backlogs, id)
+    prove every rival: Plan {
+      if rival.combination == id and is_right_plan(self, backlogs, rival) {
+        not loses_too_much(self, backlogs, id)
+      }
+    } by {
+      right_plan_is_not_hopeless(self, backlogs, rival)
+    }
+
+    plan = @plan_unless_hopeless(backlogs, id) else continue
     prove every rival: Plan {
       if rival.combination == id and is_right_plan(self, backlogs, rival) { rival == plan }
     } by {
@@ -101,6 +114,7 @@ pub fn Scheduler.choose_among(self, backlogs: [Amount], allowed: [CombinationId]
     leader = plan
   }
 
+  if leader is none and not allowed.is_empty() { fail :score_too_large }
   leader
 }
 

@@ -21,6 +21,22 @@ pub fn Scheduler.plan(self, backlogs: [Amount], id: CombinationId) -> Plan fails
     result.combination == id and is_right_plan(self, backlogs, result)
   }
 
+  @plan_unless_hopeless(backlogs, id) else fail :score_too_large
+}
+
+// Returns none if the score is below the smallest i128, since any other plan beats that.
+fn Scheduler.plan_unless_hopeless(self, backlogs: [Amount], id: CombinationId) -> Plan?
+    fails Problem {
+  claim if succeeds { is_sound_request(@network, backlogs, [id]) }
+  claim if is_sound_request(@network, backlogs, [id]) {
+    if gains_too_much(self, backlogs, id) { fails :score_too_large } else { succeeds }
+  }
+
+  claim if succeeds { (result is none) == loses_too_much(self, backlogs, id) }
+  claim if succeeds and result is some(plan) {
+    plan.combination == id and is_right_plan(self, backlogs, plan)
+  }
+
   @check_backlogs(backlogs)
   combination = @network.combinations.get(Int(id)) else fail :unknown_combination(id)
   orders = fill_orders(@network, backlogs, @ranked(backlogs, combination.transfers))
@@ -33,12 +49,14 @@ pub fn Scheduler.plan(self, backlogs: [Amount], id: CombinationId) -> Plan fails
     right_orders_agree(self, backlogs, combination.transfers, other, orders)
   }
 
-  var charges = @price(combination.running_costs)
+  // With the gains counted first, a score only falls, so it overflows only if it would in the end.
+  var score = try @less_price(@benefit(backlogs, orders), combination.running_costs)
   if @running != id {
-    charges = add(add(charges, @price(combination.start_costs)), combination.changeover)
+    score = try @less_price(score, combination.start_costs)
+    score = try score.checked_sub(combination.changeover)
   }
 
-  Plan { combination: id, score: @benefit(backlogs, orders) - charges, orders }
+  Plan { combination: id, orders, score }
 }
 
 fn Scheduler.check_backlogs(self, backlogs: [Amount]) fails Problem {
@@ -114,7 +132,7 @@ fn Scheduler.benefit(self, backlogs: [Amount], orders: [Move]) -> i128 fails Pro
     // Later orders can only add to the total, so one that overflows here would in the end.
     prove benefit_of(self, backlogs, orders[..at + 1]) <= exact
     worth = @gain(backlogs, order.transfer).checked_mul(order.amount) else fail :score_too_large
-    total = add(total, worth)
+    total = total.checked_add(worth) else fail :score_too_large
   }
 
   total
@@ -129,28 +147,25 @@ fn Scheduler.gain(self, backlogs: [Amount], id: TransferId) -> i128 {
   transfer = @network.transfers[id]
   waiting_ahead = if transfer.to is some(to) { backlogs[Int(to)] } else { 0 }
   pressure = i128(@pressure_weight) * (backlogs[Int(transfer.from)] - waiting_ahead)
-
-  // A price that's too large to work out is more than any pressure.
-  price = @price(transfer.unit_costs) catch _ { return 0 }
-  if pressure > price { pressure - price } else { 0 }
+  if @less_price(pressure, transfer.unit_costs) is some(gain) and gain > 0 { gain } else { 0 }
 }
 
-// Returns what some costs take off a score. A budget that isn't in debt is free to spend.
-fn Scheduler.price(self, costs: [Cost]) -> i128 fails Problem {
+// Takes the price of some costs off `worth`, or returns none if that would leave less than the
+// smallest i128. A budget that isn't in debt is free to spend.
+fn Scheduler.less_price(self, worth: i128, costs: [Cost]) -> i128? {
   proved require are_sound_costs(costs, @debts.size)
 
-  claim if price_of(self, costs) <= i128.max_value() { succeeds } else { fails :score_too_large }
-  claim if succeeds { result == price_of(self, costs) and result >= 0 }
+  spec exact = worth - price_of(self, costs)
 
-  var total = i128(0)
+  claim if result is some(rest) { rest == exact } else { exact < i128.min_value() }
+
+  var left = worth
   for cost in costs {
-    total = add(total, i128(@debts[Int(cost.budget)]) * cost.amount)
+    left = try left.checked_sub(i128(@debts[Int(cost.budget)]) * cost.amount)
   }
 
-  total
+  left
 }
-
-fn add(a: i128, b: i128) -> i128 fails Problem { a.checked_add(b) else fail :score_too_large }
 
 pub spec fn is_sound_request(network: Network, backlogs: [Amount], ids: [CombinationId]) -> Bool {
   backlogs.size == network.queues.size and every id in ids { Int(id) < network.combinations.size }

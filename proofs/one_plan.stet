@@ -14,6 +14,20 @@ pub proof fn right_plans_agree(scheduler: Scheduler, backlogs: [Amount], a: Plan
   right_orders_agree(scheduler, backlogs, listed, a.orders, b.orders)
 }
 
+// So a choice that passes over a combination for losing too much misses no right plan.
+proof fn right_plan_is_not_hopeless(scheduler: Scheduler, backlogs: [Amount], plan: Plan) {
+  require is_right_plan(scheduler, backlogs, plan)
+
+  claim not loses_too_much(scheduler, backlogs, plan.combination)
+
+  listed = scheduler.network.combinations[plan.combination].transfers
+  prove every other: List<Move> {
+    if are_right_orders(scheduler, backlogs, listed, other) { other == plan.orders }
+  } by {
+    right_orders_agree(scheduler, backlogs, listed, other, plan.orders)
+  }
+}
+
 proof fn right_orders_agree(
   scheduler: Scheduler,
   backlogs: [Amount],

@@ -40,12 +40,13 @@ fn exits(rates: [Amount], unit_cost: Amount = 0, weight: Weight = 1) -> Schedule
 }
 
 // The largest i128 is most × (most + most + 4) + 1.
-test "charges are exact up to the largest i128, and refused from one more" {
+test "a score is exact down to the smallest i128, and refused from one less" {
   amounts: List<Amount> = [most, most, 4]
   split = each(0..=3)
   (running, start) = (amounts[..split], amounts[split..])
   expect indebted(running, start, changeover: 1).plan([], first).score == -i128.max_value()
-  expect indebted(running, start, changeover: 2).plan([], first) fails :score_too_large
+  expect indebted(running, start, changeover: 2).plan([], first).score == i128.min_value()
+  expect indebted(running, start, changeover: 3).plan([], first) fails :score_too_large
 }
 
 test "one price that passes the largest i128 is refused" {
