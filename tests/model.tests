@@ -147,13 +147,14 @@ test "plans, choices and debts agree with the model" (seed: u32) {
   }
 }
 
-fn scaled_costs(costs: [Cost], factor: Amount) -> List<Cost> {
-  costs.map(cost => Cost { ..cost, amount: cost.amount * factor })
+fn scaled_costs(costs: [Cost], factor: Amount, copies: Size = 1) -> List<Cost> {
+  costs.flat_map(cost => List.filled(copies, Cost { ..cost, amount: cost.amount * factor }))
 }
 
 // Splits each item into `parts`, which multiplies every gain by that, and every score by its
-// square. It drops the changeovers, which couldn't grow enough to keep up.
-fn subdivided(network: Network, parts: Amount) -> Network {
+// square. It drops the changeovers, which couldn't grow enough to keep up. Each running and start
+// cost is listed `copies` times, since it takes several to pass an i128.
+fn subdivided(network: Network, parts: Amount, copies: Size) -> Network {
   var fine = Network.new()
   for queue in network.queues {
     _ = fine.add_queue(queue.capacity.map(n => Amount(n * parts)))
@@ -168,15 +169,15 @@ fn subdivided(network: Network, parts: Amount) -> Network {
   for combination in network.combinations {
     _ = fine.add_combination(Combination {
       transfers: combination.transfers,
-      running_costs: scaled_costs(combination.running_costs, parts * parts),
-      start_costs: scaled_costs(combination.start_costs, parts * parts),
+      running_costs: scaled_costs(combination.running_costs, parts * parts, copies),
+      start_costs: scaled_costs(combination.start_costs, parts * parts, copies),
     })
   }
 
   fine
 }
 
-test "scores 2^120 times the model's are exact, or refused just when a part is too large" (
+test "at 2^120 times the model's scores, plans and choices are exact, or refused just when too large" (
   seed: u32,
 ) {
   var rng = random.new(seed)
@@ -184,29 +185,41 @@ test "scores 2^120 times the model's are exact, or refused just when a part is t
   (parts, factor) = (1 << 30, 1 << 60)
   for _ in 0..12 {
     debts = List.filled_by(2, _ => Int(rng.below(8)))
+    copies = 1 + rng.below(16)
     model = Model {
-      network: subdivided(network, 1),
+      network: subdivided(network, 1, copies),
       weight: 1 + rng.below(7),
       debts,
       running: CombinationId(rng.below(4)),
     }
 
-    var scheduler = Scheduler.new(subdivided(network, parts), model.weight * factor)
+    var scheduler = Scheduler.new(subdivided(network, parts, copies), model.weight * factor)
     scheduler.restore(debts.map(debt => Amount(debt * factor)), model.running)
 
     backlogs = List.filled_by(4, _ => Amount(rng.below(10)))
     large_backlogs = backlogs.map(backlog => Amount(backlog * parts))
-    id = CombinationId(rng.below(4))
-    small = model.plan(backlogs, id)
-    charges = -model.score(backlogs, id, [])
-    if charges >= 128 or small.score + charges >= 128 {
-      expect scheduler.plan(large_backlogs, id) fails :score_too_large
-    } else {
-      expect scheduler.plan(large_backlogs, id) == Plan {
-        combination: id,
-        orders: small.orders.map(order => Move { ..order, amount: order.amount * parts }),
-        score: small.score * factor * parts * parts,
+    allowed = some_of(edit rng, 4, 4).map(n => CombinationId(n))
+    var gains_fit = true
+    for id in allowed {
+      small = model.plan(backlogs, id)
+      gains = model.score(backlogs, none, small.orders)
+      if gains >= 128 { gains_fit = false }
+      if gains >= 128 or small.score < -128 {
+        expect scheduler.plan(large_backlogs, id) fails :score_too_large
+      } else {
+        expect scheduler.plan(large_backlogs, id) == Plan {
+          combination: id,
+          orders: small.orders.map(order => Move { ..order, amount: order.amount * parts }),
+          score: small.score * factor * parts * parts,
+        }
       }
+    }
+
+    best = model.choose(backlogs, allowed)
+    if gains_fit and (best?.score else 0) >= -128 {
+      expect scheduler.choose_among(large_backlogs, allowed)?.combination == best?.combination
+    } else {
+      expect scheduler.choose_among(large_backlogs, allowed) fails :score_too_large
     }
   }
 }
