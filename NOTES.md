@@ -1,6 +1,7 @@
 # Notes
 
 ## Open questions
+- **How should a start cost be priced when running or unit costs spend the same budget?** Here it's priced in full, against what the change saves in one tick. Both grow with the debt, so a cheaper combination can be kept out for good, and **spending then stays over a limit that could have been met, against SPEC.md's aim**. In tests/limits.tests, a belt with nothing to move spends 5 a tick against a limit of 2, and a tank gets half of its load pumped for 5 a tick, where 2 would pump it all. README.md tells users to give start costs a budget of their own. The alternatives are to refuse a shared budget, which rejects networks that work now, or to price starts lower, as by the debt's square root, which frees these two but has a busy junction spend its budget on switching.
 - **How are amounts set inside a combination?** SPEC.md only says that the best combination wins. Here its transfers are filled one at a time, the greatest gain first. If they compete both for a short source and for a nearly full destination, some other split of the same combination could score more (36 against 25, in tests/choice.tests). Listing the alternatives as separate combinations lets the scheduler compare them.
 - **May the scheduler stop everything?** Only if the user lists an empty combination, since SPEC.md has the user list what's permitted. Without one, the best combination runs even at a negative score, and its running costs can outrun a budget.
 - **What gives way when arrivals need more than a limit pays for?** SPEC.md makes debt a deterrent and not a ban. So if queues have no capacities, they grow until they outweigh any debt, and spending stays over the limit. README.md gives two ways to make the limit win.

@@ -25,6 +25,9 @@ pub data Transfer {
 }
 
 // Transfers that may run at the same time. One with no transfers lets the network stand idle.
+//
+// Keep start costs in a budget that nothing else spends. Otherwise the debt that a costly
+// combination runs up can keep a cheaper one from ever taking over.
 pub data Combination {
   transfers: List<TransferId>,
   running_costs: List<Cost> = [],  // Spent in each tick that it runs, even if nothing moves.

@@ -218,3 +218,72 @@ test "a capacity doesn't hold the limit if idleness costs as much as running" {
 
   expect plant.scheduler.debts == [ticks]
 }
+
+// The tests from here on show the open questions in NOTES.md, each beside a way around it.
+
+// A tank has two pumps. The dear one takes 10 of power for an item. The cheap one takes 2, and 20
+// to start. The limit is 4 in all, of which 1 may be set aside for starts.
+fn two_pumps(are_starts_apart: Bool, capacity: Amount?) -> Plant {
+  var network = Network.new()
+  from = network.add_queue(capacity)
+  power = network.add_budget(limit: if are_starts_apart { 3 } else { 4 })
+  starts = if are_starts_apart { network.add_budget(limit: 1) } else { power }
+  _ = network.add_combination(Combination { transfers: [] })
+  for (unit_cost, start_cost) in [(10, 0), (2, 20)] {
+    unit_costs: List<Cost> = [Cost { budget: power, amount: unit_cost }]
+    drain = network.add_transfer(Transfer { from, to: none, rate: 2, unit_costs })
+    _ = network.add_combination(Combination {
+      transfers: [drain],
+      start_costs: [Cost { budget: starts, amount: start_cost }],
+    })
+  }
+
+  Plant.new(Scheduler.new(network, pressure_weight: 20))
+}
+
+// The same number of items arrives at each of the first few queues in every tick.
+fn Plant.after_steady_load(take self, arrivals: [Amount]) -> Plant {
+  for _ in 0..ticks {
+    for queue, count in arrivals { @admit(queue, count) }
+    @tick()
+  }
+
+  self
+}
+
+test "a start cost in the budget that's being overspent keeps a cheaper combination out" {
+  unbounded = two_pumps(are_starts_apart: false, capacity: none).after_steady_load([1])
+  expect (unbounded.delivered, unbounded.spent[0]) == (501, 5010)
+
+  // A capacity holds the limit, but more than half of the load is still turned away.
+  bounded = two_pumps(are_starts_apart: false, capacity: 30).after_steady_load([1])
+  expect (bounded.delivered, bounded.spent[0]) == (407, 4070)
+}
+
+test "with a budget of their own, start costs let the cheaper combination in" {
+  plant = two_pumps(are_starts_apart: true, capacity: each(none, 30)).after_steady_load([1])
+  expect plant.delivered == ticks and plant.spent == [10 + 2 * (ticks - 1), 20]
+}
+
+test "a belt that costs as much to stop as to run for a tick never stops, if one budget pays both" {
+  are_starts_apart = each(false, true)
+  var network = Network.new()
+  from = network.add_queue(capacity: 10)
+  power = network.add_budget(limit: 2)
+  starts = if are_starts_apart { network.add_budget(limit: 1) } else { power }
+  belt = network.add_transfer(Transfer { from, to: none, rate: 1 })
+  _ = network.add_combination(Combination {
+    transfers: [],
+    start_costs: [Cost { budget: starts, amount: 5 }],
+  })
+
+  _ = network.add_combination(Combination {
+    transfers: [belt],
+    running_costs: [Cost { budget: power, amount: 5 }],
+  })
+
+  var plant = Plant.new(Scheduler.new(network))
+  plant.admit(0, 1)
+  for _ in 0..ticks { plant.tick() }
+  expect plant.spent[0] == if are_starts_apart { 5 } else { 5 * ticks }
+}
