@@ -66,6 +66,7 @@ Each `Cost` is an amount of one budget. A transfer has `unit_costs` for each ite
 Items that leave the network count as going to an empty queue. Within a combination, the transfers with a positive gain each get as much as they can move, the greatest gain first, and equal gains as they're listed. A tie between combinations goes to the one that's running, and otherwise to the one that was added first.
 
 - **Raise the weight if your costs are large.** Spending pauses when debt × cost outweighs pressure, so one dear tick can stall a network of short queues. With `Scheduler.new(network, pressure_weight: 20)`, debts run higher before that happens, and the limit is met over a longer time. Scale changeovers to match.
+- **Leave room for pressure to build.** A capacity caps a queue's pressure too. Keep a changeover below what its combination gains in one tick from full queues, or it may never run. Backlogs have to fall at each hop, so a long line needs capacities that grow with its length to run at its full rate.
 - **Give start costs a budget of their own,** with a share of the limit. If running or unit costs spend the same one, their debt raises the price of changing over too. A cheaper combination whose start costs as much as it saves in one tick may then never take over, and spending can stay over the limit even with nothing to move.
 - **List an empty combination if the network may stop.** Otherwise something always runs, whatever it costs.
 - **A limit is an average, and debt only deters.** If arrivals need more than the limit pays for, queues with no capacity grow until they outweigh any debt. The next section says how to make the limit win.
@@ -115,7 +116,7 @@ The debt never passes the largest of those bounds, or the debt that you started 
 
 ## What's only tested
 
-- That a load which the limits can carry is carried, and that under overload about as much is delivered as they pay for. These are tested on a relay, a pump with three budgets, and the demo.
+- That a load which the limits can carry is carried, and that under overload about as much is delivered as they pay for. These are tested on a relay, a pump with three budgets, and the demo. Neither is true of every network, and NOTES.md has cases where they fail.
 - That with no capacities and no cutoff, spending stays near the limit under a load that it can carry. That's tested on the relay. It depends on the arrivals, and can be false if start costs share a budget with other costs.
 - Which `Problem` a refusal names, apart from `:score_too_large`.
 
