@@ -71,7 +71,7 @@ Items that leave the network count as going to an empty queue. Within a combinat
 - **List an empty combination if the network may stop.** Otherwise something always runs, whatever it costs.
 - **A limit is an average, and debt only deters.** If arrivals need more than the limit pays for, queues with no capacity grow until they outweigh any debt. The next section says how to make the limit win.
 
-A choice takes time in proportion to the transfers that the allowed combinations list, apart from a sort of each. That was about 0.1 µs a transfer, or 6 ms for 1,000 combinations of 100.
+A choice takes time in proportion to the transfers and costs that the allowed combinations list, apart from a sort of each. That was about 0.1 µs a transfer, or 6 ms for 1,000 combinations of 100.
 
 ## Making the limit win
 
@@ -120,6 +120,6 @@ The debt never passes the largest of those bounds, or the debt that you started 
 - That with no capacities and no cutoff, spending stays near the limit under a load that it can carry. That's tested on the relay. It depends on the arrivals, and can be false if start costs share a budget with other costs.
 - Which `Problem` a refusal names, apart from `:score_too_large`.
 
-As a check on the claims themselves, plans, choices and debts are also compared with a slow model on random networks, and plans again with scores near 2^127. The bound on debts is tried in long runs on random networks.
+As a check on the claims themselves, plans, choices and debts are also compared with a slow model on random networks, and plans and choices again with scores near 2^127. The bound on debts is tried in long runs on random networks.
 
-At run time, Stet checks that an amount isn't negative and a weight is at least 1, and panics otherwise. Use `Amount.of(n)` on a number from outside.
+At run time, Stet checks that an amount isn't negative, a weight is at least 1 and an id is from 0 to 2^32 − 1, and panics otherwise. Use `Amount.of(n)` on a number from outside, and check a saved id's range before `CombinationId(n)`.
