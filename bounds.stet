@@ -63,10 +63,10 @@ pub proof fn debt_curbs_spending(
   fixed = fixed_spending(scheduler, plan.combination, b)
   fewer_moves_spend_less(network, moved, plan.orders, b)
   spending_is_bounded(scheduler, backlogs, ceilings, combination.transfers, plan.orders, b)
-
-  // The score has paid for all that the plan spends, at the price of the debt.
   price_covers_budget(scheduler, combination.running_costs, b)
   price_covers_budget(scheduler, combination.start_costs, b)
+
+  // The score has paid for all that the plan spends, at the price of the debt.
   prove debt * fixed <= charges_of(scheduler, plan.combination)
   benefit_is_bounded(scheduler, backlogs, ceilings, combination.transfers, plan.orders, b)
 }
