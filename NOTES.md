@@ -2,10 +2,6 @@
 
 ## Open questions
 - **How should a start cost be priced when running or unit costs spend the same budget?** Here it's priced in full, against what the change saves in one tick. Both grow with the debt, so a cheaper combination can be kept out for good, and **spending then stays over a limit that could have been met, against SPEC.md's aim**. In tests/limits.tests, a belt with nothing to move spends 5 a tick against a limit of 2, and a tank gets half of its load pumped for 5 a tick, where 2 would pump it all. README.md tells users to give start costs a budget of their own. The alternatives are to refuse a shared budget, which rejects networks that work now, or to price starts lower, as by the debt's square root, which frees these two but has a busy junction spend its budget on switching.
-- **How are amounts set inside a combination?** SPEC.md only says that the best combination wins. Here its transfers are filled one at a time, the greatest gain first. If they compete both for a short source and for a nearly full destination, some other split of the same combination could score more (36 against 25, in tests/choice.tests), and a queue can starve (5 delivered a tick against 7, in tests/limits.tests). Listing the other splits as separate combinations lets the scheduler compare them. The alternative is to solve a flow problem for each combination in each tick, which is slower.
-- **Should a full queue count for more than its backlog?** Here it doesn't, since SPEC.md goes by backlogs alone. So a full queue is never served if a tick's gain can't beat the changeover, and a line of ten queues that hold 5 each runs at half its rate (both in tests/limits.tests). The alternative is a pressure that grows with waiting, or with the distance to an exit.
-- **May the scheduler stop everything?** Only if the user lists an empty combination, since SPEC.md has the user list what's permitted. Without one, the best combination runs even at a negative score, and its running costs can outrun a budget.
-- **What gives way when arrivals need more than a limit pays for?** SPEC.md makes debt a deterrent and not a ban. So if queues have no capacities, they grow until they outweigh any debt, and spending stays over the limit. README.md gives two ways to make the limit win.
 
 ## Rules that must always hold
 1. The combination that I'm given is one that I allowed, and no allowed one scores higher.
@@ -19,6 +15,13 @@
 9. If my backlogs stay within capacities, idleness is free and allowed, and I do no more than I'm told, then my overspending has a bound, however long I run.
 
 ## Other rules that a user would notice
+The owner has decided these four:
+- **Within a combination, transfers are served by gain.** If they compete both for a short source and for a nearly full destination, another split could score more (36 against 25, in tests/choice.tests), and a queue can starve (5 delivered a tick against 7, in tests/limits.tests). Listing the other splits as separate combinations lets the scheduler compare them.
+- **A full queue counts for no more than its backlog.** So it's never served if a tick's gain can't beat the changeover, and a line of ten queues that hold 5 each runs at half its rate (both in tests/limits.tests).
+- **The network stops only if I list an empty combination.** Without one, the best combination runs even at a negative score, and its running costs can outrun a budget.
+- **Debt deters, and doesn't ban.** If arrivals need more than a limit pays for, queues with no capacity grow until they outweigh any debt, and spending stays over the limit. README.md gives two ways to make the limit win.
+
+The rest:
 - The first combination to run pays its changeover and start costs, and so does one that follows a tick in which nothing ran.
 - A queue may be reported as over its capacity. It's then sent nothing.
 - A queue with no capacity may be sent enough to take its backlog past the largest Int. A capacity of `Int.max_value()` prevents that.

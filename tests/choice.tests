@@ -98,7 +98,7 @@ test "a combination is judged by its best transfer, when its transfers compete f
     == Plan { combination: either, orders: [Move { transfer: exit, amount: 10 }], score: 100 }
 }
 
-// This is the first open question in NOTES.md.
+// NOTES.md records the decision to serve by gain all the same.
 test "a split that beats serving by gain is found only if it's listed as a combination" {
   var network = Network.new()
   long = network.add_queue()

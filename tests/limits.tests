@@ -219,7 +219,7 @@ test "a capacity doesn't hold the limit if idleness costs as much as running" {
   expect plant.scheduler.debts == [ticks]
 }
 
-// The tests from here on show the open questions in NOTES.md, each beside a way around it.
+// The tests from here on show the drawbacks that NOTES.md names, each beside a way around it.
 
 // A tank has two pumps. The dear one takes 10 of power for an item. The cheap one takes 2, and 20
 // to start. The limit is 4 in all, of which 1 may be set aside for starts.
