@@ -7,20 +7,21 @@ const most = Int.max_value()
 const first = CombinationId(0)
 const idle = CombinationId(1)
 
-// One budget is as deep in debt as it can be, and the second combination is idle and free.
+// Both budgets are as deep in debt as they can be, and the second combination is idle and free.
 fn indebted(running: [Amount], start: [Amount], changeover: Amount) -> Scheduler {
   var network = Network.new()
-  budget = network.add_budget(limit: 1)
+  power = network.add_budget(limit: 1)
+  wear = network.add_budget(limit: 1)
   _ = network.add_combination(Combination {
     transfers: [],
-    running_costs: running.map(amount => Cost { budget, amount }),
-    start_costs: start.map(amount => Cost { budget, amount }),
+    running_costs: running.map(amount => Cost { budget: power, amount }),
+    start_costs: start.map(amount => Cost { budget: wear, amount }),
     changeover,
   })
 
   _ = network.add_combination(Combination { transfers: [] })
   var scheduler = Scheduler.new(network)
-  scheduler.restore([most], none)
+  scheduler.restore([most, most], none)
   scheduler
 }
 
@@ -67,7 +68,7 @@ test "a huge pressure and a huge price cancel before they're multiplied by the a
 
 test "start costs can't get the running combination refused" {
   var scheduler = indebted([], [most, most, most], changeover: most)
-  scheduler.restore([most], first)
+  scheduler.restore([most, most], first)
   expect scheduler.choose([]) == Plan { combination: first, orders: [], score: 0 }
 }
 

@@ -7,7 +7,13 @@ import random { Rng }
 
 const ticks = 1000
 
-type Plant { scheduler: Scheduler, backlogs: List<Amount>, spent: List<Int>, delivered: Int = 0 }
+type Plant {
+  scheduler: Scheduler,
+  backlogs: List<Amount>,
+  spent: List<Int>,
+  delivered: Int = 0,
+  dear_starts: Int = 0,  // Those that spent a budget that was in debt.
+}
 
 fn Plant.new(take scheduler: Scheduler) -> Plant {
   backlogs = List<Amount>.filled(scheduler.network.queues.size, 0)
@@ -27,7 +33,12 @@ fn Plant.tick(edit self, jammed: Amount = 0) {
   plan = @scheduler.choose(@backlogs) else panic("there are combinations")
   combination = network.combinations[plan.combination]
   var bills = copy combination.running_costs
-  if @scheduler.running != plan.combination { bills.extend(combination.start_costs) }
+  if @scheduler.running != plan.combination {
+    bills.extend(combination.start_costs)
+    if combination.start_costs.any(cost => cost.amount * @scheduler.debts[Int(cost.budget)] > 0) {
+      @dear_starts += 1
+    }
+  }
 
   moved = plan.orders.map(order => Move { ..order, amount: max(order.amount - jammed, 0) })
   for move in moved {
@@ -69,30 +80,33 @@ fn debt_bound(scheduler: Scheduler, budget: Size) -> Int {
   bound
 }
 
-fn random_costs(edit rng: Rng) -> List<Cost> {
-  List.filled_by(rng.below(4), _ => Cost { budget: BudgetId(rng.below(3)), amount: rng.below(6) })
+fn random_costs(edit rng: Rng, budgets: [BudgetId]) -> List<Cost> {
+  List.filled_by(rng.below(4), _ => {
+    Cost { budget: budgets[rng.below(budgets.size)], amount: rng.below(6) }
+  })
 }
 
 // The limits are low, so that a scheduler that ignored its debts would soon pass the bound.
 fn random_network(edit rng: Rng) -> Network {
   var network = Network.new()
   for _ in 0..3 { _ = network.add_queue(capacity: 1 + rng.below(8)) }
-  for _ in 0..3 { _ = network.add_budget(limit: rng.below(3)) }
+  work_budgets = List.filled_by(3, _ => network.add_budget(limit: rng.below(3)))
+  start_budgets = List.filled_by(2, _ => network.add_budget(limit: rng.below(3)))
   ids = List.filled_by(5, _ => {
     (from, to) = (QueueId(rng.below(3)), QueueId(rng.below(3)))
     network.add_transfer(Transfer {
       from,
       to: if to <= from { none } else { to },
       rate: 1 + rng.below(4),
-      unit_costs: random_costs(edit rng),
+      unit_costs: random_costs(edit rng, work_budgets),
     })
   })
 
   for _ in 0..3 {
     _ = network.add_combination(Combination {
       transfers: ids.filter(_ => rng.below(2) == 0),
-      running_costs: random_costs(edit rng),
-      start_costs: random_costs(edit rng),
+      running_costs: random_costs(edit rng, work_budgets),
+      start_costs: random_costs(edit rng, start_budgets),
       changeover: rng.below(3),
     })
   }
@@ -102,13 +116,12 @@ fn random_network(edit rng: Rng) -> Network {
   network
 }
 
-test "on an overloaded network with capacities, no budget is ever overspent by more than its bound" (
-  seed: u32,
-) {
+// Checks each budget's bound after every tick.
+fn overloaded_plant(seed: u32) -> Plant {
   var rng = random.new(seed)
   var plant = Plant.new(Scheduler.new(random_network(edit rng), 1 + rng.below(3)))
-  bounds = List.filled_by(3, b => debt_bound(plant.scheduler, b))
   limits = plant.scheduler.network.budgets.map(budget => budget.limit)
+  bounds = List.filled_by(limits.size, b => debt_bound(plant.scheduler, b))
   for elapsed in 1..=ticks {
     plant.admit(rng.below(3), rng.below(9))
     plant.tick(jammed: if rng.below(5) == 0 { rng.below(4) } else { 0 })
@@ -116,6 +129,19 @@ test "on an overloaded network with capacities, no budget is ever overspent by m
       expect plant.spent[b] - elapsed * limits[b] <= plant.scheduler.debts[b] <= bound
     }
   }
+
+  plant
+}
+
+test "on an overloaded network with capacities, no budget is ever overspent by more than its bound" (
+  seed: u32,
+) {
+  _ = overloaded_plant(seed)
+}
+
+test "the overloaded networks reach starts that debt has made dear" {
+  plants = List.filled_by(20, seed => overloaded_plant(u32(seed)))
+  expect plants.count(plant => plant.dear_starts > 0) >= 10
 }
 
 // An item takes 2 of fuel, a tick of pumping takes 4 of power, and a start takes 10 of wear.

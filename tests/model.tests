@@ -6,6 +6,9 @@ import backpressure {
 }
 import random { Rng }
 
+const work_budgets = [BudgetId(0), BudgetId(1)]
+const start_budgets = [BudgetId(2), BudgetId(3)]
+
 type Model { network: Network, weight: Int, debts: List<Int>, running: CombinationId? = none }
 
 fn Model.spending(self, ran: CombinationId?, moved: [Move]) -> List<Int> {
@@ -77,6 +80,12 @@ fn Model.choose(self, backlogs: [Amount], allowed: [CombinationId]) -> Plan? {
   plans.min_by(plan => (-Int(plan.score), @running != plan.combination, Int(plan.combination)))
 }
 
+// The same model, but with no debt to make a start dear.
+fn Model.with_free_starts(take self) -> Model {
+  for id in start_budgets { @debts[Int(id)] = 0 }
+  self
+}
+
 // Returns up to `most` different numbers below `count`, in any order.
 fn some_of(edit rng: Rng, count: Size, most: Size) -> List<Int> {
   var numbers = List.filled_by(count, n => Int(n))
@@ -85,33 +94,35 @@ fn some_of(edit rng: Rng, count: Size, most: Size) -> List<Int> {
   numbers
 }
 
-fn random_costs(edit rng: Rng) -> List<Cost> {
-  List.filled_by(rng.below(3), _ => Cost { budget: BudgetId(rng.below(2)), amount: rng.below(3) })
+fn random_costs(edit rng: Rng, budgets: [BudgetId; 2]) -> List<Cost> {
+  List.filled_by(rng.below(3), _ => Cost { budget: budgets[rng.below(2)], amount: rng.below(3) })
 }
 
-// The numbers are small, so that ties and shortages are common.
+// The numbers are small, so that ties and shortages are common. Starts spend little, so their
+// limits have to be lower still for them to run up debts.
 fn random_network(edit rng: Rng) -> Network {
   var network = Network.new()
   for _ in 0..4 {
     _ = network.add_queue(if rng.below(3) == 0 { none } else { rng.below(9) })
   }
 
-  for _ in 0..2 { _ = network.add_budget(rng.below(8)) }
+  for _ in work_budgets { _ = network.add_budget(rng.below(8)) }
+  for _ in start_budgets { _ = network.add_budget(rng.below(2)) }
   for _ in 0..7 {
     (from, to) = (QueueId(rng.below(4)), QueueId(rng.below(4)))
     _ = network.add_transfer(Transfer {
       from,
       to: if to == from { none } else { to },
       rate: rng.below(6),
-      unit_costs: random_costs(edit rng),
+      unit_costs: random_costs(edit rng, work_budgets),
     })
   }
 
   for _ in 0..4 {
     _ = network.add_combination(Combination {
       transfers: some_of(edit rng, 7, 6).map(n => TransferId(n)),
-      running_costs: random_costs(edit rng),
-      start_costs: random_costs(edit rng),
+      running_costs: random_costs(edit rng, work_budgets),
+      start_costs: random_costs(edit rng, start_budgets),
       changeover: rng.below(3),
     })
   }
@@ -119,11 +130,13 @@ fn random_network(edit rng: Rng) -> Network {
   network
 }
 
-test "plans, choices and debts agree with the model" (seed: u32) {
-  var rng = random.new(seed)
+// Returns how many choices the price of a start decided.
+fn compare_with_model(seed: u32) -> Int {
+  var rng = random.new(seed), decided_by_starts = 0
   network = random_network(edit rng)
   weight: Weight = 1 + rng.below(4)
-  var scheduler = Scheduler.new(network, weight), model = Model { network, weight, debts: [0, 0] }
+  var scheduler = Scheduler.new(network, weight)
+  var model = Model { network, weight, debts: [0, 0, 0, 0] }
   all = List.filled_by(4, n => CombinationId(n))
 
   for _ in 0..12 {
@@ -136,6 +149,9 @@ test "plans, choices and debts agree with the model" (seed: u32) {
     expect scheduler.choose(backlogs) == model.choose(backlogs, all)
     best = scheduler.choose_among(backlogs, allowed)
     expect best == model.choose(backlogs, allowed)
+    if best?.combination != model.with_free_starts().choose(backlogs, allowed)?.combination {
+      decided_by_starts += 1
+    }
 
     // What happens isn't always what was planned.
     ran = if rng.below(4) == 0 { CombinationId(rng.below(4)) } else { best?.combination }
@@ -145,6 +161,14 @@ test "plans, choices and debts agree with the model" (seed: u32) {
     model.record(ran, moved)
     expect scheduler.debts.map(debt => Int(debt)) == model.debts and scheduler.running == ran
   }
+
+  decided_by_starts
+}
+
+test "plans, choices and debts agree with the model" (seed: u32) { _ = compare_with_model(seed) }
+
+test "the comparison reaches choices that the price of a start decides" {
+  expect List.filled_by(100, seed => compare_with_model(u32(seed))).sum() >= 15
 }
 
 fn scaled_costs(costs: [Cost], factor: Amount, copies: Size = 1) -> List<Cost> {
@@ -177,14 +201,13 @@ fn subdivided(network: Network, parts: Amount, copies: Size) -> Network {
   fine
 }
 
-test "at 2^120 times the model's scores, plans and choices are exact, or refused just when too large" (
-  seed: u32,
-) {
-  var rng = random.new(seed)
+// Returns how many scores the price of a start took below the smallest i128.
+fn compare_at_large_scale(seed: u32) -> Int {
+  var rng = random.new(seed), sunk_by_starts = 0
   network = random_network(edit rng)
   (parts, factor) = (1 << 30, 1 << 60)
   for _ in 0..12 {
-    debts = List.filled_by(2, _ => Int(rng.below(8)))
+    debts = List.filled_by(4, _ => Int(rng.below(8)))
     copies = 1 + rng.below(16)
     model = Model {
       network: subdivided(network, 1, copies),
@@ -204,6 +227,10 @@ test "at 2^120 times the model's scores, plans and choices are exact, or refused
       small = model.plan(backlogs, id)
       gains = model.score(backlogs, none, small.orders)
       if gains >= 128 { gains_fit = false }
+      if small.score < -128 <= model.with_free_starts().plan(backlogs, id).score {
+        sunk_by_starts += 1
+      }
+
       if gains >= 128 or small.score < -128 {
         expect scheduler.plan(large_backlogs, id) fails :score_too_large
       } else {
@@ -222,4 +249,16 @@ test "at 2^120 times the model's scores, plans and choices are exact, or refused
       expect scheduler.choose_among(large_backlogs, allowed) fails :score_too_large
     }
   }
+
+  sunk_by_starts
+}
+
+test "at 2^120 times the model's scores, plans and choices are exact, or refused just when too large" (
+  seed: u32,
+) {
+  _ = compare_at_large_scale(seed)
+}
+
+test "the large-scale comparison reaches scores that the price of a start takes below an i128" {
+  expect List.filled_by(100, seed => compare_at_large_scale(u32(seed))).sum() >= 80
 }

@@ -14,6 +14,7 @@ fn splitter(weight: Weight = 1) -> Scheduler {
   left = network.add_queue()
   right = network.add_queue()
   power = network.add_budget(limit: 0)
+  wear = network.add_budget(limit: 0)
   _ = network.add_transfer(Transfer { from: hopper, to: left, rate: 6 })
   _ = network.add_transfer(Transfer {
     from: hopper,
@@ -25,7 +26,7 @@ fn splitter(weight: Weight = 1) -> Scheduler {
   _ = network.add_combination(Combination {
     transfers: [to_right, to_left],
     running_costs: [Cost { budget: power, amount: 2 }],
-    start_costs: [Cost { budget: power, amount: 3 }],
+    start_costs: [Cost { budget: wear, amount: 3 }],
     changeover: 7,
   })
 
@@ -54,25 +55,26 @@ test "nothing is sent to a queue that's as long as its source" {
 
 test "debt lowers a transfer's gain, and prices running and starting" {
   var scheduler = splitter()
+  scheduler.restore([0, 5], none)
   scheduler.record(none, moves([(to_right, 4)]))
-  expect scheduler.debts == [4]
+  expect scheduler.debts == [4, 5]
   plan = scheduler.plan([10, 3, 0], both)
   expect plan.orders == moves([(to_left, 6), (to_right, 4)])
-  expect plan.score == 6 * 7 + 4 * (10 - 4) - 4 * 2 - 4 * 3 - 7
+  expect plan.score == 6 * 7 + 4 * (10 - 4) - 4 * 2 - 5 * 3 - 7
 }
 
 test "the running combination pays no changeover, and holds back a transfer that costs too much" {
   var scheduler = splitter()
-  scheduler.record(both, moves([(to_right, 5)]))
-  expect scheduler.debts == [10]
+  scheduler.record(both, moves([(to_right, 8)]))
+  expect scheduler.debts == [10, 3]
   expect scheduler.plan([10, 3, 0], both)
     == Plan { combination: both, orders: moves([(to_left, 6)]), score: 6 * 7 - 10 * 2 }
 }
 
 test "the weight multiplies pressure and nothing else" {
   var scheduler = splitter(weight: 100)
-  scheduler.record(none, moves([(to_right, 4)]))
-  expect scheduler.plan([1, 1, 0], both).score == (100 - 4) - 4 * 2 - 4 * 3 - 7
+  scheduler.restore([4, 5], none)
+  expect scheduler.plan([1, 1, 0], both).score == (100 - 4) - 4 * 2 - 5 * 3 - 7
 }
 
 test "a plan needs one backlog for each queue, and a combination of the network's" {
