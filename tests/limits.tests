@@ -1,7 +1,8 @@
 // Long runs with several budgets and every kind of cost, and the edges of the promise that the
 // limit wins. The tests do their own accounts, and work out their own bounds from README.md.
 import backpressure {
-  Amount, BudgetId, Combination, Cost, Move, Network, QueueId, Scheduler, Transfer, TransferId,
+  Amount, BudgetId, Combination, CombinationId, Cost, Move, Network, QueueId, Scheduler, Transfer,
+  TransferId,
 }
 import random { Rng }
 
@@ -245,8 +246,6 @@ test "a capacity doesn't hold the limit if idleness costs as much as running" {
   expect plant.scheduler.debts == [ticks]
 }
 
-// The tests from here on show the drawbacks that NOTES.md names, each beside a way around it.
-
 // A tank has two pumps. The dear one takes 10 of power for an item. The cheap one takes 2, and 20
 // to start. The limit is 4 in all, of which 1 may be set aside for starts.
 fn two_pumps(are_starts_apart: Bool, capacity: Amount?) -> Plant {
@@ -277,13 +276,8 @@ fn Plant.after_steady_load(take self, arrivals: [Amount]) -> Plant {
   self
 }
 
-test "a start cost in the budget that's being overspent keeps a cheaper combination out" {
-  unbounded = two_pumps(are_starts_apart: false, capacity: none).after_steady_load([1])
-  expect (unbounded.delivered, unbounded.spent[0]) == (501, 5010)
-
-  // A capacity holds the limit, but more than half of the load is still turned away.
-  bounded = two_pumps(are_starts_apart: false, capacity: 30).after_steady_load([1])
-  expect (bounded.delivered, bounded.spent[0]) == (407, 4070)
+test "a tank whose debt would keep the cheaper pump from starting is refused" {
+  expect two_pumps(are_starts_apart: false, capacity: each(none, 30)) fails _
 }
 
 test "with a budget of their own, start costs let the cheaper combination in" {
@@ -291,28 +285,43 @@ test "with a budget of their own, start costs let the cheaper combination in" {
   expect plant.delivered == ticks and plant.spent == [10 + 2 * (ticks - 1), 20]
 }
 
-test "a belt that costs as much to stop as to run for a tick never stops, if one budget pays both" {
-  are_starts_apart = each(false, true)
+// A belt takes 5 of power a tick, and 5 to stop. The limit is 2 in all, of which 1 may be set aside
+// for starts.
+fn belt(are_starts_apart: Bool) -> Plant {
   var network = Network.new()
   from = network.add_queue(capacity: 10)
-  power = network.add_budget(limit: 2)
+  power = network.add_budget(limit: if are_starts_apart { 1 } else { 2 })
   starts = if are_starts_apart { network.add_budget(limit: 1) } else { power }
-  belt = network.add_transfer(Transfer { from, to: none, rate: 1 })
+  exit = network.add_transfer(Transfer { from, to: none, rate: 1 })
   _ = network.add_combination(Combination {
     transfers: [],
     start_costs: [Cost { budget: starts, amount: 5 }],
   })
 
   _ = network.add_combination(Combination {
-    transfers: [belt],
+    transfers: [exit],
     running_costs: [Cost { budget: power, amount: 5 }],
   })
 
-  var plant = Plant.new(Scheduler.new(network))
-  plant.admit(0, 1)
-  for _ in 0..ticks { plant.tick() }
-  expect plant.spent[0] == if are_starts_apart { 5 } else { 5 * ticks }
+  Plant.new(Scheduler.new(network))
 }
+
+test "a belt whose debt would keep it from ever stopping is refused" {
+  expect belt(are_starts_apart: false) fails _
+}
+
+test "with a budget of its own for stopping, the belt moves its one item and never runs again" {
+  var plant = belt(are_starts_apart: true)
+  plant.admit(0, 1)
+  for tick in 0..ticks {
+    plant.tick()
+    expect plant.scheduler.running == CombinationId(if tick == 0 { 1 } else { 0 })
+  }
+
+  expect plant.delivered == 1 and plant.spent == [5, 5] and plant.scheduler.debts == [0, 0]
+}
+
+// The tests from here on show the drawbacks that NOTES.md names, each beside a way around it.
 
 test "a full queue is never served if a tick's gain can't beat the changeover" {
   (weight, delivered) = each((1, 0), (2, ticks))
