@@ -21,6 +21,13 @@ pub fn Scheduler.record(edit self, ran: CombinationId?, moved: [Move]) fails Pro
   claim if succeeds { @running == ran } else { identical(self, before) }
   claim identical(@network, before.network) and @pressure_weight == before.pressure_weight
 
+  // Staying never makes it dearer to leave: only a tick with a start can raise the price of one.
+  claim if ran is none or ran == before.running {
+    every combination in @network.combinations {
+      price_of(self, combination.start_costs) <= price_of(before, combination.start_costs)
+    }
+  }
+
   // With the limit taken off first, a balance only grows, so it overflows only if the debt would.
   var balances = List.filled_by(@debts.size, b => @debts[b] - @network.budgets[b].limit)
 

@@ -46,6 +46,8 @@ pub type Network {
     is_sound_combination(combination, @transfers.size, @budgets.size)
   }
 
+  claim keeps_starts_apart(@transfers, @combinations)
+
 pub fn Network.new() -> Network {
   Network { queues: [], budgets: [], transfers: [], combinations: [] }
 }
@@ -67,10 +69,13 @@ pub fn Network.add_budget(edit self, limit: Amount) -> BudgetId {
 }
 
 pub fn Network.add_transfer(edit self, take transfer: Transfer) -> TransferId fails Problem {
-  claim succeeds == is_sound_transfer(old transfer, @queues.size, @budgets.size)
+  spec is_sound = is_sound_transfer(old transfer, old @queues.size, old @budgets.size)
+  spec proposed = old @transfers + [old transfer]
+
+  claim succeeds == (is_sound and keeps_starts_apart(proposed, @combinations))
   claim identical(self, Network { ..old self, transfers: @transfers })
   claim if succeeds {
-    @transfers == old @transfers + [old transfer] and Int(result) == old @transfers.size
+    @transfers == proposed and Int(result) == old @transfers.size
   }
 
   claim if fails { identical(self, old self) }
@@ -90,10 +95,13 @@ pub fn Network.add_transfer(edit self, take transfer: Transfer) -> TransferId fa
 
 pub fn Network.add_combination(edit self, take combination: Combination) -> CombinationId
     fails Problem {
-  claim succeeds == is_sound_combination(old combination, @transfers.size, @budgets.size)
+  spec is_sound = is_sound_combination(old combination, old @transfers.size, old @budgets.size)
+  spec proposed = old @combinations + [old combination]
+
+  claim succeeds == (is_sound and keeps_starts_apart(@transfers, proposed))
   claim identical(self, Network { ..old self, combinations: @combinations })
   claim if succeeds {
-    @combinations == old @combinations + [old combination] and Int(result) == old @combinations.size
+    @combinations == proposed and Int(result) == old @combinations.size
   }
 
   claim if fails { identical(self, old self) }
@@ -144,4 +152,33 @@ spec fn is_sound_combination(combination: Combination, transfers: Int, budgets: 
   are_sound_ids(combination.transfers, transfers)
     and are_sound_costs(combination.running_costs, budgets)
     and are_sound_costs(combination.start_costs, budgets)
+}
+
+spec fn keeps_starts_apart(transfers: [Transfer], combinations: [Combination]) -> Bool {
+  every budget: BudgetId { not pays_for_both(transfers, combinations, budget) }
+}
+
+spec fn pays_for_both(
+  transfers: [Transfer],
+  combinations: [Combination],
+  budget: BudgetId,
+) -> Bool {
+  pays_for_starts(combinations, budget) and pays_for_work(transfers, combinations, budget)
+}
+
+spec fn pays_for_starts(combinations: [Combination], budget: BudgetId) -> Bool {
+  any combination in combinations { spends(combination.start_costs, budget) }
+}
+
+spec fn pays_for_work(
+  transfers: [Transfer],
+  combinations: [Combination],
+  budget: BudgetId,
+) -> Bool {
+  (any combination in combinations { spends(combination.running_costs, budget) })
+    or any transfer in transfers { spends(transfer.unit_costs, budget) }
+}
+
+spec fn spends(costs: [Cost], budget: BudgetId) -> Bool {
+  any cost in costs { cost.budget == budget and cost.amount > 0 }
 }
