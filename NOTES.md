@@ -1,7 +1,7 @@
 # Notes
 
 ## Open questions
-- **How should a start cost be priced when running or unit costs spend the same budget?** Here it's priced in full, against what the change saves in one tick. Both grow with the debt, so a cheaper combination can be kept out for good, and **spending then stays over a limit that could have been met, against SPEC.md's aim**. In tests/limits.tests, a belt with nothing to move spends 5 a tick against a limit of 2, and a tank gets half of its load pumped for 5 a tick, where 2 would pump it all. README.md tells users to give start costs a budget of their own. The alternatives are to refuse a shared budget, which rejects networks that work now, or to price starts lower, as by the debt's square root, which frees these two but has a busy junction spend its budget on switching.
+None.
 
 ## Rules that must always hold
 1. The combination that I'm given is one that I allowed, and no allowed one scores higher.
@@ -13,6 +13,8 @@
 7. Within a combination, no transfer gets items or room that one with a greater gain could have used.
 8. A score is exact, and no combination is so costly that it stops me being given a better one.
 9. If my backlogs stay within capacities, idleness is free and allowed, and I do no more than I'm told, then my overspending has a bound, however long I run.
+10. In any network that I can describe, no budget pays for both starts and work. So staying in a combination never makes it dearer to start another.
+11. A transfer or a combination is refused only if it would break rule 10, names a part that the network lacks, leads from a queue to itself or lists a transfer twice.
 
 ## Other rules that a user would notice
 The owner has decided these four:
@@ -32,4 +34,3 @@ The rest:
 - A budget with no debt is free to spend. So a combination can keep running with nothing to move, in a tie with idleness, until its running costs make a debt.
 - There's no limit on waiting. Items wait, even in a full queue, for as long as a tick of moving them is worth no more than the changeover.
 - A transfer that debt has priced out is just left out of a plan, however large its price.
-- A transfer from a queue to itself is refused, and so is a combination that lists a transfer twice.

@@ -67,11 +67,19 @@ Items that leave the network count as going to an empty queue. Within a combinat
 
 - **Raise the weight if your costs are large.** Spending pauses when debt × cost outweighs pressure, so one dear tick can stall a network of short queues. With `Scheduler.new(network, pressure_weight: 20)`, debts run higher before that happens, and the limit is met over a longer time. Scale changeovers to match.
 - **Leave room for pressure to build.** A capacity caps a queue's pressure too. Keep a changeover below what its combination gains in one tick from full queues, or it may never run. Backlogs have to fall at each hop, so a long line needs capacities that grow with its length to run at its full rate.
-- **Give start costs a budget of their own,** with a share of the limit. If running or unit costs spend the same one, their debt raises the price of changing over too. A cheaper combination whose start costs as much as it saves in one tick may then never take over, and spending can stay over the limit even with nothing to move.
+- **Give start costs a budget of their own.** One that would pay for both starts and work is refused, as the next section explains.
 - **List an empty combination if the network may stop.** Otherwise something always runs, whatever it costs.
-- **A limit is an average, and debt only deters.** If arrivals need more than the limit pays for, queues with no capacity grow until they outweigh any debt. The next section says how to make the limit win.
+- **A limit is an average, and debt only deters.** If arrivals need more than the limit pays for, queues with no capacity grow until they outweigh any debt. "Making the limit win" says how to prevent that.
 
 A choice takes time in proportion to the transfers and costs that the allowed combinations list, apart from a sort of each. That was about 0.1 µs a transfer, or 6 ms for 1,000 combinations of 100.
+
+## Starts need a budget of their own
+
+A budget pays for *starts* if any combination has a start cost above 0 in it. It pays for *work* if any combination has a running cost above 0 in it, or any transfer has a unit cost above 0 in it, even a transfer that no combination lists.
+
+`add_transfer` and `add_combination` fail with `:shared_budget(id)` if a budget would then pay for both. It doesn't matter which use came first, or whether both come in one combination. If several budgets are at fault, the one that was added first is named. A call that has any other fault is refused for that instead.
+
+The reason is that in a shared budget, the debt from work raises the price of leaving a costly combination as fast as the price of staying in it. A belt that takes 5 of power a tick, and 5 to stop, would run empty for ever against a limit of 2. Whether a start pays for itself depends on arrivals, which aren't forecast, so any other price for it would be a guess.
 
 ## Making the limit win
 
@@ -103,12 +111,13 @@ The debt never passes the largest of those bounds, or the debt that you started 
 
 **Debts and limits**
 - Each debt follows the formula exactly, from what was reported. Over any run of reports, spending exceeds the limits by no more than the debt has grown.
+- No budget of any network pays for both starts and work. So a tick in which nothing starts never raises the price of any combination's start costs.
 - If you keep to a plan whose score isn't negative, then debt × what the tick spends is at most pressure_weight × the sum of load × source's capacity, while backlogs are within their capacities.
 - On the conditions in "Making the limit win", a debt stays within its bound, and all that's spent exceeds all the ticks' limits by no more than that. That holds for any network, any arrivals and any length of run, provided that the bound fits in an Int.
 - These count only the reports that were accepted, and take your word for the backlogs and for what moved.
 
 **Refusals**
-- A transfer, a combination, a report or a restored state is refused just when it doesn't fit the network, or a debt would pass the largest Int. A refusal changes nothing.
+- A transfer, a combination, a report or a restored state is refused just when it doesn't fit the network, a budget would pay for both starts and work, or a debt would pass the largest Int. A refusal changes nothing.
 - A well-formed request for a plan is refused just when the orders' total gain is above the largest i128, or the score is below the smallest. It then fails as `:score_too_large`.
 - A well-formed choice is refused just when an allowed combination's total gain is that high, or something is allowed and every allowed score is that low. So while idleness is free and allowed, no debt or cost gets a choice refused.
 - No debt gets even a plan refused while each of these fits in an Int: pressure_weight × each backlog, and for each combination, the sum of its rates, the sum of its running costs and the sum of its start costs.
@@ -117,8 +126,8 @@ The debt never passes the largest of those bounds, or the debt that you started 
 ## What's only tested
 
 - That a load which the limits can carry is carried, and that under overload about as much is delivered as they pay for. These are tested on a relay, a pump with three budgets, and the demo. Neither is true of every network, and NOTES.md has cases where they fail.
-- That with no capacities and no cutoff, spending stays near the limit under a load that it can carry. That's tested on the relay. It depends on the arrivals, and can be false if start costs share a budget with other costs.
-- Which `Problem` a refusal names, apart from `:score_too_large`.
+- That with no capacities and no cutoff, spending stays near the limit under a load that it can carry. That's tested on the relay. It depends on the arrivals.
+- Which `Problem` a refusal names, apart from `:score_too_large`. For `:shared_budget`, the budget that's named is compared with a slow model.
 
 As a check on the claims themselves, plans, choices and debts are also compared with a slow model on random networks, and plans and choices again with scores near 2^127. The bound on debts is tried in long runs on random networks.
 

@@ -5,7 +5,7 @@ pub module
 
 must only panic explicitly
 
-part network, debts, orders, plans, choice, bounds
+part network, purposes, debts, orders, plans, choice, bounds
 part proofs/one_plan, proofs/sums
 
 // A count of items, or of whole units of a budget.
@@ -55,6 +55,7 @@ pub type Problem =
   | unknown_combination(CombinationId)
   | feeds_itself(QueueId)
   | repeated_transfer(TransferId)
+  | shared_budget(BudgetId)
   | wrong_backlog_count(Size)
   | wrong_debt_count(Size)
   | debt_too_large(BudgetId)
@@ -69,6 +70,8 @@ Problem is Shown {
       :unknown_combination(id) => "the network has no combination {id}"
       :feeds_itself(id) => "a transfer can't lead from queue {id} back into it"
       :repeated_transfer(id) => "a combination lists transfer {id} twice"
+      :shared_budget(id) =>
+        "budget {id} can't pay for both starts and work, so give start costs a budget of their own"
       :wrong_backlog_count(queues) => "there must be one backlog for each queue, {queues} in all"
       :wrong_debt_count(budgets) => "there must be one debt for each budget, {budgets} in all"
       :debt_too_large(id) => "the debt of budget {id} wouldn't fit in an Int"

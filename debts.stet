@@ -9,6 +9,7 @@ part of backpressure
 // twice, its amounts add up.
 pub fn Scheduler.record(edit self, ran: CombinationId?, moved: [Move]) fails Problem {
   spec before = old self
+  spec has_no_start = ran is none or ran == before.running
 
   claim succeeds
     == (is_sound_report(before.network, ran, moved)
@@ -22,7 +23,7 @@ pub fn Scheduler.record(edit self, ran: CombinationId?, moved: [Move]) fails Pro
   claim identical(@network, before.network) and @pressure_weight == before.pressure_weight
 
   // Staying never makes it dearer to leave: only a tick with a start can raise the price of one.
-  claim if ran is none or ran == before.running {
+  claim if has_no_start {
     every combination in @network.combinations {
       price_of(self, combination.start_costs) <= price_of(before, combination.start_costs)
     }
@@ -52,6 +53,14 @@ pub fn Scheduler.record(edit self, ran: CombinationId?, moved: [Move]) fails Pro
   // A limit that went unused isn't saved up, or a quiet spell would pay for an unchecked burst.
   @debts = balances.map(balance => Amount(max(balance, 0)))
   @running = ran
+
+  prove every budget: BudgetId {
+    if has_no_start and pays_for_starts(@network.combinations, budget) {
+      spending(before, ran, moved, Int(budget)) == 0
+    }
+  } by {
+    staying_spends_only_on_work(before, ran, moved, budget)
+  }
 }
 
 fn charge(edit balances: [Int], costs: [Cost], times: Amount) fails Problem {

@@ -26,8 +26,8 @@ pub data Transfer {
 
 // Transfers that may run at the same time. One with no transfers lets the network stand idle.
 //
-// Keep start costs in a budget that nothing else spends. Otherwise the debt that a costly
-// combination runs up can keep a cheaper one from ever taking over.
+// A budget that pays for start costs can't also pay for running or unit costs, anywhere in the
+// network. Whichever use comes second is refused as `:shared_budget`.
 pub data Combination {
   transfers: List<TransferId>,
   running_costs: List<Cost> = [],  // Spent in each tick that it runs, even if nothing moves.
@@ -40,6 +40,7 @@ pub type Network {
   pub readonly budgets: List<Budget>,
   pub readonly transfers: List<Transfer>,
   pub readonly combinations: List<Combination>,
+  purposes: List<Purpose?>,  // What each budget pays for, if anything spends it yet.
 }
   claim every transfer in @transfers { is_sound_transfer(transfer, @queues.size, @budgets.size) }
   claim every combination in @combinations {
@@ -47,9 +48,17 @@ pub type Network {
   }
 
   claim keeps_starts_apart(@transfers, @combinations)
+  claim @purposes.size == @budgets.size
+  claim every budget: BudgetId {
+    has_purpose(@purposes, budget, :starts) == pays_for_starts(@combinations, budget)
+      and has_purpose(@purposes, budget, :work) == pays_for_work(@transfers, @combinations, budget)
+  }
+
+// The private field follows from the others, so users may compare networks.
+Network is Equal
 
 pub fn Network.new() -> Network {
-  Network { queues: [], budgets: [], transfers: [], combinations: [] }
+  Network { queues: [], budgets: [], transfers: [], combinations: [], purposes: [] }
 }
 
 pub fn Network.add_queue(edit self, capacity: Amount? = none) -> QueueId {
@@ -61,10 +70,11 @@ pub fn Network.add_queue(edit self, capacity: Amount? = none) -> QueueId {
 }
 
 pub fn Network.add_budget(edit self, limit: Amount) -> BudgetId {
-  claim identical(self, Network { ..old self, budgets: @budgets })
+  claim identical(self, Network { ..old self, budgets: @budgets, purposes: @purposes })
   claim @budgets == old @budgets + [Budget { limit }] and Int(result) == old @budgets.size
 
   @budgets.push(Budget { limit })
+  @purposes.push(none)
   BudgetId.at(@budgets, @budgets.size - 1)
 }
 
@@ -73,7 +83,7 @@ pub fn Network.add_transfer(edit self, take transfer: Transfer) -> TransferId fa
   spec proposed = old @transfers + [old transfer]
 
   claim succeeds == (is_sound and keeps_starts_apart(proposed, @combinations))
-  claim identical(self, Network { ..old self, transfers: @transfers })
+  claim identical(self, Network { ..old self, transfers: @transfers, purposes: @purposes })
   claim if succeeds {
     @transfers == proposed and Int(result) == old @transfers.size
   }
@@ -89,6 +99,7 @@ pub fn Network.add_transfer(edit self, take transfer: Transfer) -> TransferId fa
   }
 
   @check_costs(transfer.unit_costs)
+  assign_purposes(edit @purposes, transfer.unit_costs, start_costs: [])
   @transfers.push(transfer)
   TransferId.at(@transfers, @transfers.size - 1)
 }
@@ -99,7 +110,7 @@ pub fn Network.add_combination(edit self, take combination: Combination) -> Comb
   spec proposed = old @combinations + [old combination]
 
   claim succeeds == (is_sound and keeps_starts_apart(@transfers, proposed))
-  claim identical(self, Network { ..old self, combinations: @combinations })
+  claim identical(self, Network { ..old self, combinations: @combinations, purposes: @purposes })
   claim if succeeds {
     @combinations == proposed and Int(result) == old @combinations.size
   }
@@ -121,6 +132,7 @@ pub fn Network.add_combination(edit self, take combination: Combination) -> Comb
 
   @check_costs(combination.running_costs)
   @check_costs(combination.start_costs)
+  assign_purposes(edit @purposes, combination.running_costs, combination.start_costs)
   @combinations.push(combination)
   CombinationId.at(@combinations, @combinations.size - 1)
 }
@@ -152,33 +164,4 @@ spec fn is_sound_combination(combination: Combination, transfers: Int, budgets: 
   are_sound_ids(combination.transfers, transfers)
     and are_sound_costs(combination.running_costs, budgets)
     and are_sound_costs(combination.start_costs, budgets)
-}
-
-spec fn keeps_starts_apart(transfers: [Transfer], combinations: [Combination]) -> Bool {
-  every budget: BudgetId { not pays_for_both(transfers, combinations, budget) }
-}
-
-spec fn pays_for_both(
-  transfers: [Transfer],
-  combinations: [Combination],
-  budget: BudgetId,
-) -> Bool {
-  pays_for_starts(combinations, budget) and pays_for_work(transfers, combinations, budget)
-}
-
-spec fn pays_for_starts(combinations: [Combination], budget: BudgetId) -> Bool {
-  any combination in combinations { spends(combination.start_costs, budget) }
-}
-
-spec fn pays_for_work(
-  transfers: [Transfer],
-  combinations: [Combination],
-  budget: BudgetId,
-) -> Bool {
-  (any combination in combinations { spends(combination.running_costs, budget) })
-    or any transfer in transfers { spends(transfer.unit_costs, budget) }
-}
-
-spec fn spends(costs: [Cost], budget: BudgetId) -> Bool {
-  any cost in costs { cost.budget == budget and cost.amount > 0 }
 }

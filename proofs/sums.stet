@@ -1,4 +1,4 @@
-// The lemmas about sums that bounds.stet needs.
+// The lemmas about sums that bounds.stet and debts.stet need.
 
 part of backpressure
 
@@ -174,4 +174,16 @@ proof fn total_is_bounded(
     at = position_in(listed, last.transfer)
     total_is_bounded(orders[..orders.size - 1], listed.without(at), most, worth)
   }
+}
+
+proof fn staying_spends_only_on_work(
+  before: Scheduler,
+  ran: CombinationId?,
+  moved: [Move],
+  budget: BudgetId,
+) {
+  require ran is none or ran == before.running
+  require not pays_for_work(before.network.transfers, before.network.combinations, budget)
+
+  claim spending(before, ran, moved, Int(budget)) == 0
 }

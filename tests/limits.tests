@@ -277,7 +277,7 @@ fn Plant.after_steady_load(take self, arrivals: [Amount]) -> Plant {
 }
 
 test "a tank whose debt would keep the cheaper pump from starting is refused" {
-  expect two_pumps(are_starts_apart: false, capacity: each(none, 30)) fails _
+  expect two_pumps(are_starts_apart: false, capacity: each(none, 30)) fails :shared_budget(_)
 }
 
 test "with a budget of their own, start costs let the cheaper combination in" {
@@ -307,7 +307,7 @@ fn belt(are_starts_apart: Bool) -> Plant {
 }
 
 test "a belt whose debt would keep it from ever stopping is refused" {
-  expect belt(are_starts_apart: false) fails _
+  expect belt(are_starts_apart: false) fails :shared_budget(_)
 }
 
 test "with a budget of its own for stopping, the belt moves its one item and never runs again" {

@@ -53,6 +53,10 @@ test "a refused combination names its fault" {
     ),
     (Combination { transfers: [], running_costs: costs_to([0, 7]) }, "the network has no budget 7"),
     (Combination { transfers: [], start_costs: costs_to([0, 7]) }, "the network has no budget 7"),
+    (
+      Combination { transfers: [], start_costs: costs_to([2, 1]) },
+      "budget 1 can't pay for both starts and work, so give start costs a budget of their own",
+    ),
   )
 
   expect refusal(() => network.add_combination(combination)) == message
