@@ -81,6 +81,12 @@ A budget pays for *starts* if any combination has a start cost above 0 in it. It
 
 The reason is that in a shared budget, the debt from work raises the price of leaving a costly combination as fast as the price of staying in it. A belt that takes 5 of power a tick, and 5 to stop, would run empty for ever against a limit of 2. Whether a start pays for itself depends on arrivals, which aren't forecast, so any other price for it would be a guess.
 
+**To divide one limit between two budgets,** add a budget for starts after all your others, so that their ids don't change. Move the start costs into it, and give the two budgets limits that add up to the old one. For that belt, 2 becomes 1 for power and 1 for starts, and it then stops once its item has moved. Neither budget can use what the other leaves. If the limit is too small to divide, count it, its costs and any saved debt in a smaller unit. Doubling those makes their prices four times as high, so look again at your weight.
+
+**To carry a saved debt over,** give `restore` two debts that add up to the saved one, so that none is forgiven. The simplest way leaves it all with the work budget: if `debts` was `[40]`, call `restore([40, 0], running)`. A budget with a limit of 0 never pays its part off.
+
+**Too small a share for starts can leave a load uncarried,** since their debt then holds off changeovers. Allow for a start's cost, divided by the ticks that you can wait between starts. In tests/limits.tests, a junction with a limit of 8 in all carries its load if starts get 2 of that, four fifths of it if they get 1, and half if they get none.
+
 ## Making the limit win
 
 List an empty combination with no costs and no changeover, and always allow it. Run the chosen combination or none, and move no more than was ordered. Then do either of these:

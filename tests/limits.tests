@@ -321,7 +321,33 @@ test "with a budget of its own for stopping, the belt moves its one item and nev
   expect plant.delivered == 1 and plant.spent == [5, 5] and plant.scheduler.debts == [0, 0]
 }
 
-// The tests from here on show the drawbacks that NOTES.md names, each beside a way around it.
+test "a saved debt that's divided between two budgets takes their limits as long to pay, or longer" {
+  (start_debt, ticks_to_pay) = each((0, 40), (10, 30), (20, 20))
+  var scheduler = belt(are_starts_apart: true).scheduler
+  scheduler.restore([40 - start_debt, start_debt], running: none)
+  for elapsed in 1..=ticks_to_pay {
+    scheduler.record(none, [])
+    owed = scheduler.debts[0] + scheduler.debts[1]
+    expect owed >= 40 - 2 * elapsed and (owed == 0) == (elapsed == ticks_to_pay)
+  }
+}
+
+// The tests from here on show the drawbacks that README.md warns of, each beside a way around it.
+
+test "too small a share of the limit for starts leaves a load uncarried" {
+  (share, delivered) = each((0, 1000), (1, 1600), (2, 1997))
+  var network = Network.new()
+  unit_costs: List<Cost> = [Cost { budget: network.add_budget(limit: 8 - share), amount: 1 }]
+  start_costs: List<Cost> = [Cost { budget: network.add_budget(limit: share), amount: 5 }]
+  _ = network.add_combination(Combination { transfers: [] })
+  for _ in 0..2 {
+    road = network.add_queue(capacity: 4)
+    exit = network.add_transfer(Transfer { from: road, to: none, rate: 4, unit_costs })
+    _ = network.add_combination(Combination { transfers: [exit], start_costs })
+  }
+
+  expect Plant.new(Scheduler.new(network)).after_steady_load([1, 1]).delivered == delivered
+}
 
 test "a full queue is never served if a tick's gain can't beat the changeover" {
   (weight, delivered) = each((1, 0), (2, ticks))
