@@ -1,8 +1,8 @@
 // Long runs with several budgets and every kind of cost, and the edges of the promise that the
 // limit wins. The tests do their own accounts, and work out their own bounds from README.md.
 import backpressure {
-  Amount, BudgetId, Combination, CombinationId, Cost, Move, Network, QueueId, Scheduler, Transfer,
-  TransferId,
+  Amount, BudgetId, Combination, CombinationId, Cost, Move, Network, Plan, QueueId, Scheduler,
+  Transfer, TransferId,
 }
 import random { Rng }
 
@@ -12,6 +12,7 @@ type Plant {
   scheduler: Scheduler,
   backlogs: List<Amount>,
   spent: List<Int>,
+  cutoff: Amount = Int.max_value(),  // Only idleness is allowed while a debt is above this.
   delivered: Int = 0,
   dear_starts: Int = 0,  // Those that spent a budget that was in debt.
 }
@@ -28,10 +29,16 @@ fn Plant.admit(edit self, queue: Size, count: Amount) {
   @backlogs[queue] = min(@backlogs[queue] + count, capacity)
 }
 
+fn Plant.best_plan(self) -> Plan? {
+  if @scheduler.debts.all(debt => debt <= @cutoff) { return @scheduler.choose(@backlogs) }
+  idle = try @scheduler.network.combinations.find(Combination { transfers: [] })
+  @scheduler.choose_among(@backlogs, [CombinationId(idle)])
+}
+
 // Carries out the best plan, except that each order falls short by `jammed` items.
 fn Plant.tick(edit self, jammed: Amount = 0) {
   network = @scheduler.network
-  plan = @scheduler.choose(@backlogs) else panic("there are combinations")
+  plan = @best_plan() else panic("something is always allowed")
   combination = network.combinations[plan.combination]
   var bills = copy combination.running_costs
   if @scheduler.running != plan.combination {
@@ -61,8 +68,8 @@ fn share_of(budget: Size, costs: [Cost]) -> Int {
   costs.filter(cost => Int(cost.budget) == budget).sum(cost => Int(cost.amount))
 }
 
-fn debt_bound(scheduler: Scheduler, budget: Size) -> Int {
-  network = scheduler.network
+fn Plant.debt_bound(self, budget: Size) -> Int {
+  network = @scheduler.network
   var bound = 0
   for combination in network.combinations {
     running = share_of(budget, combination.running_costs)
@@ -71,11 +78,12 @@ fn debt_bound(scheduler: Scheduler, budget: Size) -> Int {
       transfer = network.transfers[id]
       capacity = network.queues[transfer.from].capacity else panic("every queue has a capacity")
       load = min(transfer.rate, capacity)
-      relief += scheduler.pressure_weight * load * capacity
+      relief += @scheduler.pressure_weight * load * capacity
       dearest += load * share_of(budget, transfer.unit_costs)
     }
 
-    bound = max(bound, relief / max(running, 1) + dearest - network.budgets[BudgetId(budget)].limit)
+    stops_above = min(relief / max(running, 1), @cutoff)
+    bound = max(bound, stops_above + dearest - network.budgets[BudgetId(budget)].limit)
   }
 
   bound
@@ -122,7 +130,7 @@ fn overloaded_plant(seed: u32) -> Plant {
   var rng = random.new(seed)
   var plant = Plant.new(Scheduler.new(random_network(edit rng), 1 + rng.below(3)))
   limits = plant.scheduler.network.budgets.map(budget => budget.limit)
-  bounds = List.filled_by(limits.size, b => debt_bound(plant.scheduler, b))
+  bounds = List.filled_by(limits.size, b => plant.debt_bound(b))
   for elapsed in 1..=ticks {
     plant.admit(rng.below(3), rng.below(9))
     plant.tick(jammed: if rng.below(5) == 0 { rng.below(4) } else { 0 })
@@ -193,7 +201,7 @@ test "a budget that only starts spend is kept, though switching in every tick wo
     plant.tick()
   }
 
-  expect ticks * 99 / 100 <= plant.spent[0] <= ticks + debt_bound(plant.scheduler, 0)
+  expect ticks * 99 / 100 <= plant.spent[0] <= ticks + plant.debt_bound(0)
 }
 
 // A queue that holds 5 loses an item in each tick that it drips, for 1 of a budget with a limit
@@ -223,7 +231,7 @@ test "a debt can reach its bound exactly" {
     plant.tick()
   }
 
-  expect plant.scheduler.debts == [6] and debt_bound(plant.scheduler, 0) == 6
+  expect plant.scheduler.debts == [6] and plant.debt_bound(0) == 6
 }
 
 test "a capacity doesn't hold the limit if the backlog is let past it" {
@@ -244,6 +252,26 @@ test "a capacity doesn't hold the limit if idleness costs as much as running" {
   }
 
   expect plant.scheduler.debts == [ticks]
+}
+
+test "with a cutoff alone, a debt keeps to its bound though the backlog is past any capacity" {
+  var network = Network.new()
+  from = network.add_queue(capacity: each(2, none))
+  unit_costs: List<Cost> = [Cost { budget: network.add_budget(limit: 1), amount: 1 }]
+  exit = network.add_transfer(Transfer { from, to: none, rate: 10, unit_costs })
+  _ = network.add_combination(Combination { transfers: [] })
+  combination = network.add_combination(Combination { transfers: [exit] })
+
+  (debt, score, new_debt) = each((0, 100, 9), (5, 50, 14))
+  var plant = Plant { ..Plant.new(Scheduler.new(network)), backlogs: [10], cutoff: 5 }
+  plant.scheduler.restore([debt], running: none)
+  expect plant.best_plan()
+    == Plan { combination, orders: [Move { transfer: exit, amount: 10 }], score }
+  plant.tick()
+  expect plant.scheduler.debts == [new_debt]
+  bound = plant.debt_bound(0)
+  expect new_debt <= bound
+  expect bound == 14
 }
 
 // A tank has two pumps. The dear one takes 10 of power for an item. The cheap one takes 2, and 20
