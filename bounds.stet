@@ -101,6 +101,14 @@ pub spec fn most_spending(
     + combination.transfers.sum(id => most_moved(network, ceilings, id) * unit_cost(network, id, b))
 }
 
+// What a combination spends of one budget in a tick in which it starts, and every transfer moves at
+// its full rate.
+pub spec fn full_rate_spending(network: Network, combination: Combination, b: Int) -> Int {
+  cost_to(b, combination.running_costs)
+    + cost_to(b, combination.start_costs)
+    + combination.transfers.sum(id => rate_of(network, id) * unit_cost(network, id, b))
+}
+
 // The most pressure that some transfers can relieve in a tick.
 pub spec fn most_relief(
   network: Network,
@@ -116,6 +124,10 @@ spec fn most_moved(network: Network, ceilings: [Amount], id: TransferId) -> Int 
 
   transfer = network.transfers.get(Int(id)) else return 0
   min(transfer.rate, backlog_of(ceilings, transfer.from))
+}
+
+spec fn rate_of(network: Network, id: TransferId) -> Int {
+  network.transfers.get(Int(id))?.rate else 0
 }
 
 spec fn most_pressure(network: Network, weight: Weight, ceilings: [Amount], id: TransferId) -> Int {

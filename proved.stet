@@ -1,7 +1,8 @@
 // Laws about several calls. This file is only here for its proofs, and users can't import it.
 import ./backpressure {
-  Amount, CombinationId, Move, Network, Plan, Scheduler, debt_curbs_spending, gains_too_much,
-  is_right_plan, is_sound_request, keeps_to, most_spending, spending, stays_within, stopping_debt,
+  Amount, CombinationId, Move, Network, Plan, Scheduler, debt_curbs_spending, full_rate_spending,
+  gains_too_much, is_right_plan, is_sound_request, keeps_to, most_spending, spending, stays_within,
+  stopping_debt,
 }
 
 pub data Report { ran: CombinationId?, moved: List<Move> }
@@ -112,6 +113,26 @@ pub fn the_limit_wins(
   }
 
   proof_only(if applies { scheduler.debts[budget] <= bound and overspent <= bound })
+}
+
+// README.md's bound for a cutoff alone is one that `the_limit_wins` holds for, however long the
+// queues get.
+pub proof fn a_cutoff_needs_no_capacities(
+  scheduler: Scheduler,
+  b: Size,
+  cutoff: Amount,
+  bound: Amount,
+  ceilings: [Amount],
+) {
+  require b < scheduler.debts.size, scheduler.debts[b] <= bound
+
+  spec network = scheduler.network
+
+  require every combination in network.combinations {
+    cutoff + full_rate_spending(network, combination, b) - network.budgets[b].limit <= bound
+  }
+
+  claim is_debt_bound(scheduler, b, ceilings, cutoff, bound)
 }
 
 // The bound covers the present debt, and each combination's dearest tick on top of the highest debt

@@ -12,7 +12,7 @@ type Plant {
   scheduler: Scheduler,
   backlogs: List<Amount>,
   spent: List<Int>,
-  cutoff: Amount = Int.max_value(),  // Only idleness is allowed while a debt is above this.
+  cutoff: Amount? = none,  // Only idleness is allowed while a debt is above this.
   delivered: Int = 0,
   dear_starts: Int = 0,  // Those that spent a budget that was in debt.
 }
@@ -23,14 +23,17 @@ fn Plant.new(take scheduler: Scheduler) -> Plant {
   Plant { scheduler, backlogs, spent }
 }
 
-// Items that don't fit are turned away.
+// Items that don't fit are turned away, unless the plant relies on a cutoff instead.
 fn Plant.admit(edit self, queue: Size, count: Amount) {
-  capacity = @scheduler.network.queues[QueueId(queue)].capacity else Int.max_value()
-  @backlogs[queue] = min(@backlogs[queue] + count, capacity)
+  @backlogs[queue] += count
+  if @cutoff is none and @scheduler.network.queues[QueueId(queue)].capacity is some(capacity) {
+    @backlogs[queue] = min(@backlogs[queue], capacity)
+  }
 }
 
 fn Plant.best_plan(self) -> Plan? {
-  if @scheduler.debts.all(debt => debt <= @cutoff) { return @scheduler.choose(@backlogs) }
+  is_cut_off = @cutoff is some(cutoff) and @scheduler.debts.any(debt => debt > cutoff)
+  if not is_cut_off { return @scheduler.choose(@backlogs) }
   idle = try @scheduler.network.combinations.find(Combination { transfers: [] })
   @scheduler.choose_among(@backlogs, [CombinationId(idle)])
 }
@@ -82,7 +85,7 @@ fn Plant.debt_bound(self, budget: Size) -> Int {
       dearest += load * share_of(budget, transfer.unit_costs)
     }
 
-    stops_above = min(relief / max(running, 1), @cutoff)
+    stops_above = min(relief / max(running, 1), @cutoff else Int.max_value())
     bound = max(bound, stops_above + dearest - network.budgets[BudgetId(budget)].limit)
   }
 
@@ -96,9 +99,14 @@ fn random_costs(edit rng: Rng, budgets: [BudgetId]) -> List<Cost> {
 }
 
 // The limits are low, so that a scheduler that ignored its debts would soon pass the bound.
-fn random_network(edit rng: Rng) -> Network {
+fn random_network(edit rng: Rng, needs_capacities: Bool) -> Network {
   var network = Network.new()
-  for _ in 0..3 { _ = network.add_queue(capacity: 1 + rng.below(8)) }
+  for _ in 0..3 {
+    _ = network.add_queue(
+      if needs_capacities or rng.below(3) > 0 { 1 + rng.below(8) } else { none }
+    )
+  }
+
   work_budgets = List.filled_by(3, _ => network.add_budget(limit: rng.below(3)))
   start_budgets = List.filled_by(2, _ => network.add_budget(limit: rng.below(3)))
   ids = List.filled_by(5, _ => {
@@ -125,10 +133,12 @@ fn random_network(edit rng: Rng) -> Network {
   network
 }
 
-// Checks each budget's bound after every tick.
-fn overloaded_plant(seed: u32) -> Plant {
+// Checks each budget's bound after every tick. With a cutoff, nothing else holds the limits: no
+// arrival is turned away, and some queues have no capacity.
+fn overloaded_plant(seed: u32, cutoff: Amount? = none) -> Plant {
   var rng = random.new(seed)
-  var plant = Plant.new(Scheduler.new(random_network(edit rng), 1 + rng.below(3)))
+  network = random_network(edit rng, needs_capacities: cutoff is none)
+  var plant = Plant { ..Plant.new(Scheduler.new(network, 1 + rng.below(3))), cutoff }
   limits = plant.scheduler.network.budgets.map(budget => budget.limit)
   bounds = List.filled_by(limits.size, b => plant.debt_bound(b))
   for elapsed in 1..=ticks {
@@ -146,6 +156,13 @@ test "on an overloaded network with capacities, no budget is ever overspent by m
   seed: u32,
 ) {
   _ = overloaded_plant(seed)
+}
+
+test "on an overloaded network with a cutoff alone, no budget is ever overspent by more than its bound" (
+  seed: u32,
+  cutoff: u8,
+) {
+  _ = overloaded_plant(seed, Int(cutoff))
 }
 
 test "the overloaded networks reach starts that debt has made dear" {
