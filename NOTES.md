@@ -12,7 +12,7 @@ None.
 6. A call that's refused changes nothing.
 7. Within a combination, no transfer gets items or room that one with a greater gain could have used.
 8. A score is exact, and no combination is so costly that it stops me being given a better one.
-9. If my backlogs stay within capacities, idleness is free and allowed, and I do no more than I'm told, then my overspending has a bound, however long I run.
+9. If my backlogs stay within capacities or I keep to a cutoff, idleness is free and allowed, and I do no more than I'm told, then my overspending has a bound, however long I run.
 10. In any network that I can describe, no budget pays for both starts and work. So staying in a combination never makes it dearer to start another.
 11. A transfer or a combination is refused only if it would break rule 10, names a part that the network lacks, leads from a queue to itself or lists a transfer twice.
 

@@ -96,11 +96,21 @@ List an empty combination with no costs and no changeover, and always allow it. 
 
 To find how high a budget's debt can then go, work this out for each combination, with just that budget's costs:
 
-    load         = the smaller of a transfer's rate and its source's capacity
     dearest tick = running_costs + start_costs + the sum of load × unit_costs
-    stops above  = pressure_weight × (the sum of load × source's capacity) / max(1, running_costs),
-                   or the cutoff if that's lower
     bound        = stops above + dearest tick − limit
+
+If every queue has a capacity, and you keep its backlog within it:
+
+    load         = the smaller of a transfer's rate and its source's capacity
+    stops above  = pressure_weight × (the sum of load × source's capacity) / max(1, running_costs),
+                   or the cutoff if you have one too and it's lower
+
+If you rely on a cutoff alone, because a queue has no capacity or its backlog may pass it, capacities don't count:
+
+    load         = a transfer's rate
+    stops above  = the cutoff
+
+So with a cutoff of 5 and a limit of 1, an exit with a rate of 10 and a unit cost of 1 has a bound of 5 + 10 − 1 = 14, whether its queue's capacity is 2 or none.
 
 The debt never passes the largest of those bounds, or the debt that you started with if that's larger. Some networks reach the bound exactly. Those whose costs are mostly unit costs or start costs can stay far below it.
 

@@ -79,13 +79,17 @@ fn Plant.debt_bound(self, budget: Size) -> Int {
     var relief = 0, dearest = running + share_of(budget, combination.start_costs)
     for id in combination.transfers {
       transfer = network.transfers[id]
-      capacity = network.queues[transfer.from].capacity else panic("every queue has a capacity")
-      load = min(transfer.rate, capacity)
-      relief += @scheduler.pressure_weight * load * capacity
+      var load = transfer.rate
+      if @cutoff is none {
+        capacity = network.queues[transfer.from].capacity else panic("every queue has a capacity")
+        load = min(load, capacity)
+        relief += @scheduler.pressure_weight * load * capacity
+      }
+
       dearest += load * share_of(budget, transfer.unit_costs)
     }
 
-    stops_above = min(relief / max(running, 1), @cutoff else Int.max_value())
+    stops_above = @cutoff else (relief / max(running, 1))
     bound = max(bound, stops_above + dearest - network.budgets[BudgetId(budget)].limit)
   }
 
@@ -285,10 +289,7 @@ test "with a cutoff alone, a debt keeps to its bound though the backlog is past 
   expect plant.best_plan()
     == Plan { combination, orders: [Move { transfer: exit, amount: 10 }], score }
   plant.tick()
-  expect plant.scheduler.debts == [new_debt]
-  bound = plant.debt_bound(0)
-  expect new_debt <= bound
-  expect bound == 14
+  expect plant.scheduler.debts == [new_debt] and plant.debt_bound(0) == 14
 }
 
 // A tank has two pumps. The dear one takes 10 of power for an item. The cheap one takes 2, and 20
