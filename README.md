@@ -71,7 +71,7 @@ Items that leave the network count as going to an empty queue. Within a combinat
 - **List an empty combination if the network may stop.** Otherwise something always runs, whatever it costs.
 - **A limit is an average, and debt only deters.** If arrivals need more than the limit pays for, queues with no capacity grow until they outweigh any debt. "Making the limit win" says how to prevent that.
 
-A choice takes time in proportion to the transfers and costs that the allowed combinations list, apart from a sort of each. That was about 0.1 µs a transfer, or 6 ms for 1,000 combinations of 100.
+Describing a network takes time in proportion to its size, which was 0.2 s for a million parts of each kind. A choice takes time in proportion to the transfers and costs that the allowed combinations list, apart from a sort of each. That was about 0.1 µs a transfer, or 6 ms for 1,000 combinations of 100.
 
 ## Starts need a budget of their own
 
@@ -143,8 +143,10 @@ The debt never passes the largest of those bounds, or the debt that you started 
 
 - That a load which the limits can carry is carried, and that under overload about as much is delivered as they pay for. These are tested on a relay, a pump with three budgets, and the demo. Neither is true of every network, and NOTES.md has cases where they fail.
 - That with no capacities and no cutoff, spending stays near the limit under a load that it can carry. That's tested on the relay. It depends on the arrivals.
+- That a costly combination is left in the end. That's tested on the belt, and on a tank with two pumps.
+- The time that it takes to describe a network.
 - Which `Problem` a refusal names, apart from `:score_too_large`. For `:shared_budget`, the budget that's named is compared with a slow model.
 
-As a check on the claims themselves, plans, choices and debts are also compared with a slow model on random networks, and plans and choices again with scores near 2^127. The bound on debts is tried in long runs on random networks.
+As a check on the claims themselves, plans, choices and debts are also compared with a slow model on random networks, and plans and choices again with scores near 2^127. Both bounds on debts are tried in long runs on random networks.
 
 At run time, Stet checks that an amount isn't negative, a weight is at least 1 and an id is from 0 to 2^32 − 1, and panics otherwise. Use `Amount.of(n)` on a number from outside, and check a saved id's range before `CombinationId(n)`.
