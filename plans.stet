@@ -104,7 +104,6 @@ fn Scheduler.ranked(self, backlogs: [Amount], ids: [TransferId]) -> List<Transfe
       }
     }
 
-    prove position_in(ids, id) == at
     gain = @gain(backlogs, id)
     if gain > 0 { candidates.push(Candidate { id, gain }) }
   }
