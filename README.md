@@ -143,7 +143,7 @@ The debt never passes the largest of those bounds, or the debt that you started 
 
 - That a load which the limits can carry is carried, and that under overload about as much is delivered as they pay for. These are tested on a relay, a pump with three budgets, and the demo. Neither is true of every network, and NOTES.md has cases where they fail.
 - That with no capacities and no cutoff, spending stays near the limit under a load that it can carry. That's tested on the relay. It depends on the arrivals.
-- That a costly combination is left in the end. That's tested on the belt, and on a tank with two pumps.
+- That a costly combination is left in the end. That's tested on the belt, and on a tank with two pumps. A large changeover, or too small a share for starts, can still keep a cheaper one out.
 - The time that it takes to describe a network.
 - Which `Problem` a refusal names, apart from `:score_too_large`. For `:shared_budget`, the budget that's named is compared with a slow model.
 
