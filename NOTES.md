@@ -4,22 +4,25 @@
 None.
 
 ## Rules that must always hold
-1. The combination that I'm given is one that I allowed, and no allowed one scores higher.
+1. The combination that I'm given is one that I allowed, and no allowed one scores higher, unless a shortest run or an overdue queue decides.
 2. I'm never told to change over for a tie.
 3. A tick's orders, taken together, never take more than a queue holds.
 4. A tick's orders, taken together, never send a queue more than it can fit.
 5. My debts follow what I report, to the unit, and not what was ordered. No overspending is forgotten.
 6. A call that's refused changes nothing.
-7. Within a combination, no transfer gets items or room that one with a greater gain could have used.
+7. Within a combination, no transfer gets items or room that one with a greater gain could have used, apart from each overdue queue's one order.
 8. A score is exact, and no combination is so costly that it stops me being given a better one.
-9. If my backlogs stay within capacities or I keep to a cutoff, idleness is free and allowed, and I do no more than I'm told, then my overspending has a bound, however long I run.
+9. If I keep to a cutoff, or my backlogs stay within capacities and no queue has a longest wait, and idleness is free and allowed, and I do no more than I'm told, then my overspending has a bound, however long I run.
 10. In any network that I can describe, no budget pays for both starts and work. So staying in a combination never makes it dearer to start another.
 11. A transfer or a combination is refused only if it would break rule 10, names a part that the network lacks, leads from a queue to itself or lists a transfer twice.
+12. I'm never told to leave an allowed combination before its shortest run is over, unless its score is too low to hold.
+13. If I run what's chosen and report those backlogs, a queue's wait never passes its longest wait + N × S − 1, so long as some allowed combination could move an item from it in every tick, at a score that fits. N counts the queues with a longest wait, and S is the largest shortest run, or 1 if that's greater.
+14. No timing makes orders overdraw a queue, overfill one, or pass a rate.
 
 ## Other rules that a user would notice
 The owner has decided these four:
-- **Within a combination, transfers are served by gain.** If they compete both for a short source and for a nearly full destination, another split could score more (36 against 25, in tests/choice.tests), and a queue can starve (5 delivered a tick against 7, in tests/limits.tests). Listing the other splits as separate combinations lets the scheduler compare them.
-- **A full queue counts for no more than its backlog.** So it's never served if a tick's gain can't beat the changeover, and a line of ten queues that hold 5 each runs at half its rate (both in tests/limits.tests).
+- **Within a combination, transfers are served by gain,** after any overdue queues. If they compete both for a short source and for a nearly full destination, another split could score more (36 against 25, in tests/choice.tests), and a queue can starve (5 delivered a tick against 7, in tests/limits.tests). Listing the other splits as separate combinations lets the scheduler compare them.
+- **A full queue counts for no more than its backlog.** So with no longest wait, it's never served if a tick's gain can't beat the changeover, and a line of ten queues that hold 5 each runs at half its rate (both in tests/limits.tests).
 - **The network stops only if I list an empty combination.** Without one, the best combination runs even at a negative score, and its running costs can outrun a budget.
 - **Debt deters, and doesn't ban.** If arrivals need more than a limit pays for, queues with no capacity grow until they outweigh any debt, and spending stays over the limit. README.md gives two ways to make the limit win.
 
@@ -32,5 +35,11 @@ The rest:
 - A report may have more than was ordered, or a transfer outside the combination that ran. All of it is charged.
 - Two costs for the same budget add up, and so do two reports of the same transfer in one tick.
 - A budget with no debt is free to spend. So a combination can keep running with nothing to move, in a tie with idleness, until its running costs make a debt.
-- There's no limit on waiting. Items wait, even in a full queue, for as long as a tick of moving them is worth no more than the changeover.
-- A transfer that debt has priced out is just left out of a plan, however large its price.
+- A queue with no longest wait has no limit on waiting. Its items wait, even in a full queue, for as long as a tick of moving them is worth no more than the changeover.
+- A transfer that debt has priced out is just left out of a plan, however large its price. An overdue queue still uses it, unless its gain is below the smallest i128.
+- A longest wait of 0 makes a queue overdue whenever it has items. Shortest runs of 0 and 1 hold nothing.
+- A report with backlogs counts the waits of all queues, even those with no longest wait.
+- An item has left a queue if any transfer from it is reported with an amount above 0, even one outside the combination that ran.
+- A report is never refused for a score. An order from an overdue queue ends its wait even if that plan's score wouldn't fit.
+- An allowed combination that gains more than an i128 holds gets a choice refused, even during another's shortest run.
+- A restore may give the run length without the waits, or the waits without it. Its older reasons for refusal come first, then the count of waits, and then the run length.
