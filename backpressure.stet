@@ -5,7 +5,7 @@ pub module
 
 must only panic explicitly
 
-part network, purposes, debts, orders, plans, choice, bounds
+part network, purposes, debts, timing, orders, plans, choice, bounds
 part proofs/one_plan, proofs/sums
 
 // A count of items, or of whole units of a budget.
@@ -22,8 +22,10 @@ pub type Scheduler {
   pub readonly pressure_weight: Weight,
   pub readonly debts: List<Amount>,      // One for each budget, in the order that they were added.
   pub readonly running: CombinationId?,  // What ran in the last tick that was recorded.
+  pub readonly run_length: Amount,       // How many reports in a row have named it.
 }
   claim @debts.size == @network.budgets.size
+  claim (@run_length == 0) == (@running is none)
 
 // Starts with no debts, and with nothing running.
 pub fn Scheduler.new(take network: Network, pressure_weight: Weight = 1) -> Scheduler {
@@ -31,20 +33,38 @@ pub fn Scheduler.new(take network: Network, pressure_weight: Weight = 1) -> Sche
   claim result.running is none and every debt in result.debts { debt == 0 }
 
   debts = List<Amount>.filled(network.budgets.size, 0)
-  Scheduler { network, pressure_weight, debts, running: none }
+  Scheduler { network, pressure_weight, debts, running: none, run_length: 0 }
 }
 
 // Takes up the `debts` and `running` of an earlier scheduler, so that a restart or a change to the
-// network doesn't forgive what was overspent.
-pub fn Scheduler.restore(edit self, debts: [Amount], running: CombinationId?) fails Problem {
-  claim succeeds == (debts.size == @network.budgets.size and is_sound_report(@network, running, []))
+// network doesn't forgive what was overspent. With no `run_length`, a running combination has run
+// for one tick.
+pub fn Scheduler.restore(
+  edit self,
+  debts: [Amount],
+  running: CombinationId?,
+  run_length: Amount? = none,
+) fails Problem {
+  claim succeeds
+    == (debts.size == @network.budgets.size
+      and is_sound_report(@network, running, [])
+      and if run_length is some(ticks) { (ticks == 0) == (running is none) })
+
+  claim if succeeds {
+    @run_length == (run_length else if running is none { 0 } else { 1 })
+  }
+
   claim if succeeds { @debts == debts and @running == running } else { identical(self, old self) }
   claim identical(@network, old @network) and @pressure_weight == old @pressure_weight
 
   if debts.size != @debts.size { fail :wrong_debt_count(@debts.size) }
   if running is some(id) and Int(id) >= @network.combinations.size { fail :unknown_combination(id) }
+  ticks = run_length else if running is none { 0 } else { 1 }
+  if (ticks == 0) != (running is none) { fail :wrong_run_length }
+
   @debts = copy debts
   @running = running
+  @run_length = ticks
 }
 
 // Why a call was refused. A call that's refused changes nothing.
@@ -58,6 +78,7 @@ pub type Problem =
   | shared_budget(BudgetId)
   | wrong_backlog_count(Size)
   | wrong_debt_count(Size)
+  | wrong_run_length
   | debt_too_large(BudgetId)
   | score_too_large
 
@@ -74,6 +95,7 @@ Problem is Shown {
         "budget {id} can't pay for both starts and work, so give start costs a budget of their own"
       :wrong_backlog_count(queues) => "there must be one backlog for each queue, {queues} in all"
       :wrong_debt_count(budgets) => "there must be one debt for each budget, {budgets} in all"
+      :wrong_run_length => "the run length must be 0 if nothing is running, and otherwise above 0"
       :debt_too_large(id) => "the debt of budget {id} wouldn't fit in an Int"
       :score_too_large => "a part of a score wouldn't fit in an i128"
     }

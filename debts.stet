@@ -20,6 +20,17 @@ pub fn Scheduler.record(edit self, ran: CombinationId?, moved: [Move]) fails Pro
   }
 
   claim if succeeds { @running == ran } else { identical(self, before) }
+  claim if succeeds {
+    @run_length
+      == if ran is none {
+        0
+      } else if ran == before.running {
+        min(before.run_length + 1, Int.max_value())
+      } else {
+        1
+      }
+  }
+
   claim identical(@network, before.network) and @pressure_weight == before.pressure_weight
 
   // Staying never makes it dearer to leave: only a tick with a start can raise the price of one.
@@ -50,8 +61,11 @@ pub fn Scheduler.record(edit self, ran: CombinationId?, moved: [Move]) fails Pro
     charge(edit balances, transfer.unit_costs, move.amount)
   }
 
+  run_length = @run_length_after(ran)
+
   // A limit that went unused isn't saved up, or a quiet spell would pay for an unchecked burst.
   @debts = balances.map(balance => Amount(max(balance, 0)))
+  @run_length = run_length
   @running = ran
 
   prove every budget: BudgetId {

@@ -72,6 +72,8 @@ test "a refused request, report or restored state names its fault" {
   expect refusal(() => scheduler.restore([0], idle))
     == "there must be one debt for each budget, 3 in all"
   expect refusal(() => scheduler.restore([0, 0, 0], stray)) == "the network has no combination 7"
+  expect refusal(() => scheduler.restore([0, 0, 0], idle, run_length: 0))
+    == "the run length must be 0 if nothing is running, and otherwise above 0"
   expect refusal(() => scheduler.record(stray, [])) == "the network has no combination 7"
 
   drained = Move { transfer: drain, amount: 1 }
