@@ -23,14 +23,14 @@ pub fn Scheduler.choose(self, backlogs: [Amount]) -> Plan? fails Problem {
   claim if succeeds and result is some(best) {
     is_right_plan(self, backlogs, best) and every id: CombinationId {
       if Int(id) < @network.combinations.size and not loses_too_much(self, backlogs, id) {
-        holds_against(@running, best, @plan(backlogs, id))
+        wins_against(self, best, @plan(backlogs, id))
       }
     }
   }
 
   claim if succeeds and result is some(best) {
     every rival: Plan {
-      if is_right_plan(self, backlogs, rival) { holds_against(@running, best, rival) }
+      if is_right_plan(self, backlogs, rival) { wins_against(self, best, rival) }
     }
   }
 
@@ -43,7 +43,8 @@ pub fn Scheduler.choose(self, backlogs: [Amount]) -> Plan? fails Problem {
 }
 
 // Returns the best plan among the combinations that are allowed in this tick, or none if there are
-// none. A tie goes to the one that's running, and otherwise to the one that was added first.
+// none. The running one is kept until its shortest run is over. Otherwise the highest score wins,
+// and a tie goes to the one that's running, or else to the one that was added first.
 pub fn Scheduler.choose_among(self, backlogs: [Amount], allowed: [CombinationId]) -> Plan?
     fails Problem {
   claim if is_sound_request(@network, backlogs, allowed) {
@@ -68,7 +69,7 @@ pub fn Scheduler.choose_among(self, backlogs: [Amount], allowed: [CombinationId]
 
   claim if succeeds and result is some(best) {
     every id in allowed {
-      loses_too_much(self, backlogs, id) or holds_against(@running, best, @plan(backlogs, id))
+      loses_too_much(self, backlogs, id) or wins_against(self, best, @plan(backlogs, id))
     }
   }
 
@@ -76,7 +77,7 @@ pub fn Scheduler.choose_among(self, backlogs: [Amount], allowed: [CombinationId]
   claim if succeeds and result is some(best) {
     every rival: Plan {
       if allowed.has(rival.combination) and is_right_plan(self, backlogs, rival) {
-        holds_against(@running, best, rival)
+        wins_against(self, best, rival)
       }
     }
   }
@@ -90,7 +91,7 @@ pub fn Scheduler.choose_among(self, backlogs: [Amount], allowed: [CombinationId]
     invariant if leader is some(best) {
       every rival: Plan {
         if allowed[..at].has(rival.combination) and is_right_plan(self, backlogs, rival) {
-          holds_against(@running, best, rival)
+          wins_against(self, best, rival)
         }
       }
     }
@@ -119,9 +120,21 @@ pub fn Scheduler.choose_among(self, backlogs: [Amount], allowed: [CombinationId]
 }
 
 fn Scheduler.prefers(self, plan: Plan, other: Plan) -> Bool {
+  proved require Int(plan.combination) < @network.combinations.size
+  proved require Int(other.combination) < @network.combinations.size
+
+  if @is_held(other.combination) { return false }
+  if @is_held(plan.combination) { return true }
   if plan.score != other.score { return plan.score > other.score }
   if @running == other.combination { return false }
   @running == plan.combination or plan.combination < other.combination
+}
+
+// An unfinished shortest run counts first, and then the score.
+pub spec fn wins_against(scheduler: Scheduler, winner: Plan, rival: Plan) -> Bool {
+  ticks_owed_to(scheduler, winner.combination) > 0
+    or (ticks_owed_to(scheduler, rival.combination) == 0
+      and holds_against(scheduler.running, winner, rival))
 }
 
 // The rival scores no higher than the winner, and if they tie, the tie was settled rightly.

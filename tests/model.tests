@@ -9,13 +9,25 @@ import random { Rng }
 const work_budgets = [BudgetId(0), BudgetId(1)]
 const start_budgets = [BudgetId(2), BudgetId(3)]
 
-type Model { network: Network, weight: Int, debts: List<Int>, running: CombinationId? = none }
+type Model {
+  network: Network,
+  weight: Int,
+  debts: List<Int>,
+  history: List<CombinationId?> = [],  // What ran in each tick so far.
+}
+
+fn Model.running(self) -> CombinationId? { try @history.last() }
+
+fn Model.run_length(self) -> Int {
+  if @running() is none { return 0 }
+  @history.reversed().find_where(ran => ran != @running()) else @history.size
+}
 
 fn Model.spending(self, ran: CombinationId?, moved: [Move]) -> List<Int> {
   var bills = List<Cost>()
   if ran is some(id) {
     bills.extend(@network.combinations[id].running_costs)
-    if ran != @running { bills.extend(@network.combinations[id].start_costs) }
+    if ran != @running() { bills.extend(@network.combinations[id].start_costs) }
   }
 
   for move in moved {
@@ -32,7 +44,7 @@ fn Model.record(edit self, ran: CombinationId?, moved: [Move]) {
     @debts[b] = max(0, @debts[b] + spent - @network.budgets[b].limit)
   }
 
-  @running = ran
+  @history.push(ran)
 }
 
 fn Model.score(self, backlogs: [Amount], ran: CombinationId?, moved: [Move]) -> Int {
@@ -44,7 +56,7 @@ fn Model.score(self, backlogs: [Amount], ran: CombinationId?, moved: [Move]) -> 
   }
 
   for b, spent in @spending(ran, moved) { score -= @debts[b] * spent }
-  if ran is some(id) and ran != @running { score -= @network.combinations[id].changeover }
+  if ran is some(id) and ran != @running() { score -= @network.combinations[id].changeover }
   score
 }
 
@@ -77,7 +89,11 @@ fn Model.plan(self, backlogs: [Amount], id: CombinationId) -> Plan {
 
 fn Model.choose(self, backlogs: [Amount], allowed: [CombinationId]) -> Plan? {
   plans = allowed.map(id => @plan(backlogs, id))
-  plans.min_by(plan => (-Int(plan.score), @running != plan.combination, Int(plan.combination)))
+  if @running() is some(id) and allowed.has(id) {
+    if @run_length() < @network.combinations[id].shortest_run { return @plan(backlogs, id) }
+  }
+
+  plans.min_by(plan => (-Int(plan.score), @running() != plan.combination, Int(plan.combination)))
 }
 
 // The same model, but with no debt to make a start dear.
@@ -130,10 +146,22 @@ fn random_network(edit rng: Rng) -> Network {
   network
 }
 
+fn with_random_timing(edit rng: Rng, network: Network) -> Network {
+  var timed = Network.new()
+  for queue in network.queues { _ = timed.add_queue(queue.capacity) }
+  for budget in network.budgets { _ = timed.add_budget(budget.limit) }
+  for transfer in network.transfers { _ = timed.add_transfer(transfer) }
+  for combination in network.combinations {
+    _ = timed.add_combination(Combination { ..combination, shortest_run: rng.below(5) })
+  }
+
+  timed
+}
+
 // Returns how many choices the price of a start decided.
-fn compare_with_model(seed: u32) -> Int {
-  var rng = random.new(seed), decided_by_starts = 0
-  network = random_network(edit rng)
+fn compare_with_model(seed: u32, is_timed: Bool = false) -> Int {
+  var rng = random.new(seed), decided_by_starts = 0, network = random_network(edit rng)
+  if is_timed { network = with_random_timing(edit rng, network) }
   weight: Weight = 1 + rng.below(4)
   var scheduler = Scheduler.new(network, weight)
   var model = Model { network, weight, debts: [0, 0, 0, 0] }
@@ -160,12 +188,17 @@ fn compare_with_model(seed: u32) -> Int {
     scheduler.record(ran, moved)
     model.record(ran, moved)
     expect scheduler.debts.map(debt => Int(debt)) == model.debts and scheduler.running == ran
+    expect scheduler.run_length == model.run_length()
   }
 
   decided_by_starts
 }
 
 test "plans, choices and debts agree with the model" (seed: u32) { _ = compare_with_model(seed) }
+
+test "with timing, plans, choices, debts and counts agree with the model" (seed: u32) {
+  _ = compare_with_model(seed, is_timed: true)
+}
 
 test "the comparison reaches choices that the price of a start decides" {
   expect List.filled_by(100, seed => compare_with_model(u32(seed))).sum() >= 15
@@ -213,11 +246,11 @@ fn compare_at_large_scale(seed: u32) -> Int {
       network: subdivided(network, 1, copies),
       weight: 1 + rng.below(7),
       debts,
-      running: CombinationId(rng.below(4)),
+      history: [CombinationId(rng.below(4))],
     }
 
     var scheduler = Scheduler.new(subdivided(network, parts, copies), model.weight * factor)
-    scheduler.restore(debts.map(debt => Amount(debt * factor)), model.running)
+    scheduler.restore(debts.map(debt => Amount(debt * factor)), model.running())
 
     backlogs = List.filled_by(4, _ => Amount(rng.below(10)))
     large_backlogs = backlogs.map(backlog => Amount(backlog * parts))
