@@ -23,7 +23,10 @@ pub type Scheduler {
   pub readonly debts: List<Amount>,      // One for each budget, in the order that they were added.
   pub readonly running: CombinationId?,  // What ran in the last tick that was recorded.
   pub readonly run_length: Amount,       // How many reports in a row have named it.
+  // The ticks that each queue has gone unserved with items in it.
+  pub readonly waits: List<Amount>,
 }
+  claim @waits.size == @network.queues.size
   claim @debts.size == @network.budgets.size
   claim (@run_length == 0) == (@running is none)
 
@@ -31,27 +34,39 @@ pub type Scheduler {
 pub fn Scheduler.new(take network: Network, pressure_weight: Weight = 1) -> Scheduler {
   claim identical(result.network, old network) and result.pressure_weight == pressure_weight
   claim result.running is none and every debt in result.debts { debt == 0 }
+  claim result.run_length == 0 and every wait in result.waits { wait == 0 }
 
   debts = List<Amount>.filled(network.budgets.size, 0)
-  Scheduler { network, pressure_weight, debts, running: none, run_length: 0 }
+  waits = List<Amount>.filled(network.queues.size, 0)
+  Scheduler { network, pressure_weight, debts, running: none, run_length: 0, waits }
 }
 
 // Takes up the `debts` and `running` of an earlier scheduler, so that a restart or a change to the
 // network doesn't forgive what was overspent. With no `run_length`, a running combination has run
-// for one tick.
+// for one tick, and with no `waits`, they're all 0.
 pub fn Scheduler.restore(
   edit self,
   debts: [Amount],
   running: CombinationId?,
   run_length: Amount? = none,
+  waits: [Amount]? = none,
 ) fails Problem {
   claim succeeds
     == (debts.size == @network.budgets.size
       and is_sound_report(@network, running, [])
+      and (if waits is some(given) { given.size == @network.queues.size })
       and if run_length is some(ticks) { (ticks == 0) == (running is none) })
 
   claim if succeeds {
     @run_length == (run_length else if running is none { 0 } else { 1 })
+  }
+
+  claim if succeeds {
+    if waits is some(given) {
+      @waits == given
+    } else {
+      every wait in @waits { wait == 0 }
+    }
   }
 
   claim if succeeds { @debts == debts and @running == running } else { identical(self, old self) }
@@ -59,12 +74,14 @@ pub fn Scheduler.restore(
 
   if debts.size != @debts.size { fail :wrong_debt_count(@debts.size) }
   if running is some(id) and Int(id) >= @network.combinations.size { fail :unknown_combination(id) }
+  if waits is some(given) and given.size != @waits.size { fail :wrong_wait_count(@waits.size) }
   ticks = run_length else if running is none { 0 } else { 1 }
   if (ticks == 0) != (running is none) { fail :wrong_run_length }
 
   @debts = copy debts
   @running = running
   @run_length = ticks
+  @waits = if waits is some(given) { copy given } else { List<Amount>.filled(@waits.size, 0) }
 }
 
 // Why a call was refused. A call that's refused changes nothing.
@@ -78,7 +95,9 @@ pub type Problem =
   | shared_budget(BudgetId)
   | wrong_backlog_count(Size)
   | wrong_debt_count(Size)
+  | wrong_wait_count(Size)
   | wrong_run_length
+  | missing_backlogs
   | debt_too_large(BudgetId)
   | score_too_large
 
@@ -95,7 +114,9 @@ Problem is Shown {
         "budget {id} can't pay for both starts and work, so give start costs a budget of their own"
       :wrong_backlog_count(queues) => "there must be one backlog for each queue, {queues} in all"
       :wrong_debt_count(budgets) => "there must be one debt for each budget, {budgets} in all"
+      :wrong_wait_count(queues) => "there must be one wait for each queue, {queues} in all"
       :wrong_run_length => "the run length must be 0 if nothing is running, and otherwise above 0"
+      :missing_backlogs => "a report must give the backlogs if any queue has a longest wait"
       :debt_too_large(id) => "the debt of budget {id} wouldn't fit in an Int"
       :score_too_large => "a part of a score wouldn't fit in an i128"
     }

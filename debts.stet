@@ -7,12 +7,17 @@ part of backpressure
 // The report needn't match any plan. More or less may have moved than was ordered, even by a
 // transfer outside the combination that ran, and all of it is charged. If a transfer is reported
 // twice, its amounts add up.
-pub fn Scheduler.record(edit self, ran: CombinationId?, moved: [Move]) fails Problem {
+//
+// The backlogs are those that the tick began with. Waits are only counted if they're given, so they
+// have to be if any queue has a longest wait.
+pub fn Scheduler.record(edit self, ran: CombinationId?, moved: [Move], backlogs: [Amount]? = none)
+    fails Problem {
   spec before = old self
   spec has_no_start = ran is none or ran == before.running
 
   claim succeeds
     == (is_sound_report(before.network, ran, moved)
+      and are_sound_backlogs(before.network, backlogs)
       and every b in 0..@debts.size { balance_after(before, ran, moved, b) <= Int.max_value() })
 
   claim if succeeds {
@@ -29,6 +34,16 @@ pub fn Scheduler.record(edit self, ran: CombinationId?, moved: [Move]) fails Pro
       } else {
         1
       }
+  }
+
+  claim if succeeds and backlogs is some(began) {
+    every queue: QueueId {
+      if Int(queue) < @waits.size {
+        wait_of(self, queue) == wait_after(before, began, moved, queue)
+      }
+    }
+  } else {
+    @waits == before.waits
   }
 
   claim identical(@network, before.network) and @pressure_weight == before.pressure_weight
@@ -62,6 +77,12 @@ pub fn Scheduler.record(edit self, ran: CombinationId?, moved: [Move]) fails Pro
   }
 
   run_length = @run_length_after(ran)
+  if backlogs is some(began) {
+    @check_backlogs(began)
+    @waits = @waits_after(began, moved)
+  } else if @network.has_longest_waits {
+    fail :missing_backlogs
+  }
 
   // A limit that went unused isn't saved up, or a quiet spell would pay for an unchecked burst.
   @debts = balances.map(balance => Amount(max(balance, 0)))
@@ -101,6 +122,12 @@ fn charge(edit balances: [Int], costs: [Cost], times: Amount) fails Problem {
 pub spec fn is_sound_report(network: Network, ran: CombinationId?, moved: [Move]) -> Bool {
   (if ran is some(id) { Int(id) < network.combinations.size })
     and every move in moved { Int(move.transfer) < network.transfers.size }
+}
+
+// A report has one backlog for each queue, or none at all if no queue has a longest wait.
+pub spec fn are_sound_backlogs(network: Network, backlogs: [Amount]?) -> Bool {
+  began = backlogs else return not any_longest_wait(network.queues)
+  began.size == network.queues.size
 }
 
 // A budget's debt after a tick, or if it's negative, how much of the limit went unused.

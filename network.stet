@@ -9,8 +9,10 @@ pub type BudgetId = index of Network.budgets
 pub type TransferId = index of Network.transfers
 pub type CombinationId = index of Network.combinations
 
-// A queue with no capacity can fit anything.
-pub data Queue { capacity: Amount? }
+pub data Queue {
+  capacity: Amount?,             // With none, it can fit anything.
+  longest_wait: Amount? = none,  // Once it has waited this many ticks with items, it's overdue.
+}
 
 // The limit is what may be spent in a tick, on average.
 pub data Budget { limit: Amount }
@@ -42,6 +44,7 @@ pub type Network {
   pub readonly transfers: List<Transfer>,
   pub readonly combinations: List<Combination>,
   purposes: List<Purpose?>,  // What each budget pays for, if anything spends it yet.
+  has_longest_waits: Bool,   // Lets a network that has none skip the search for overdue queues.
 }
   claim every transfer in @transfers { is_sound_transfer(transfer, @queues.size, @budgets.size) }
   claim every combination in @combinations {
@@ -55,18 +58,38 @@ pub type Network {
       and has_purpose(@purposes, budget, :work) == pays_for_work(@transfers, @combinations, budget)
   }
 
-// The private field follows from the others, so users may compare networks.
+  claim @has_longest_waits == any_longest_wait(@queues)
+
+// The private fields follow from the others, so users may compare networks.
 Network is Equal
 
 pub fn Network.new() -> Network {
-  Network { queues: [], budgets: [], transfers: [], combinations: [], purposes: [] }
+  Network {
+    queues: [],
+    budgets: [],
+    transfers: [],
+    combinations: [],
+    purposes: [],
+    has_longest_waits: false,
+  }
 }
 
-pub fn Network.add_queue(edit self, capacity: Amount? = none) -> QueueId {
-  claim identical(self, Network { ..old self, queues: @queues })
-  claim @queues == old @queues + [Queue { capacity }] and Int(result) == old @queues.size
+pub fn Network.add_queue(
+  edit self,
+  capacity: Amount? = none,
+  longest_wait: Amount? = none,
+) -> QueueId {
+  claim identical(self, Network {
+    ..old self,
+    queues: @queues,
+    has_longest_waits: @has_longest_waits,
+  })
 
-  @queues.push(Queue { capacity })
+  claim @queues == old @queues + [Queue { capacity, longest_wait }]
+    and Int(result) == old @queues.size
+
+  @queues.push(Queue { capacity, longest_wait })
+  if longest_wait is not none { @has_longest_waits = true }
   QueueId.at(@queues, @queues.size - 1)
 }
 
@@ -142,6 +165,10 @@ fn Network.check_costs(self, costs: [Cost]) fails Problem {
   for cost in costs {
     if Int(cost.budget) >= @budgets.size { fail :unknown_budget(cost.budget) }
   }
+}
+
+pub spec fn any_longest_wait(queues: [Queue]) -> Bool {
+  any queue in queues { queue.longest_wait is not none }
 }
 
 spec fn are_sound_costs(costs: [Cost], budgets: Int) -> Bool {

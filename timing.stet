@@ -1,10 +1,27 @@
-// Counts how long the running combination has run, and says when that holds it in place.
+// Counts how long the running combination has run and each queue has waited, and says when those
+// counts outrank a score.
 
 part of backpressure
 
 // The count stops at the largest Int.
 fn Scheduler.run_length_after(self, ran: CombinationId?) -> Amount {
   if ran is none { 0 } else if ran == @running { @run_length.saturating_add(1) } else { 1 }
+}
+
+// Returns each queue's wait after a tick that began with these backlogs. A wait stops at the
+// largest Int.
+fn Scheduler.waits_after(self, backlogs: [Amount], moved: [Move]) -> List<Amount> {
+  proved require backlogs.size == @network.queues.size and is_sound_report(@network, none, moved)
+
+  var waits = List.filled_by(backlogs.size, q => {
+    Amount(if backlogs[q] == 0 { 0 } else { @waits[q].saturating_add(1) })
+  })
+
+  for move in moved {
+    if move.amount > 0 { waits[Int(@network.transfers[move.transfer].from)] = 0 }
+  }
+
+  waits
 }
 
 fn Scheduler.is_held(self, id: CombinationId) -> Bool {
@@ -19,4 +36,29 @@ fn Scheduler.is_held(self, id: CombinationId) -> Bool {
 pub spec fn ticks_owed_to(scheduler: Scheduler, id: CombinationId) -> Int {
   combination = scheduler.network.combinations.get(Int(id)) else return 0
   if scheduler.running == id { max(combination.shortest_run - scheduler.run_length, 0) } else { 0 }
+}
+
+pub spec fn wait_of(scheduler: Scheduler, queue: QueueId) -> Int {
+  scheduler.waits.get(Int(queue)) else 0
+}
+
+pub spec fn wait_after(
+  before: Scheduler,
+  backlogs: [Amount],
+  moved: [Move],
+  queue: QueueId,
+) -> Int {
+  if backlog_of(backlogs, queue) == 0 or draws_on(before.network, moved, queue) { return 0 }
+  min(wait_of(before, queue) + 1, Int.max_value())
+}
+
+// Some of the moves take an item from the queue.
+pub spec fn draws_on(network: Network, moves: [Move], queue: QueueId) -> Bool {
+  any move in moves {
+    move.amount > 0 and source_of(network, move.transfer) == queue
+  }
+}
+
+spec fn source_of(network: Network, id: TransferId) -> QueueId? {
+  network.transfers.get(Int(id))?.from
 }

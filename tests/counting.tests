@@ -1,15 +1,17 @@
 // What reports and restores do to the counts.
-import backpressure { Combination, CombinationId, Network, Scheduler, Transfer }
+import backpressure {
+  Amount, Combination, CombinationId, Cost, Move, Network, Scheduler, Transfer, TransferId,
+}
 
 const most = Int.max_value()
 const first = CombinationId(0)
 const second = CombinationId(1)
 
 // Each of two queues has an exit, and a combination of just that.
-fn two_exits() -> Scheduler {
+fn two_exits(first_longest_wait: Amount? = none) -> Scheduler {
   var network = Network.new()
-  for _ in 0..2 {
-    exit = network.add_transfer(Transfer { from: network.add_queue(), to: none, rate: 2 })
+  for from in [network.add_queue(longest_wait: first_longest_wait), network.add_queue()] {
+    exit = network.add_transfer(Transfer { from, to: none, rate: 2 })
     _ = network.add_combination(Combination { transfers: [exit] })
   }
 
@@ -53,4 +55,69 @@ test "a restored run length has to be 0 just when nothing is running" {
   expect scheduler.restore([], none, run_length: 1) fails :wrong_run_length
   expect scheduler.restore([], CombinationId(2), run_length: 0) fails :unknown_combination(_)
   expect scheduler.running == second and scheduler.run_length == 7
+}
+
+fn left_by(exit: Int, amount: Amount) -> List<Move> {
+  [Move { transfer: TransferId(exit), amount }]
+}
+
+test "a wait grows until its queue begins a tick empty, or an item leaves it" {
+  var scheduler = two_exits(first_longest_wait: each(none, 9))
+  expect scheduler.waits == [0, 0]
+  scheduler.record(none, [], [5, 5])
+  scheduler.record(first, left_by(0, 0), [5, 5])
+  expect scheduler.waits == [2, 2]
+  scheduler.record(first, left_by(1, 1), [5, 5])  // That exit isn't even in the combination.
+  expect scheduler.waits == [3, 0]
+  scheduler.record(none, [], [0, 4])
+  expect scheduler.waits == [0, 1]
+}
+
+test "a report with no backlogs leaves the waits alone" {
+  var scheduler = two_exits()
+  scheduler.restore([], none, waits: [3, 4])
+  scheduler.record(first, left_by(0, 2))
+  expect scheduler.waits == [3, 4]
+}
+
+test "a wait stops at the largest Int" {
+  var scheduler = two_exits()
+  scheduler.restore([], none, waits: [most - 1, most])
+  scheduler.record(none, [], [1, 1])
+  expect scheduler.waits == [most, most]
+}
+
+test "a restore with no waits makes them 0" {
+  var scheduler = two_exits()
+  scheduler.restore([], first, run_length: 2, waits: [3, 4])
+  expect scheduler.waits == [3, 4]
+  scheduler.restore([], first, run_length: 2)
+  expect scheduler.waits == [0, 0]
+}
+
+test "a report needs one backlog for each queue, or may have none if no queue has a longest wait" {
+  var timed = two_exits(first_longest_wait: each(0, most)), untimed = two_exits()
+  expect timed.record(first, []) fails :missing_backlogs
+  expect timed.record(first, [], []) fails :wrong_backlog_count(2)
+  expect untimed.record(first, [], [1, 1, 1]) fails :wrong_backlog_count(2)
+  expect timed.running is none and untimed == two_exits()
+}
+
+test "a report or a restore with an older fault too is refused for that" {
+  var network = Network.new()
+  from = network.add_queue(longest_wait: 1)
+  unit_costs: List<Cost> = [Cost { budget: network.add_budget(limit: 0), amount: 2 }]
+  _ = network.add_transfer(Transfer { from, to: none, rate: 1, unit_costs })
+  var scheduler = Scheduler.new(network)
+  backlogs: List<Amount>? = each(none, [1, 1])
+  expect scheduler.record(first, [], backlogs) fails :unknown_combination(_)
+  expect scheduler.record(none, left_by(1, 1), backlogs) fails :unknown_transfer(_)
+  expect scheduler.record(none, left_by(0, most), backlogs) fails :debt_too_large(_)
+  expect scheduler.restore([], none, run_length: 1, waits: []) fails :wrong_debt_count(1)
+  expect scheduler.restore([0], first, run_length: 0, waits: []) fails :unknown_combination(_)
+  expect scheduler.restore([0], none, run_length: 1, waits: []) fails :wrong_wait_count(1)
+
+  // A report that's refused for its backlogs alone isn't charged.
+  expect scheduler.record(none, left_by(0, 1), backlogs) fails _
+  expect scheduler == Scheduler.new(network)
 }

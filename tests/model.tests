@@ -14,6 +14,7 @@ type Model {
   weight: Int,
   debts: List<Int>,
   history: List<CombinationId?> = [],  // What ran in each tick so far.
+  waits: List<Int> = [0, 0, 0, 0],
 }
 
 fn Model.running(self) -> CombinationId? { try @history.last() }
@@ -46,6 +47,16 @@ fn Model.record(edit self, ran: CombinationId?, moved: [Move]) {
 
   @history.push(ran)
 }
+
+// Comes before the same tick's `record`.
+fn Model.count_waits(edit self, backlogs: [Amount], moved: [Move]) {
+  @waits = List.filled_by(@waits.size, q => {
+    has_left = moved.any(move => move.amount > 0 and @source(move.transfer) == q)
+    if backlogs[q] == 0 or has_left { 0 } else { @waits[q] + 1 }
+  })
+}
+
+fn Model.source(self, id: TransferId) -> Int { Int(@network.transfers[id].from) }
 
 fn Model.score(self, backlogs: [Amount], ran: CombinationId?, moved: [Move]) -> Int {
   var score = 0
@@ -185,10 +196,17 @@ fn compare_with_model(seed: u32, is_timed: Bool = false) -> Int {
     ran = if rng.below(4) == 0 { CombinationId(rng.below(4)) } else { best?.combination }
     moved =
       (best?.orders else []).map(order => Move { ..order, amount: rng.below(order.amount + 2) })
-    scheduler.record(ran, moved)
+    if is_timed {
+      scheduler.record(ran, moved, backlogs)
+      model.count_waits(backlogs, moved)
+    } else {
+      scheduler.record(ran, moved)
+    }
+
     model.record(ran, moved)
     expect scheduler.debts.map(debt => Int(debt)) == model.debts and scheduler.running == ran
     expect scheduler.run_length == model.run_length()
+    expect scheduler.waits.map(wait => Int(wait)) == model.waits
   }
 
   decided_by_starts

@@ -74,6 +74,8 @@ test "a refused request, report or restored state names its fault" {
   expect refusal(() => scheduler.restore([0, 0, 0], stray)) == "the network has no combination 7"
   expect refusal(() => scheduler.restore([0, 0, 0], idle, run_length: 0))
     == "the run length must be 0 if nothing is running, and otherwise above 0"
+  expect refusal(() => scheduler.restore([0, 0, 0], idle, waits: [0]))
+    == "there must be one wait for each queue, 2 in all"
   expect refusal(() => scheduler.record(stray, [])) == "the network has no combination 7"
 
   drained = Move { transfer: drain, amount: 1 }
@@ -85,4 +87,12 @@ test "a refused request, report or restored state names its fault" {
   scheduler.restore([0, Int.max_value(), 0], idle)
   expect refusal(() => scheduler.record(idle, [drained]))
     == "the debt of budget 1 wouldn't fit in an Int"
+}
+
+test "a report that lacks its backlogs is told why it needs them" {
+  var network = station()
+  _ = network.add_queue(longest_wait: 3)
+  var scheduler = Scheduler.new(network)
+  expect refusal(() => scheduler.record(idle, []))
+    == "a report must give the backlogs if any queue has a longest wait"
 }
