@@ -5,6 +5,8 @@ pub module
 
 must only panic explicitly
 
+import big
+
 part network, purposes, debts, timing, orders, plans, choice, bounds
 part proofs/one_plan, proofs/sums
 

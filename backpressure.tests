@@ -35,3 +35,27 @@ test "a queue that's full or overfull is sent nothing, even as it's being emptie
 test "what arrives in a tick isn't sent on in the same one" {
   expect amounts_for([(0, 1), (1, 2)], [20, 1, 0]) == [(0, 6), (1, 1)]
 }
+
+const most = Int.max_value()
+
+// With the largest weight, each item of an uphill order loses most × most, and each item of a
+// downhill one gains that.
+fn benefit_from(uphill: Amount, downhill: Amount) -> i128? {
+  var network = Network.new()
+  (low, high) = (network.add_queue(), network.add_queue())
+  up = network.add_transfer(Transfer { from: low, to: high, rate: most })
+  down = network.add_transfer(Transfer { from: high, to: low, rate: most })
+  orders = [Move { transfer: up, amount: uphill }, Move { transfer: down, amount: downhill }]
+  Scheduler.new(network, most).benefit([0, most], orders)
+}
+
+test "gains and losses cancel exactly, however large each is" {
+  (base, net) = (each(2, most - 2), each(-2..=2))
+  expect benefit_from(uphill: base, downhill: base + net) == net * i128(most) * most
+}
+
+test "a total that's too low is passed over, and one that's too high is refused" {
+  base = each(0, most - 3)
+  expect benefit_from(uphill: base + 3, downhill: base) is none
+  expect benefit_from(uphill: base, downhill: base + 3) fails :score_too_large
+}

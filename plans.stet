@@ -50,7 +50,7 @@ fn Scheduler.plan_unless_hopeless(self, backlogs: [Amount], id: CombinationId) -
   }
 
   // With the gains counted first, a score only falls, so it overflows only if it would in the end.
-  var score = try @less_price(@benefit(backlogs, orders), combination.running_costs)
+  var score = try @less_price(try @benefit(backlogs, orders), combination.running_costs)
   if @running != id {
     score = try @less_price(score, combination.start_costs)
     score = try score.checked_sub(combination.changeover)
@@ -104,49 +104,69 @@ fn Scheduler.ranked(self, backlogs: [Amount], ids: [TransferId]) -> List<Transfe
       }
     }
 
-    gain = @gain(backlogs, id)
-    if gain > 0 { candidates.push(Candidate { id, gain }) }
+    if @gain(backlogs, id) is some(gain) and gain > 0 { candidates.push(Candidate { id, gain }) }
   }
 
   candidates.sort_with((a, b) => a.gain > b.gain)
   candidates.map(candidate => candidate.id)
 }
 
-fn Scheduler.benefit(self, backlogs: [Amount], orders: [Move]) -> i128 fails Problem {
-  proved require backlogs.size == @network.queues.size
-  proved require every order in orders { gain_of(self, backlogs, order.transfer) > 0 }
+// Returns what the orders gain in all, or none if that's below the smallest i128.
+fn Scheduler.benefit(self, backlogs: [Amount], orders: [Move]) -> i128? fails Problem {
+  proved require backlogs.size == @network.queues.size and have_gains(self, backlogs, orders)
 
   spec exact = benefit_of(self, backlogs, orders)
 
-  claim if exact <= i128.max_value() {
-    succeeds and result == exact
-  } else {
-    fails :score_too_large
+  claim if exact <= i128.max_value() { succeeds } else { fails :score_too_large }
+  claim if succeeds {
+    if result is some(total) { total == exact } else { exact < i128.min_value() }
   }
+
+  if @narrow_benefit(backlogs, orders) is some(total) { return total }
+
+  // Gains and losses can cancel, so the total may fit though a part of it didn't.
+  var total = big.Integer.from_int(0)
+  for at, order in orders {
+    invariant total.value() == benefit_of(self, backlogs, orders[..at])
+
+    gain = @gain(backlogs, order.transfer) else panic("every order has a gain")
+    total = total.add(big.Integer.from_i128(gain).mul_int(order.amount))
+  }
+
+  narrowed = total.to_i128()
+  if narrowed is none and not total.negative { fail :score_too_large }
+  narrowed
+}
+
+// The quick way to the same total, which gives up if any step of it overflows.
+fn Scheduler.narrow_benefit(self, backlogs: [Amount], orders: [Move]) -> i128? {
+  proved require backlogs.size == @network.queues.size and have_gains(self, backlogs, orders)
+
+  claim if result is some(total) { total == benefit_of(self, backlogs, orders) }
 
   var total = i128(0)
   for at, order in orders {
-    invariant total == benefit_of(self, backlogs, orders[..at]) and total >= 0
+    invariant total == benefit_of(self, backlogs, orders[..at])
 
-    // Later orders can only add to the total, so one that overflows here would in the end.
-    prove benefit_of(self, backlogs, orders[..at + 1]) <= exact
-    worth = @gain(backlogs, order.transfer).checked_mul(order.amount) else fail :score_too_large
-    total = total.checked_add(worth) else fail :score_too_large
+    gain = try @gain(backlogs, order.transfer)
+    total = try total.checked_add(try gain.checked_mul(order.amount))
   }
 
   total
 }
 
-// Returns what moving one item gains, or 0 if it loses.
-fn Scheduler.gain(self, backlogs: [Amount], id: TransferId) -> i128 {
+// Returns what moving one item gains, or none if that's below the smallest i128.
+fn Scheduler.gain(self, backlogs: [Amount], id: TransferId) -> i128? {
   proved require backlogs.size == @network.queues.size and Int(id) < @network.transfers.size
 
-  claim result == max(gain_of(self, backlogs, id), 0)
+  spec exact = gain_of(self, backlogs, id)
+
+  claim if result is some(gain) { gain == exact } else { exact < i128.min_value() }
 
   transfer = @network.transfers[id]
   waiting_ahead = if transfer.to is some(to) { backlogs[Int(to)] } else { 0 }
   pressure = i128(@pressure_weight) * (backlogs[Int(transfer.from)] - waiting_ahead)
-  if @less_price(pressure, transfer.unit_costs) is some(gain) and gain > 0 { gain } else { 0 }
+  @less_price(pressure, transfer.unit_costs)
 }
 
 // Takes the price of some costs off `worth`, or returns none if that would leave less than the
@@ -251,6 +271,14 @@ spec fn outranks(
 ) -> Bool {
   lead = gain_of(scheduler, backlogs, a) - gain_of(scheduler, backlogs, b)
   lead > 0 or (lead == 0 and position_in(listed, a) < position_in(listed, b))
+}
+
+// Each order is for a transfer of the network, whose gain fits in an i128.
+spec fn have_gains(scheduler: Scheduler, backlogs: [Amount], orders: [Move]) -> Bool {
+  every order in orders {
+    Int(order.transfer) < scheduler.network.transfers.size
+      and gain_of(scheduler, backlogs, order.transfer) >= i128.min_value()
+  }
 }
 
 spec fn benefit_of(scheduler: Scheduler, backlogs: [Amount], orders: [Move]) -> Int {
