@@ -7,7 +7,7 @@ must only panic explicitly
 
 import big
 
-part network, purposes, debts, timing, orders, plans, choice, bounds
+part network, purposes, debts, timing, orders, serving, plans, choice, bounds
 part proofs/one_plan, proofs/sums
 
 // A count of items, or of whole units of a budget.

@@ -11,7 +11,9 @@ fn amounts_for(routes: [(Int, Int?)], backlogs: [Amount]) -> List<(Int, Int)> {
     network.add_transfer(Transfer { from: QueueId(from), to: to.map(n => QueueId(n)), rate: 6 })
   })
 
-  fill_orders(network, backlogs, ids).map(order => (Int(order.transfer), Int(order.amount)))
+  var draft = Draft {}
+  for id in ids { draft.fill(network, backlogs, id) }
+  draft.orders.map(order => (Int(order.transfer), Int(order.amount)))
 }
 
 test "an order is limited by its rate, its source and its destination" {

@@ -2,73 +2,59 @@
 
 part of backpressure
 
-// Gives each transfer in turn as much as it can still move. Only the observed backlogs count: an
-// item that's due to arrive can't be sent on, and one that's due to leave makes no room. So the
-// orders are safe in any sequence, and if any of them fall short.
-fn fill_orders(network: Network, backlogs: [Amount], ids: [TransferId]) -> List<Move> {
-  proved require backlogs.size == network.queues.size
-  proved require are_sound_ids(ids, network.transfers.size)
+// The orders so far, and their totals for each queue. Those are Maps so that the work depends on
+// the combination's size, and not the network's.
+type Draft {
+  orders: List<Move> = [],
+  taken: Map<QueueId, Amount> = Map(),
+  sent: Map<QueueId, Amount> = Map(),
+}
 
-  claim never_overdraws(network, backlogs, result) and never_overfills(network, backlogs, result)
-  claim every order in result { ids.has(order.transfer) and order.amount > 0 }
-  claim keeps_to_rates(network, result)
-  claim every id in ids { is_saturated(network, backlogs, result, id) }
-  claim every i, order in result {
-    is_saturated(network, backlogs, result[..i + 1], order.transfer)
+// Gives a transfer as much as it can still move. Only the observed backlogs count: an item that's
+// due to arrive can't be sent on, and one that's due to leave makes no room. So the orders are safe
+// in any sequence, and if any of them fall short.
+fn Draft.fill(edit self, network: Network, backlogs: [Amount], id: TransferId) {
+  proved require backlogs.size == network.queues.size and Int(id) < network.transfers.size
+  proved require is_sound_draft(network, backlogs, self)
+  proved require every order in @orders { order.transfer != id }
+
+  spec earlier = old @orders
+
+  claim is_sound_draft(network, backlogs, self) and is_saturated(network, backlogs, @orders, id)
+  claim @orders == earlier
+    or (@orders.last() is some(last)
+      and @orders == earlier + [last]
+      and last.transfer == id
+      and last.amount > 0)
+
+  transfer = network.transfers[id]
+  already_taken = @taken.get(transfer.from) else 0
+  var amount: Int = min(transfer.rate, backlogs[Int(transfer.from)] - already_taken)
+  if transfer.to is some(to) and network.queues[to].capacity is some(capacity) {
+    already_sent = @sent.get(to) else 0
+    room = max(capacity - backlogs[Int(to)], 0)  // A queue may be seen to be over its capacity.
+    amount = min(amount, room - already_sent)
+    @sent[to] = already_sent + amount
   }
 
-  claim every i, order in result {
-    every id in ids[..position_in(ids, order.transfer)] {
-      is_saturated(network, backlogs, result[..i], id)
-    }
-  }
+  if amount == 0 { return }
+  @taken[transfer.from] = already_taken + amount
+  @orders.push(Move { transfer: id, amount })
+}
 
-  // These are Maps so that the work depends on the combination's size, and not the network's.
-  var taken = Map<QueueId, Amount>(), sent = Map<QueueId, Amount>(), orders = List<Move>()
-  for at, id in ids {
-    invariant every queue: QueueId {
-      (taken.get(queue) else 0) == taken_from(network, orders, queue)
-    }
-
-    invariant every queue: QueueId {
+// The orders are safe, and the totals are theirs.
+spec fn is_sound_draft(network: Network, backlogs: [Amount], draft: Draft) -> Bool {
+  never_overdraws(network, backlogs, draft.orders)
+    and never_overfills(network, backlogs, draft.orders)
+    and keeps_to_rates(network, draft.orders)
+    and (every queue: QueueId {
+      (draft.taken.get(queue) else 0) == taken_from(network, draft.orders, queue)
+    })
+    and every queue: QueueId {
       if capacity_of(network, queue) is not none {
-        (sent.get(queue) else 0) == sent_to(network, orders, queue)
+        (draft.sent.get(queue) else 0) == sent_to(network, draft.orders, queue)
       }
     }
-
-    invariant never_overdraws(network, backlogs, orders)
-      and never_overfills(network, backlogs, orders)
-    invariant every order in orders { ids[..at].has(order.transfer) and order.amount > 0 }
-    invariant keeps_to_rates(network, orders)
-    invariant every done in ids[..at] { is_saturated(network, backlogs, orders, done) }
-    invariant every i, order in orders {
-      is_saturated(network, backlogs, orders[..i + 1], order.transfer)
-    }
-
-    invariant every i, order in orders {
-      every done in ids[..position_in(ids, order.transfer)] {
-        is_saturated(network, backlogs, orders[..i], done)
-      }
-    }
-
-    prove position_in(ids, id) == at
-
-    transfer = network.transfers[id]
-    already_taken = taken.get(transfer.from) else 0
-    var amount: Int = min(transfer.rate, backlogs[Int(transfer.from)] - already_taken)
-    if transfer.to is some(to) and network.queues[to].capacity is some(capacity) {
-      already_sent = sent.get(to) else 0
-      room = max(capacity - backlogs[Int(to)], 0)  // A queue may be seen to be over its capacity.
-      amount = min(amount, room - already_sent)
-      sent[to] = already_sent + amount
-    }
-
-    if amount == 0 { continue }
-    taken[transfer.from] = already_taken + amount
-    orders.push(Move { transfer: id, amount })
-  }
-
-  orders
 }
 
 pub spec fn never_overdraws(network: Network, backlogs: [Amount], orders: [Move]) -> Bool {
