@@ -4,7 +4,8 @@ part of backpressure
 
 pub data Plan {
   combination: CombinationId,
-  // The greatest gain comes first. A transfer that's to move nothing is left out.
+  // Overdue queues come first, and then the greatest gain. A transfer that's to move nothing is
+  // left out.
   orders: List<Move>,
   score: i128,
 }

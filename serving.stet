@@ -2,15 +2,60 @@
 
 part of backpressure
 
+// Serves the overdue queues, and then the other transfers by gain.
 fn Scheduler.orders_for(self, backlogs: [Amount], listed: [TransferId]) -> List<Move> {
   proved require backlogs.size == @network.queues.size
   proved require are_sound_ids(listed, @network.transfers.size)
 
   claim are_right_orders(self, backlogs, listed, result)
 
-  var draft = Draft {}
-  for id in @ranked(backlogs, listed) { draft.fill(@network, backlogs, id) }
+  var draft = @serve_overdue(backlogs, listed)
+  served = Set.of(draft.orders.map(order => order.transfer))
+  for id in @ranked(backlogs, listed) {
+    if not served.has(id) { draft.fill(@network, backlogs, id) }
+  }
+
   draft.orders
+}
+
+// Gives each overdue queue one order, by the first of its transfers that can still move anything.
+fn Scheduler.serve_overdue(self, backlogs: [Amount], listed: [TransferId]) -> Draft {
+  proved require backlogs.size == @network.queues.size
+  proved require are_sound_ids(listed, @network.transfers.size)
+
+  var draft = Draft {}
+  if not @network.has_longest_waits { return draft }
+  for id in @ranked_by_lateness(backlogs, listed) {
+    if (draft.taken.get(@network.transfers[id].from) else 0) == 0 {
+      draft.fill(@network, backlogs, id)
+    }
+  }
+
+  draft
+}
+
+type LateCandidate { id: TransferId, from: QueueId, lateness: Amount, gain: i128 }
+
+// Returns the transfers from overdue queues, even those that lose. They're in order of lateness, of
+// their sources, of gain, and then as they were listed.
+fn Scheduler.ranked_by_lateness(self, backlogs: [Amount], ids: [TransferId]) -> List<TransferId> {
+  proved require backlogs.size == @network.queues.size
+  proved require are_sound_ids(ids, @network.transfers.size)
+
+  var candidates = List<LateCandidate>()
+  for id in ids {
+    from = @network.transfers[id].from
+    if @lateness(backlogs, from) is some(lateness) and @gain(backlogs, id) is some(gain) {
+      candidates.push(LateCandidate { id, from, lateness, gain })
+    }
+  }
+
+  candidates.sort_with((a, b) => {
+    if a.lateness != b.lateness { return a.lateness > b.lateness }
+    if a.from != b.from { a.from < b.from } else { a.gain > b.gain }
+  })
+
+  candidates.map(candidate => candidate.id)
 }
 
 type Candidate { id: TransferId, gain: i128 }
@@ -61,8 +106,8 @@ fn Scheduler.ranked(self, backlogs: [Amount], ids: [TransferId]) -> List<Transfe
   candidates.map(candidate => candidate.id)
 }
 
-// The orders are safe, they're for just those of the listed transfers that gain something, none
-// could be larger, and they're served by rank.
+// The orders are safe, they're served by rank, and no listed transfer that's still wanted could
+// move any more.
 pub spec fn are_right_orders(
   scheduler: Scheduler,
   backlogs: [Amount],
@@ -73,19 +118,13 @@ pub spec fn are_right_orders(
   never_overdraws(network, backlogs, orders)
     and never_overfills(network, backlogs, orders)
     and keeps_to_rates(network, orders)
-    and (every order in orders {
-      listed.has(order.transfer)
-        and order.amount > 0
-        and gain_of(scheduler, backlogs, order.transfer) > 0
-    })
     and (every id in listed {
-      if gain_of(scheduler, backlogs, id) > 0 { is_saturated(network, backlogs, orders, id) }
+      if is_wanted(scheduler, backlogs, orders, id) { is_saturated(network, backlogs, orders, id) }
     })
     and is_served_by_rank(scheduler, backlogs, listed, orders)
 }
 
-// Each order takes all that the earlier ones left for it, and none is given while a transfer that
-// outranks it could still move more.
+// Each order is given in its turn, and takes all that the earlier ones left for it.
 pub spec fn is_served_by_rank(
   scheduler: Scheduler,
   backlogs: [Amount],
@@ -93,13 +132,78 @@ pub spec fn is_served_by_rank(
   orders: [Move],
 ) -> Bool {
   every i, order in orders {
-    is_saturated(scheduler.network, backlogs, orders[..i + 1], order.transfer)
-      and every id in listed {
-        if outranks(scheduler, backlogs, listed, id, order.transfer) {
-          is_saturated(scheduler.network, backlogs, orders[..i], id)
-        }
-      }
+    order.amount > 0
+      and has_its_turn(scheduler, backlogs, listed, orders[..i], order.transfer)
+      and is_saturated(scheduler.network, backlogs, orders[..i + 1], order.transfer)
   }
+}
+
+// After the earlier orders, the transfer is wanted, and none that comes before it could move more.
+spec fn has_its_turn(
+  scheduler: Scheduler,
+  backlogs: [Amount],
+  listed: [TransferId],
+  earlier: [Move],
+  id: TransferId,
+) -> Bool {
+  listed.has(id) and is_wanted(scheduler, backlogs, earlier, id) and every other in listed {
+    if comes_before(scheduler, backlogs, listed, earlier, other, id) {
+      is_saturated(scheduler.network, backlogs, earlier, other)
+    }
+  }
+}
+
+spec fn is_wanted(
+  scheduler: Scheduler,
+  backlogs: [Amount],
+  earlier: [Move],
+  id: TransferId,
+) -> Bool {
+  gain_of(scheduler, backlogs, id) > 0 or is_urgent(scheduler, backlogs, earlier, id)
+}
+
+// The transfer's source is overdue and has had no order yet, and its gain fits in a score.
+spec fn is_urgent(
+  scheduler: Scheduler,
+  backlogs: [Amount],
+  earlier: [Move],
+  id: TransferId,
+) -> Bool {
+  from = source_of(scheduler.network, id) else return false
+  is_overdue(scheduler, backlogs, from)
+    and taken_from(scheduler.network, earlier, from) == 0
+    and gain_of(scheduler, backlogs, id) >= i128.min_value()
+}
+
+spec fn comes_before(
+  scheduler: Scheduler,
+  backlogs: [Amount],
+  listed: [TransferId],
+  earlier: [Move],
+  a: TransferId,
+  b: TransferId,
+) -> Bool {
+  if is_urgent(scheduler, backlogs, earlier, b) {
+    is_urgent(scheduler, backlogs, earlier, a) and is_more_urgent(scheduler, backlogs, listed, a, b)
+  } else {
+    is_urgent(scheduler, backlogs, earlier, a) or outranks(scheduler, backlogs, listed, a, b)
+  }
+}
+
+// Transfer `a` is from a later queue than `b`, or from one that's as late and was added first. Or
+// it's from the same one, and outranks it.
+spec fn is_more_urgent(
+  scheduler: Scheduler,
+  backlogs: [Amount],
+  listed: [TransferId],
+  a: TransferId,
+  b: TransferId,
+) -> Bool {
+  from_a = source_of(scheduler.network, a) else return false
+  from_b = source_of(scheduler.network, b) else return false
+  if from_a == from_b { return outranks(scheduler, backlogs, listed, a, b) }
+  lead = lateness_of(scheduler, from_a) - lateness_of(scheduler, from_b)
+  lead > 0 or (lead == 0 and from_a < from_b)
 }
 
 // Transfer `a` gains more than `b`, or gains the same and is listed first.

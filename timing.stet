@@ -24,6 +24,17 @@ fn Scheduler.waits_after(self, backlogs: [Amount], moved: [Move]) -> List<Amount
   waits
 }
 
+// Returns how far a queue's wait is past its longest wait, or none if it isn't overdue.
+fn Scheduler.lateness(self, backlogs: [Amount], queue: QueueId) -> Amount? {
+  proved require backlogs.size == @network.queues.size and Int(queue) < backlogs.size
+
+  claim (result is not none) == is_overdue(self, backlogs, queue)
+  claim if result is some(lateness) { lateness == lateness_of(self, queue) }
+
+  longest_wait = try @network.queues[queue].longest_wait
+  if backlogs[Int(queue)] == 0 { none } else { Amount.of(@waits[Int(queue)] - longest_wait) }
+}
+
 fn Scheduler.is_held(self, id: CombinationId) -> Bool {
   proved require Int(id) < @network.combinations.size
 
@@ -36,6 +47,20 @@ fn Scheduler.is_held(self, id: CombinationId) -> Bool {
 pub spec fn ticks_owed_to(scheduler: Scheduler, id: CombinationId) -> Int {
   combination = scheduler.network.combinations.get(Int(id)) else return 0
   if scheduler.running == id { max(combination.shortest_run - scheduler.run_length, 0) } else { 0 }
+}
+
+pub spec fn is_overdue(scheduler: Scheduler, backlogs: [Amount], queue: QueueId) -> Bool {
+  backlog_of(backlogs, queue) > 0 and lateness_of(scheduler, queue) >= 0
+}
+
+// This is negative until the queue's wait reaches its longest wait, and always if it has none.
+pub spec fn lateness_of(scheduler: Scheduler, queue: QueueId) -> Int {
+  longest_wait = longest_wait_of(scheduler.network, queue) else return -1
+  wait_of(scheduler, queue) - longest_wait
+}
+
+pub spec fn longest_wait_of(network: Network, queue: QueueId) -> Amount? {
+  (try network.queues.get(Int(queue))).longest_wait
 }
 
 pub spec fn wait_of(scheduler: Scheduler, queue: QueueId) -> Int {

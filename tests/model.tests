@@ -71,29 +71,53 @@ fn Model.score(self, backlogs: [Amount], ran: CombinationId?, moved: [Move]) -> 
   score
 }
 
-fn Model.plan(self, backlogs: [Amount], id: CombinationId) -> Plan {
-  var left = backlogs.map(n => Int(n)), filled = backlogs.map(n => Int(n))
-  var moved = Map<TransferId, Int>()
-  loop {
-    var next: TransferId? = none, best_gain = 0
-    for candidate in @network.combinations[id].transfers {
-      transfer = @network.transfers[candidate]
-      if moved.get(candidate) == transfer.rate or transfer.rate == 0 { continue }
-      if left[Int(transfer.from)] == 0 { continue }
-      if transfer.to is some(to) and @network.queues[to].capacity is some(capacity) {
-        if filled[Int(to)] >= capacity { continue }
-      }
+fn Model.gain(self, backlogs: [Amount], id: TransferId) -> Int {
+  @score(backlogs, none, [Move { transfer: id, amount: 1 }])
+}
 
-      gain = @score(backlogs, none, [Move { transfer: candidate, amount: 1 }])
-      if gain > best_gain { (next, best_gain) = (candidate, gain) }
-    }
+// Returns none if the queue isn't overdue.
+fn Model.lateness(self, backlogs: [Amount], q: Int) -> Int? {
+  longest_wait = try @network.queues[QueueId(q)].longest_wait
+  if backlogs[q] > 0 and @waits[q] >= longest_wait { @waits[q] - longest_wait } else { none }
+}
 
-    chosen = next else break
-    moved.increment(chosen)
-    left[Int(@network.transfers[chosen].from)] -= 1
-    if @network.transfers[chosen].to is some(to) { filled[Int(to)] += 1 }
+// Says whether a transfer can move one more item, after those that have moved already.
+fn Model.can_move(self, backlogs: [Amount], items: [TransferId], id: TransferId) -> Bool {
+  transfer = @network.transfers[id]
+  if items.count(item => item == id) == transfer.rate { return false }
+  if items.count(item => @source(item) == @source(id)) == backlogs[@source(id)] { return false }
+  to = transfer.to else return true
+  capacity = @network.queues[to].capacity else return true
+  backlogs[Int(to)] + items.count(item => @network.transfers[item].to == to) < capacity
+}
+
+// Returns the first of the transfers with the greatest gain, among those that can move an item.
+fn Model.best_of(self, backlogs: [Amount], items: [TransferId], ids: [TransferId]) -> TransferId? {
+  var best: TransferId? = none
+  for id in ids {
+    if not @can_move(backlogs, items, id) { continue }
+    if best is some(leader) and @gain(backlogs, leader) >= @gain(backlogs, id) { continue }
+    best = id
   }
 
+  best
+}
+
+fn Model.plan(self, backlogs: [Amount], id: CombinationId) -> Plan {
+  listed = @network.combinations[id].transfers
+  overdue = [0, 1, 2, 3].filter_map(q => @lateness(backlogs, q).map(lateness => (-lateness, q)))
+
+  var items = List<TransferId>()  // The transfer that moves each item.
+  for (_, q) in overdue.sorted() {
+    way_out = @best_of(backlogs, items, listed.filter(way => @source(way) == q)) else continue
+    while @can_move(backlogs, items, way_out) { items.push(way_out) }
+  }
+
+  gainful = listed.filter(way => @gain(backlogs, way) > 0)
+  while @best_of(backlogs, items, gainful) is some(next) { items.push(next) }
+
+  var moved = Map<TransferId, Int>()
+  for item in items { moved.increment(item) }
   orders = moved.map((transfer, amount) => Move { transfer, amount })
   Plan { combination: id, orders, score: @score(backlogs, id, orders) }
 }
@@ -159,7 +183,10 @@ fn random_network(edit rng: Rng) -> Network {
 
 fn with_random_timing(edit rng: Rng, network: Network) -> Network {
   var timed = Network.new()
-  for queue in network.queues { _ = timed.add_queue(queue.capacity) }
+  for queue in network.queues {
+    _ = timed.add_queue(queue.capacity, if rng.below(4) == 0 { none } else { rng.below(4) })
+  }
+
   for budget in network.budgets { _ = timed.add_budget(budget.limit) }
   for transfer in network.transfers { _ = timed.add_transfer(transfer) }
   for combination in network.combinations {

@@ -1,0 +1,77 @@
+// How a plan serves overdue queues.
+import backpressure {
+  Amount, Combination, CombinationId, Cost, Network, Queue, QueueId, Scheduler, Transfer,
+}
+
+const most = Int.max_value()
+const all = CombinationId(0)
+const roomy = Queue { capacity: none }
+
+data Route { from: Int, to: Int? = none, rate: Amount, unit_costs: List<Amount> = [] }
+
+fn waiting(longest_wait: Amount) -> Queue { Queue { capacity: none, longest_wait } }
+
+// One combination lists every route. The one budget is as deep in debt as it can be.
+fn scheduler_of(queues: [Queue], routes: [Route], waits: [Amount]) -> Scheduler {
+  var network = Network.new()
+  for queue in queues { _ = network.add_queue(queue.capacity, queue.longest_wait) }
+  budget = network.add_budget(limit: 0)
+  transfers = routes.map(route => network.add_transfer(Transfer {
+    from: QueueId(route.from),
+    to: route.to.map(n => QueueId(n)),
+    rate: route.rate,
+    unit_costs: route.unit_costs.map(amount => Cost { budget, amount }),
+  }))
+
+  _ = network.add_combination(Combination { transfers })
+  var scheduler = Scheduler.new(network)
+  scheduler.restore([most], none, waits: waits)
+  scheduler
+}
+
+// Returns each order's route and amount, and the score.
+fn served(scheduler: Scheduler, backlogs: [Amount]) -> (List<(Int, Int)>, i128) {
+  plan = scheduler.plan(backlogs, all)
+  (plan.orders.map(order => (Int(order.transfer), Int(order.amount))), plan.score)
+}
+
+test "an overdue queue gets room before a transfer with a greater gain" {
+  queues = [roomy, waiting(4), Queue { capacity: 5 }]
+  routes = [Route { from: 0, to: 2, rate: 5 }, Route { from: 1, to: 2, rate: 5 }]
+  expect served(scheduler_of(queues, routes, [0, each(0, 3), 0]), [20, 2, 1]) == ([(0, 4)], 76)
+  expect served(scheduler_of(queues, routes, [0, 4, 0]), [20, 2, 1]) == ([(1, 2), (0, 2)], 40)
+}
+
+test "the greatest lateness is served first, and then the queue that was added first" {
+  queues = [waiting(9), waiting(0), waiting(2)]
+  routes = [2, 1, 0].map(from => Route { from, rate: 1 })
+  expect served(scheduler_of(queues, routes, [10, 1, 4]), [1, 3, 2])
+    == ([(0, 1), (2, 1), (1, 1)], 6)
+}
+
+test "an overdue queue gets one order, by its best transfer that can move anything" {
+  queues = [waiting(0), Queue { capacity: 1 }, roomy, roomy]
+  routes = [(1, 2), (3, 2), (2, 0), (2, 2), (2, 3)].map(((to, rate)) => Route { from: 0, to, rate })
+  expect served(scheduler_of(queues, routes, [0, 0, 0, 0]), [9, 1, 10, 11]) == ([(3, 2)], -2)
+}
+
+test "an overdue queue's other transfers follow by gain, and none is ordered twice" {
+  routes = [Route { from: 0, rate: 1 }, Route { from: 0, rate: 2 }, Route { from: 1, rate: 1 }]
+  expect served(scheduler_of([waiting(0), roomy], routes, [0, 0]), [5, 9])
+    == ([(0, 1), (2, 1), (1, 2)], 24)
+}
+
+test "an overdue queue passes over a transfer just when its gain is below the smallest i128" {
+  // This price is 1 less than the largest i128.
+  routes = [Route { from: 0, to: 1, rate: 1, unit_costs: [most, most, 4] }]
+  scheduler = scheduler_of([waiting(0), roomy], routes, [0, 0])
+  expect served(scheduler, [1, 3]) == ([(0, 1)], i128.min_value())
+  expect served(scheduler, [1, 4]) == ([], 0)
+}
+
+test "a loss beyond an i128 is refused, unless the gains bring the score back" {
+  routes = [Route { from: 0, rate: 3, unit_costs: [most] }, Route { from: 1, rate: most }]
+  scheduler = scheduler_of([waiting(0), roomy], routes, [0, 0])
+  expect served(scheduler, [3, 0]) fails :score_too_large
+  expect served(scheduler, [3, most]) == ([(0, 3), (1, most)], 9 - 2 * i128(most) * most)
+}
