@@ -23,14 +23,14 @@ pub fn Scheduler.choose(self, backlogs: [Amount]) -> Plan? fails Problem {
   claim if succeeds and result is some(best) {
     is_right_plan(self, backlogs, best) and every id: CombinationId {
       if Int(id) < @network.combinations.size and not loses_too_much(self, backlogs, id) {
-        wins_against(self, best, @plan(backlogs, id))
+        wins_against(self, backlogs, best, @plan(backlogs, id))
       }
     }
   }
 
   claim if succeeds and result is some(best) {
     every rival: Plan {
-      if is_right_plan(self, backlogs, rival) { wins_against(self, best, rival) }
+      if is_right_plan(self, backlogs, rival) { wins_against(self, backlogs, best, rival) }
     }
   }
 
@@ -43,8 +43,9 @@ pub fn Scheduler.choose(self, backlogs: [Amount]) -> Plan? fails Problem {
 }
 
 // Returns the best plan among the combinations that are allowed in this tick, or none if there are
-// none. The running one is kept until its shortest run is over. Otherwise the highest score wins,
-// and a tie goes to the one that's running, or else to the one that was added first.
+// none. The running one is kept until its shortest run is over. Otherwise the greatest lateness
+// that a plan serves wins, and then the highest score. A tie goes to the one that's running, or
+// else to the one that was added first.
 pub fn Scheduler.choose_among(self, backlogs: [Amount], allowed: [CombinationId]) -> Plan?
     fails Problem {
   claim if is_sound_request(@network, backlogs, allowed) {
@@ -69,7 +70,7 @@ pub fn Scheduler.choose_among(self, backlogs: [Amount], allowed: [CombinationId]
 
   claim if succeeds and result is some(best) {
     every id in allowed {
-      loses_too_much(self, backlogs, id) or wins_against(self, best, @plan(backlogs, id))
+      loses_too_much(self, backlogs, id) or wins_against(self, backlogs, best, @plan(backlogs, id))
     }
   }
 
@@ -77,7 +78,7 @@ pub fn Scheduler.choose_among(self, backlogs: [Amount], allowed: [CombinationId]
   claim if succeeds and result is some(best) {
     every rival: Plan {
       if allowed.has(rival.combination) and is_right_plan(self, backlogs, rival) {
-        wins_against(self, best, rival)
+        wins_against(self, backlogs, best, rival)
       }
     }
   }
@@ -91,7 +92,7 @@ pub fn Scheduler.choose_among(self, backlogs: [Amount], allowed: [CombinationId]
     invariant if leader is some(best) {
       every rival: Plan {
         if allowed[..at].has(rival.combination) and is_right_plan(self, backlogs, rival) {
-          wins_against(self, best, rival)
+          wins_against(self, backlogs, best, rival)
         }
       }
     }
@@ -111,7 +112,7 @@ pub fn Scheduler.choose_among(self, backlogs: [Amount], allowed: [CombinationId]
       right_plans_agree(self, backlogs, rival, plan)
     }
 
-    if leader is some(best) and not @prefers(plan, best) { continue }
+    if leader is some(best) and not @prefers(backlogs, plan, best) { continue }
     leader = plan
   }
 
@@ -119,22 +120,61 @@ pub fn Scheduler.choose_among(self, backlogs: [Amount], allowed: [CombinationId]
   leader
 }
 
-fn Scheduler.prefers(self, plan: Plan, other: Plan) -> Bool {
-  proved require Int(plan.combination) < @network.combinations.size
-  proved require Int(other.combination) < @network.combinations.size
+fn Scheduler.prefers(self, backlogs: [Amount], plan: Plan, other: Plan) -> Bool {
+  proved require backlogs.size == @network.queues.size
+  proved require is_right_plan(self, backlogs, plan), is_right_plan(self, backlogs, other)
 
   if @is_held(other.combination) { return false }
   if @is_held(plan.combination) { return true }
+  (served, other_served) = (@lateness_served(backlogs, plan), @lateness_served(backlogs, other))
+  if served != other_served { return served > other_served }
   if plan.score != other.score { return plan.score > other.score }
   if @running == other.combination { return false }
   @running == plan.combination or plan.combination < other.combination
 }
 
-// An unfinished shortest run counts first, and then the score.
-pub spec fn wins_against(scheduler: Scheduler, winner: Plan, rival: Plan) -> Bool {
-  ticks_owed_to(scheduler, winner.combination) > 0
-    or (ticks_owed_to(scheduler, rival.combination) == 0
-      and holds_against(scheduler.running, winner, rival))
+// Returns the greatest lateness that a plan serves, which is its first order's, or -1 if it serves
+// no overdue queue.
+fn Scheduler.lateness_served(self, backlogs: [Amount], plan: Plan) -> Int {
+  proved require backlogs.size == @network.queues.size and is_right_plan(self, backlogs, plan)
+
+  claim result == greatest_lateness(self, backlogs, plan.orders)
+
+  first = plan.orders.first() else return -1
+  @lateness(backlogs, @network.transfers[first.transfer].from) else -1
+}
+
+// An unfinished shortest run counts first, then the greatest lateness served, and then the score.
+pub spec fn wins_against(
+  scheduler: Scheduler,
+  backlogs: [Amount],
+  winner: Plan,
+  rival: Plan,
+) -> Bool {
+  if ticks_owed_to(scheduler, winner.combination) > 0 { return true }
+  if ticks_owed_to(scheduler, rival.combination) > 0 { return false }
+  lead = greatest_lateness(scheduler, backlogs, winner.orders)
+    - greatest_lateness(scheduler, backlogs, rival.orders)
+  lead > 0 or (lead == 0 and holds_against(scheduler.running, winner, rival))
+}
+
+// The greatest lateness of the overdue queues that the orders are from, or -1 if there are none.
+pub spec fn greatest_lateness(scheduler: Scheduler, backlogs: [Amount], orders: [Move]) -> Int {
+  claim result >= -1
+  claim every order in orders { lateness_behind(scheduler, backlogs, order) <= result }
+  claim result == -1
+    or any order in orders { lateness_behind(scheduler, backlogs, order) == result }
+
+  last = orders.last() else return -1
+  max(
+    greatest_lateness(scheduler, backlogs, orders[..orders.size - 1]),
+    lateness_behind(scheduler, backlogs, last),
+  )
+}
+
+spec fn lateness_behind(scheduler: Scheduler, backlogs: [Amount], order: Move) -> Int {
+  from = source_of(scheduler.network, order.transfer) else return -1
+  if is_overdue(scheduler, backlogs, from) { lateness_of(scheduler, from) } else { -1 }
 }
 
 // The rival scores no higher than the winner, and if they tie, the tie was settled rightly.

@@ -122,10 +122,19 @@ fn Model.plan(self, backlogs: [Amount], id: CombinationId) -> Plan {
   Plan { combination: id, orders, score: @score(backlogs, id, orders) }
 }
 
+// Returns the lateness of each overdue queue that a plan has an order from.
+fn Model.latenesses(self, backlogs: [Amount], plan: Plan) -> List<Int> {
+  plan.orders.filter_map(order => @lateness(backlogs, @source(order.transfer)))
+}
+
 fn Model.choose(self, backlogs: [Amount], allowed: [CombinationId]) -> Plan? {
-  plans = allowed.map(id => @plan(backlogs, id))
   if @running() is some(id) and allowed.has(id) {
     if @run_length() < @network.combinations[id].shortest_run { return @plan(backlogs, id) }
+  }
+
+  var plans = allowed.map(id => @plan(backlogs, id))
+  if plans.flat_map(plan => @latenesses(backlogs, plan)).max() is some(greatest) {
+    plans.retain(plan => @latenesses(backlogs, plan).has(greatest))
   }
 
   plans.min_by(plan => (-Int(plan.score), @running() != plan.combination, Int(plan.combination)))

@@ -6,13 +6,13 @@ import backpressure {
 const main_road = CombinationId(0)
 const side_road = CombinationId(1)
 
-data Road { shortest_run: Amount = 0 }
+data Road { shortest_run: Amount = 0, longest_wait: Amount? = none }
 
 // Each road has an exit at rate 2, and a combination of just that exit.
 fn junction(main: Road = Road {}, side: Road = Road {}, changeover: Amount = 0) -> Scheduler {
   var network = Network.new()
-  for Road { shortest_run } in [main, side] {
-    from = network.add_queue()
+  for Road { shortest_run, longest_wait } in [main, side] {
+    from = network.add_queue(longest_wait: longest_wait)
     exit = network.add_transfer(Transfer { from, to: none, rate: 2 })
     _ = network.add_combination(Combination { transfers: [exit], changeover, shortest_run })
   }
@@ -20,10 +20,10 @@ fn junction(main: Road = Road {}, side: Road = Road {}, changeover: Amount = 0) 
   Scheduler.new(network)
 }
 
-// Carries out the best plan, and reports it.
+// Carries out the best plan, and reports it with its backlogs.
 fn tick(edit scheduler: Scheduler, edit backlogs: [Amount]) -> Plan {
   plan = scheduler.choose(backlogs) else panic("there are combinations")
-  scheduler.record(plan.combination, plan.orders)
+  scheduler.record(plan.combination, plan.orders, backlogs)
   for order in plan.orders {
     transfer = scheduler.network.transfers[order.transfer]
     backlogs[Int(transfer.from)] -= order.amount
@@ -76,4 +76,118 @@ test "a shortest run is kept at any loss that a score can hold, and no greater o
   expect scheduler.choose([]) == plan_of(costly, [], -2 * i128(most) * most)
   scheduler.restore([most], hopeless)
   expect scheduler.choose([]) == plan_of(idle, [], 0)
+}
+
+fn slow_junction(main: Road = Road {}) -> Scheduler {
+  junction(main, side: Road { longest_wait: 3 }, changeover: 20)
+}
+
+// Runs the first three ticks from backlogs of 40 and 1, which leaves 34 and 1.
+fn with_side_road_overdue(take scheduler: Scheduler) -> Scheduler {
+  var backlogs: List<Amount> = [40, 1]
+  for score in [60, 76, 72] {
+    expect tick(edit scheduler, edit backlogs) == plan_of(main_road, [(0, 2)], score)
+  }
+
+  expect scheduler.waits == [0, 3] and backlogs == [34, 1]
+  scheduler
+}
+
+test "an overdue queue is served, even at a loss" {
+  var scheduler = with_side_road_overdue(slow_junction()), backlogs: List<Amount> = [34, 1]
+  expect tick(edit scheduler, edit backlogs) == plan_of(side_road, [(1, 1)], -19)
+  expect scheduler.waits == [1, 0]
+  expect tick(edit scheduler, edit backlogs) == plan_of(main_road, [(0, 2)], 48)
+}
+
+test "an overdue queue waits for a shortest run to end" {
+  var scheduler = with_side_road_overdue(slow_junction(main: Road { shortest_run: 5 }))
+  var backlogs: List<Amount> = [34, 1]
+  for score in [68, 64] {
+    expect tick(edit scheduler, edit backlogs) == plan_of(main_road, [(0, 2)], score)
+  }
+
+  expect scheduler.waits == [0, 5]
+  expect tick(edit scheduler, edit backlogs) == plan_of(side_road, [(1, 1)], -19)
+}
+
+test "the greatest lateness wins, and the score decides between equals" {
+  var scheduler = junction(Road { longest_wait: 2 }, Road { longest_wait: 10 })
+  scheduler.restore([], side_road, run_length: 1, waits: [5, 12])
+  expect scheduler.choose([1, 9]) == plan_of(main_road, [(0, 1)], 1)
+  expect scheduler.choose([0, 9]) == plan_of(side_road, [(1, 2)], 18)
+  scheduler.restore([], side_road, run_length: 1, waits: [5, 13])
+  expect scheduler.choose([9, 1]) == plan_of(main_road, [(0, 2)], 18)
+  expect scheduler.choose([4, 4]) == plan_of(side_road, [(1, 2)], 8)
+}
+
+test "an overdue queue is served against the pressure, but only if there's room" {
+  var network = Network.new()
+  chute = network.add_queue(capacity: 10, longest_wait: 2)
+  store = network.add_queue(capacity: 200)
+  feed = network.add_transfer(Transfer { from: chute, to: store, rate: 5 })
+  idle = network.add_combination(Combination { transfers: [] })
+  feeding = network.add_combination(Combination { transfers: [feed] })
+  var scheduler = Scheduler.new(network), backlogs: List<Amount> = [10, 12]
+  for _ in 0..2 {
+    expect tick(edit scheduler, edit backlogs) == plan_of(idle, [], 0)
+  }
+
+  expect tick(edit scheduler, edit backlogs) == plan_of(feeding, [(0, 5)], -10)
+
+  scheduler.restore([], idle, run_length: 1, waits: [2, 0])
+  expect scheduler.choose([10, 198]) == plan_of(feeding, [(0, 2)], -376)
+  backlogs = [10, 200]
+  expect tick(edit scheduler, edit backlogs) == plan_of(idle, [], 0)
+  expect scheduler.waits[0] == 3
+}
+
+test "a longest wait outranks debt, and what it spends is charged" {
+  var network = Network.new()
+  from = network.add_queue(longest_wait: 2)
+  unit_costs: List<Cost> = [Cost { budget: network.add_budget(limit: 1), amount: 3 }]
+  exit = network.add_transfer(Transfer { from, to: none, rate: 2, unit_costs })
+  idle = network.add_combination(Combination { transfers: [] })
+  leaving = network.add_combination(Combination { transfers: [exit] })
+  var scheduler = Scheduler.new(network), backlogs: List<Amount> = [4]
+  scheduler.restore([50], idle, run_length: 1, waits: [2])
+  expect scheduler.choose_among([4], [idle]) == plan_of(idle, [], 0)
+  expect tick(edit scheduler, edit backlogs) == plan_of(leaving, [(0, 2)], -292)
+  expect scheduler.debts == [55] and scheduler.waits == [0]
+}
+
+test "a refused report or restore leaves the counts as they were" {
+  var scheduler = with_side_road_overdue(slow_junction())
+  expect scheduler.record(side_road, []) fails :missing_backlogs
+  expect scheduler.record(side_road, [], [34, 1, 1]) fails :wrong_backlog_count(2)
+  expect scheduler.restore([], side_road, run_length: 1, waits: [7]) fails :wrong_wait_count(2)
+  expect scheduler.restore([], main_road, run_length: 0, waits: [7, 7]) fails :wrong_run_length
+  expect scheduler.restore([], none, run_length: 1, waits: [7, 7]) fails :wrong_run_length
+  expect scheduler.running == main_road and scheduler.run_length == 3 and scheduler.waits == [0, 3]
+}
+
+test "a restart keeps a queue overdue only if the waits are restored" {
+  saved = with_side_road_overdue(slow_junction())
+  var scheduler = slow_junction()
+  scheduler.restore(saved.debts, saved.running, saved.run_length, saved.waits)
+  expect scheduler == saved and scheduler.choose([34, 1]) == plan_of(side_road, [(1, 1)], -19)
+
+  scheduler = slow_junction()
+  scheduler.restore(saved.debts, saved.running)
+  expect scheduler.run_length == 1 and scheduler.waits == [0, 0]
+  expect scheduler.choose([34, 1]) == plan_of(main_road, [(0, 2)], 68)
+}
+
+test "a plan whose score is too low to hold is passed over, though it serves an overdue queue" {
+  most = Int.max_value()
+  var network = Network.new()
+  from = network.add_queue(longest_wait: 0)
+  unit_costs: List<Cost> = [Cost { budget: network.add_budget(limit: 0), amount: most }]
+  exit = network.add_transfer(Transfer { from, to: none, rate: 3, unit_costs })
+  idle = network.add_combination(Combination { transfers: [] })
+  leaving = network.add_combination(Combination { transfers: [exit] })
+  var scheduler = Scheduler.new(network)
+  scheduler.restore([most], none)
+  expect scheduler.choose([2]) == plan_of(leaving, [(0, 2)], 4 - 2 * i128(most) * most)
+  expect scheduler.choose([3]) == plan_of(idle, [], 0)
 }
