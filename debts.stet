@@ -39,7 +39,7 @@ pub fn Scheduler.record(edit self, ran: CombinationId?, moved: [Move], backlogs:
   claim if succeeds and backlogs is some(began) {
     every queue: QueueId {
       if Int(queue) < @waits.size {
-        wait_of(self, queue) == wait_after(before, began, moved, queue)
+        wait_of(self, queue) == wait_after(before, began, ran, moved, queue)
       }
     }
   } else {
@@ -79,7 +79,7 @@ pub fn Scheduler.record(edit self, ran: CombinationId?, moved: [Move], backlogs:
   run_length = @run_length_after(ran)
   if backlogs is some(began) {
     @check_backlogs(began)
-    @waits = @waits_after(began, moved)
+    @waits = @waits_after(began, ran, moved)
   } else if @network.has_longest_waits {
     fail :missing_backlogs
   }

@@ -10,8 +10,20 @@ fn Scheduler.run_length_after(self, ran: CombinationId?) -> Amount {
 
 // Returns each queue's wait after a tick that began with these backlogs. A wait stops at the
 // largest Int.
-fn Scheduler.waits_after(self, backlogs: [Amount], moved: [Move]) -> List<Amount> {
-  proved require backlogs.size == @network.queues.size and is_sound_report(@network, none, moved)
+fn Scheduler.waits_after(
+  self,
+  backlogs: [Amount],
+  ran: CombinationId?,
+  moved: [Move],
+) -> List<Amount> {
+  proved require backlogs.size == @network.queues.size and is_sound_report(@network, ran, moved)
+
+  claim result.size == @waits.size
+  claim every queue: QueueId {
+    if Int(queue) < result.size {
+      result[Int(queue)] == wait_after(self, backlogs, ran, moved, queue)
+    }
+  }
 
   var waits = List.filled_by(backlogs.size, q => {
     Amount(if backlogs[q] == 0 { 0 } else { @waits[q].saturating_add(1) })
@@ -19,6 +31,15 @@ fn Scheduler.waits_after(self, backlogs: [Amount], moved: [Move]) -> List<Amount
 
   for move in moved {
     if move.amount > 0 { waits[Int(@network.transfers[move.transfer].from)] = 0 }
+  }
+
+  // An overdue queue has had its turn even if nothing left it, so that a jam can't hold up the
+  // others.
+  if ran is some(id) and @network.has_longest_waits {
+    for order in @orders_for(backlogs, @network.combinations[id].transfers) {
+      from = @network.transfers[order.transfer].from
+      if @lateness(backlogs, from) is not none { waits[Int(from)] = 0 }
+    }
   }
 
   waits
@@ -70,11 +91,31 @@ pub spec fn wait_of(scheduler: Scheduler, queue: QueueId) -> Int {
 pub spec fn wait_after(
   before: Scheduler,
   backlogs: [Amount],
+  ran: CombinationId?,
   moved: [Move],
   queue: QueueId,
 ) -> Int {
   if backlog_of(backlogs, queue) == 0 or draws_on(before.network, moved, queue) { return 0 }
+  if is_overdue(before, backlogs, queue) and was_ordered_from(before, backlogs, ran, queue) {
+    return 0
+  }
+
   min(wait_of(before, queue) + 1, Int.max_value())
+}
+
+// The right orders for the combination that ran take from the queue, whatever their score.
+pub spec fn was_ordered_from(
+  before: Scheduler,
+  backlogs: [Amount],
+  ran: CombinationId?,
+  queue: QueueId,
+) -> Bool {
+  id = ran else return false
+  combination = before.network.combinations.get(Int(id)) else return false
+  any orders: List<Move> {
+    are_right_orders(before, backlogs, combination.transfers, orders)
+      and draws_on(before.network, orders, queue)
+  }
 }
 
 // Some of the moves take an item from the queue.

@@ -49,10 +49,13 @@ fn Model.record(edit self, ran: CombinationId?, moved: [Move]) {
 }
 
 // Comes before the same tick's `record`.
-fn Model.count_waits(edit self, backlogs: [Amount], moved: [Move]) {
+fn Model.count_waits(edit self, backlogs: [Amount], ran: CombinationId?, moved: [Move]) {
+  ordered_from =
+    (ran.map(id => @plan(backlogs, id).orders) else []).map(order => @source(order.transfer))
   @waits = List.filled_by(@waits.size, q => {
     has_left = moved.any(move => move.amount > 0 and @source(move.transfer) == q)
-    if backlogs[q] == 0 or has_left { 0 } else { @waits[q] + 1 }
+    had_its_turn = @lateness(backlogs, q) is not none and ordered_from.has(q)
+    if backlogs[q] == 0 or has_left or had_its_turn { 0 } else { @waits[q] + 1 }
   })
 }
 
@@ -234,7 +237,7 @@ fn compare_with_model(seed: u32, is_timed: Bool = false) -> Int {
       (best?.orders else []).map(order => Move { ..order, amount: rng.below(order.amount + 2) })
     if is_timed {
       scheduler.record(ran, moved, backlogs)
-      model.count_waits(backlogs, moved)
+      model.count_waits(backlogs, ran, moved)
     } else {
       scheduler.record(ran, moved)
     }

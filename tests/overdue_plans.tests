@@ -75,3 +75,34 @@ test "a loss beyond an i128 is refused, unless the gains bring the score back" {
   expect served(scheduler, [3, 0]) fails :score_too_large
   expect served(scheduler, [3, most]) == ([(0, 3), (1, most)], 9 - 2 * i128(most) * most)
 }
+
+test "if nothing moves, an order ends a wait only if its queue was overdue" {
+  queues = [waiting(2), waiting(2), waiting(2), Queue { capacity: 1 }]
+  routes = [
+    Route { from: 0, to: 3, rate: 1 },
+    Route { from: 1, to: 3, rate: 1 },
+    Route { from: 2, rate: 1 },
+  ]
+  var scheduler = scheduler_of(queues, routes, [2, 3, 1, 0])
+  expect served(scheduler, [1, 1, 1, 0]) == ([(1, 1), (2, 1)], 2)
+  scheduler.record(all, [], [1, 1, 1, 0])
+  expect scheduler.waits == [3, 0, 2, 0]
+}
+
+test "an order ends a wait even if its plan's score is too low to hold" {
+  var scheduler = scheduler_of([waiting(0)], [Route { from: 0, rate: 3, unit_costs: [most] }], [5])
+  expect served(scheduler, [3]) fails :score_too_large
+  scheduler.record(all, [], [3])
+  expect scheduler.waits == [0]
+}
+
+test "a wait is ended by the plan that the tick began with, and not by one at the new debts" {
+  var network = Network.new()
+  from = network.add_queue(longest_wait: 0)
+  dear = Cost { budget: network.add_budget(limit: 0), amount: most }
+  exit = network.add_transfer(Transfer { from, to: none, rate: 1, unit_costs: [dear, dear, dear] })
+  _ = network.add_combination(Combination { transfers: [exit], running_costs: [dear] })
+  var scheduler = Scheduler.new(network)
+  scheduler.record(all, [], [1])
+  expect scheduler.debts == [most] and scheduler.waits == [0]
+}

@@ -111,6 +111,18 @@ test "an overdue queue waits for a shortest run to end" {
   expect tick(edit scheduler, edit backlogs) == plan_of(side_road, [(1, 1)], -19)
 }
 
+test "a jammed queue gets its turns, and doesn't hold up the other" {
+  var scheduler = slow_junction(), backlogs: List<Amount> = [40, 1]
+  for number in 1..=9 {
+    plan = scheduler.choose(backlogs) else panic("there are combinations")
+    expect plan.combination == if number is 4 | 8 { side_road } else { main_road }
+    moved = plan.orders.filter(order => order.transfer == TransferId(0))
+    scheduler.record(plan.combination, moved, backlogs)
+    for move in moved { backlogs[0] -= move.amount }
+    expect scheduler.waits[1] == number % 4
+  }
+}
+
 test "the greatest lateness wins, and the score decides between equals" {
   var scheduler = junction(Road { longest_wait: 2 }, Road { longest_wait: 10 })
   scheduler.restore([], side_road, run_length: 1, waits: [5, 12])
