@@ -140,6 +140,7 @@ fn Scheduler.lateness_served(self, backlogs: [Amount], plan: Plan) -> Int {
 
   claim result == greatest_lateness(self, backlogs, plan.orders)
 
+  if not @network.has_longest_waits { return -1 }
   first = plan.orders.first() else return -1
   @lateness(backlogs, @network.transfers[first.transfer].from) else -1
 }

@@ -9,8 +9,12 @@ fn Scheduler.orders_for(self, backlogs: [Amount], listed: [TransferId]) -> List<
 
   claim are_right_orders(self, backlogs, listed, result)
 
-  var draft = @serve_overdue(backlogs, listed)
-  served = Set.of(draft.orders.map(order => order.transfer))
+  var draft = Draft {}, served = Set<TransferId>()
+  if @network.has_longest_waits {
+    draft = @serve_overdue(backlogs, listed)
+    served = Set.of(draft.orders.map(order => order.transfer))
+  }
+
   for id in @ranked(backlogs, listed) {
     if not served.has(id) { draft.fill(@network, backlogs, id) }
   }
@@ -24,7 +28,6 @@ fn Scheduler.serve_overdue(self, backlogs: [Amount], listed: [TransferId]) -> Dr
   proved require are_sound_ids(listed, @network.transfers.size)
 
   var draft = Draft {}
-  if not @network.has_longest_waits { return draft }
   for id in @ranked_by_lateness(backlogs, listed) {
     if (draft.taken.get(@network.transfers[id].from) else 0) == 0 {
       draft.fill(@network, backlogs, id)
