@@ -3,7 +3,8 @@
 
 part of backpressure
 
-// No debt, however large, gets a plan refused if the network's own numbers are of a sane size.
+// No debt, however large, gets a plan refused if the network's own numbers are of a sane size,
+// and no overdue queue has to be served at a loss.
 pub proof fn debts_alone_are_never_too_large(
   scheduler: Scheduler,
   backlogs: [Amount],
@@ -14,6 +15,7 @@ pub proof fn debts_alone_are_never_too_large(
   spec network = scheduler.network
   spec combination = network.combinations[id]
 
+  require every queue: QueueId { not is_overdue(scheduler, backlogs, queue) }
   require every backlog in backlogs { scheduler.pressure_weight * backlog <= Int.max_value() }
   require combination.transfers.sum(transfer => most_moved(network, backlogs, transfer))
     <= Int.max_value()

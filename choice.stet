@@ -142,6 +142,18 @@ fn Scheduler.lateness_served(self, backlogs: [Amount], plan: Plan) -> Int {
 
   if not @network.has_longest_waits { return -1 }
   first = plan.orders.first() else return -1
+  prove every at, order in plan.orders {
+    lateness_behind(self, backlogs, order) <= lateness_behind(self, backlogs, first)
+  } by {
+    first_order_is_latest(
+      self,
+      backlogs,
+      @network.combinations[plan.combination].transfers,
+      plan.orders,
+      at,
+    )
+  }
+
   @lateness(backlogs, @network.transfers[first.transfer].from) else -1
 }
 

@@ -18,14 +18,9 @@ fn Draft.fill(edit self, network: Network, backlogs: [Amount], id: TransferId) {
   proved require is_sound_draft(network, backlogs, self)
   proved require every order in @orders { order.transfer != id }
 
-  spec earlier = old @orders
-
   claim is_sound_draft(network, backlogs, self) and is_saturated(network, backlogs, @orders, id)
-  claim @orders == earlier
-    or (@orders.last() is some(last)
-      and @orders == earlier + [last]
-      and last.transfer == id
-      and last.amount > 0)
+  claim adds_at_most(old @orders, @orders, id)
+  claim if is_saturated(network, backlogs, old @orders, id) { @orders == old @orders }
 
   transfer = network.transfers[id]
   already_taken = @taken.get(transfer.from) else 0
@@ -40,6 +35,15 @@ fn Draft.fill(edit self, network: Network, backlogs: [Amount], id: TransferId) {
   if amount == 0 { return }
   @taken[transfer.from] = already_taken + amount
   @orders.push(Move { transfer: id, amount })
+}
+
+// The orders are the earlier ones, and perhaps one more for the transfer.
+spec fn adds_at_most(earlier: [Move], orders: [Move], id: TransferId) -> Bool {
+  orders == earlier
+    or (orders.last() is some(last)
+      and orders == earlier + [last]
+      and last.transfer == id
+      and last.amount > 0)
 }
 
 // The orders are safe, and the totals are theirs.

@@ -15,8 +15,42 @@ fn Scheduler.orders_for(self, backlogs: [Amount], listed: [TransferId]) -> List<
     served = Set.of(draft.orders.map(order => order.transfer))
   }
 
-  for id in @ranked(backlogs, listed) {
-    if not served.has(id) { draft.fill(@network, backlogs, id) }
+  spec first_round = draft.orders
+
+  prove every id: TransferId { served.has(id) == has_order_for(first_round, id) }
+  prove every order in first_round {
+    is_saturated(@network, backlogs, first_round, order.transfer)
+  } by {
+    orders_stay_saturated(self, backlogs, listed, first_round)
+  }
+
+  ranked = @ranked(backlogs, listed)
+  for at, id in ranked {
+    invariant is_sound_draft(@network, backlogs, draft)
+    invariant is_served_by_rank(self, backlogs, listed, draft.orders)
+    invariant has_served_overdue(self, backlogs, listed, draft.orders)
+    invariant every order in draft.orders {
+      served.has(order.transfer) or ranked[..at].has(order.transfer)
+    }
+
+    invariant every done: TransferId {
+      if served.has(done) or ranked[..at].has(done) {
+        is_saturated(@network, backlogs, draft.orders, done)
+      }
+    }
+
+    if served.has(id) { continue }
+    spec earlier = draft.orders
+    prove every other in listed {
+      if outranks(self, backlogs, listed, other, id) { ranked[..at].has(other) }
+    }
+
+    prove if is_urgent(self, backlogs, earlier, id) {
+      is_saturated(@network, backlogs, earlier, id)
+    }
+
+    draft.fill(@network, backlogs, id)
+    proof fill_keeps_rank(self, backlogs, listed, earlier, draft.orders, id)
   }
 
   draft.orders
@@ -27,11 +61,23 @@ fn Scheduler.serve_overdue(self, backlogs: [Amount], listed: [TransferId]) -> Dr
   proved require backlogs.size == @network.queues.size
   proved require are_sound_ids(listed, @network.transfers.size)
 
+  claim is_sound_draft(@network, backlogs, result)
+  claim is_served_by_rank(self, backlogs, listed, result.orders)
+  claim has_served_overdue(self, backlogs, listed, result.orders)
+
   var draft = Draft {}
-  for id in @ranked_by_lateness(backlogs, listed) {
-    if (draft.taken.get(@network.transfers[id].from) else 0) == 0 {
-      draft.fill(@network, backlogs, id)
-    }
+  ranked = @ranked_by_lateness(backlogs, listed)
+  for at, id in ranked {
+    invariant is_sound_draft(@network, backlogs, draft)
+    invariant is_served_by_rank(self, backlogs, listed, draft.orders)
+    invariant every order in draft.orders { ranked[..at].has(order.transfer) }
+    invariant has_served_overdue(self, backlogs, ranked[..at], draft.orders)
+
+    if (draft.taken.get(@network.transfers[id].from) else 0) > 0 { continue }
+    spec earlier = draft.orders
+    prove has_its_turn(self, backlogs, listed, earlier, id)
+    draft.fill(@network, backlogs, id)
+    proof fill_keeps_rank(self, backlogs, listed, earlier, draft.orders, id)
   }
 
   draft
@@ -45,8 +91,41 @@ fn Scheduler.ranked_by_lateness(self, backlogs: [Amount], ids: [TransferId]) -> 
   proved require backlogs.size == @network.queues.size
   proved require are_sound_ids(ids, @network.transfers.size)
 
+  claim are_sound_ids(result, @network.transfers.size)
+  claim every id in result { ids.has(id) and is_late(self, backlogs, id) }
+  claim every id in ids {
+    if is_late(self, backlogs, id) { result.has(id) }
+  }
+
+  claim every i, id in result {
+    every j in 0..i { is_more_urgent(self, backlogs, ids, result[j], id) }
+  }
+
   var candidates = List<LateCandidate>()
-  for id in ids {
+  for at, id in ids {
+    invariant every candidate in candidates {
+      candidate.gain == gain_of(self, backlogs, candidate.id)
+        and source_of(@network, candidate.id) == candidate.from
+        and candidate.lateness == lateness_of(self, candidate.from)
+        and position_in(ids, candidate.id) < at
+    }
+
+    invariant every i, candidate in candidates {
+      every j in 0..i {
+        position_in(ids, candidates[j].id) < position_in(ids, candidate.id)
+      }
+    }
+
+    invariant every candidate in candidates {
+      ids[..at].has(candidate.id) and is_late(self, backlogs, candidate.id)
+    }
+
+    invariant every done in ids[..at] {
+      if is_late(self, backlogs, done) {
+        any candidate in candidates { candidate.id == done }
+      }
+    }
+
     from = @network.transfers[id].from
     if @lateness(backlogs, from) is some(lateness) and @gain(backlogs, id) is some(gain) {
       candidates.push(LateCandidate { id, from, lateness, gain })
@@ -165,7 +244,7 @@ spec fn is_wanted(
   gain_of(scheduler, backlogs, id) > 0 or is_urgent(scheduler, backlogs, earlier, id)
 }
 
-// The transfer's source is overdue and has had no order yet, and its gain fits in a score.
+// The transfer is late, and its source has had no order yet.
 spec fn is_urgent(
   scheduler: Scheduler,
   backlogs: [Amount],
@@ -173,9 +252,31 @@ spec fn is_urgent(
   id: TransferId,
 ) -> Bool {
   from = source_of(scheduler.network, id) else return false
-  is_overdue(scheduler, backlogs, from)
-    and taken_from(scheduler.network, earlier, from) == 0
-    and gain_of(scheduler, backlogs, id) >= i128.min_value()
+  is_late(scheduler, backlogs, id) and taken_from(scheduler.network, earlier, from) == 0
+}
+
+// The transfer's source is overdue, and its gain fits in a score.
+spec fn is_late(scheduler: Scheduler, backlogs: [Amount], id: TransferId) -> Bool {
+  from = source_of(scheduler.network, id) else return false
+  is_overdue(scheduler, backlogs, from) and gain_of(scheduler, backlogs, id) >= i128.min_value()
+}
+
+// None of the transfers could move anything for an overdue queue that has had no order.
+spec fn has_served_overdue(
+  scheduler: Scheduler,
+  backlogs: [Amount],
+  ids: [TransferId],
+  orders: [Move],
+) -> Bool {
+  every id in ids {
+    if is_urgent(scheduler, backlogs, orders, id) {
+      is_saturated(scheduler.network, backlogs, orders, id)
+    }
+  }
+}
+
+spec fn has_order_for(orders: [Move], id: TransferId) -> Bool {
+  any order in orders { order.transfer == id }
 }
 
 spec fn comes_before(

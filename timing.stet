@@ -29,14 +29,46 @@ fn Scheduler.waits_after(
     Amount(if backlogs[q] == 0 { 0 } else { @waits[q].saturating_add(1) })
   })
 
-  for move in moved {
+  spec grown = waits
+  for at, move in moved {
+    invariant every queue: QueueId {
+      if Int(queue) < waits.size {
+        waits[Int(queue)]
+          == if draws_on(@network, moved[..at], queue) { 0 } else { grown[Int(queue)] }
+      }
+    }
+
     if move.amount > 0 { waits[Int(@network.transfers[move.transfer].from)] = 0 }
   }
 
   // An overdue queue has had its turn even if nothing left it, so that a jam can't hold up the
   // others.
   if ran is some(id) and @network.has_longest_waits {
-    for order in @orders_for(backlogs, @network.combinations[id].transfers) {
+    listed = @network.combinations[id].transfers
+    orders = @orders_for(backlogs, listed)
+    prove every other: List<Move> {
+      if are_right_orders(self, backlogs, listed, other) { other == orders }
+    } by {
+      right_orders_agree(self, backlogs, listed, other, orders)
+    }
+
+    prove every queue: QueueId {
+      was_ordered_from(self, backlogs, ran, queue) == draws_on(@network, orders, queue)
+    }
+
+    spec by_moves = waits
+    for at, order in orders {
+      invariant every queue: QueueId {
+        if Int(queue) < waits.size {
+          waits[Int(queue)]
+            == if is_overdue(self, backlogs, queue) and draws_on(@network, orders[..at], queue) {
+              0
+            } else {
+              by_moves[Int(queue)]
+            }
+        }
+      }
+
       from = @network.transfers[order.transfer].from
       if @lateness(backlogs, from) is not none { waits[Int(from)] = 0 }
     }

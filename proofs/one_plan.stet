@@ -89,7 +89,7 @@ proof fn next_order_is_matched(
   spec next = a[at]
 
   claim at < b.size
-    and not outranks(scheduler, backlogs, listed, next.transfer, b[at].transfer)
+    and not comes_before(scheduler, backlogs, listed, a[..at], next.transfer, b[at].transfer)
     and if b[at].transfer == next.transfer { b[at].amount >= next.amount }
 
   less_would_not_saturate(scheduler.network, backlogs, a, at, 0)
