@@ -73,6 +73,62 @@ pub proof fn debt_curbs_spending(
   benefit_is_bounded(scheduler, backlogs, ceilings, combination.transfers, plan.orders, b)
 }
 
+// With no queue overdue, only a combination's running costs can go on being spent at a loss.
+pub proof fn debt_curbs_a_shortest_run(
+  scheduler: Scheduler,
+  backlogs: [Amount],
+  ceilings: [Amount],
+  plan: Plan,
+  ran: CombinationId?,
+  moved: [Move],
+  b: Size,
+) {
+  require is_right_plan(scheduler, backlogs, plan), keeps_to(plan, ran, moved)
+  require scheduler.running == plan.combination, not any_longest_wait(scheduler.network.queues)
+  require stays_within(backlogs, ceilings), b < scheduler.debts.size
+
+  spec network = scheduler.network
+  spec combination = network.combinations[plan.combination]
+
+  claim has_running_cost(combination, b)
+    or scheduler.debts[b]
+      <= stopping_debt(network, scheduler.pressure_weight, ceilings, combination, b)
+    or spending(scheduler, ran, moved, b) == 0
+
+  prove every order in plan.orders { gain_of(scheduler, backlogs, order.transfer) > 0 }
+  prove benefit_of(scheduler, backlogs, plan.orders) >= 0
+  fewer_moves_spend_less(network, moved, plan.orders, b)
+  benefit_is_bounded(scheduler, backlogs, ceilings, combination.transfers, plan.orders, b)
+}
+
+// Even a plan that runs at a loss spends no more than its combination's dearest tick.
+pub proof fn no_tick_is_dearer(
+  scheduler: Scheduler,
+  backlogs: [Amount],
+  ceilings: [Amount],
+  plan: Plan,
+  ran: CombinationId?,
+  moved: [Move],
+  b: Size,
+) {
+  require is_right_plan(scheduler, backlogs, plan), keeps_to(plan, ran, moved)
+  require stays_within(backlogs, ceilings)
+
+  spec network = scheduler.network
+  spec combination = network.combinations[plan.combination]
+  spec spent = spending(scheduler, ran, moved, b)
+
+  claim 0 <= spent <= most_spending(network, ceilings, combination, b)
+  claim if ran is not none and has_running_cost(combination, b) { spent > 0 }
+
+  fewer_moves_spend_less(network, moved, plan.orders, b)
+  spending_is_bounded(scheduler, backlogs, ceilings, combination.transfers, plan.orders, b)
+}
+
+pub spec fn has_running_cost(combination: Combination, b: Int) -> Bool {
+  cost_to(b, combination.running_costs) > 0
+}
+
 // The report is of the plan's combination or of none, and no transfer moved more than was ordered.
 pub spec fn keeps_to(plan: Plan, ran: CombinationId?, moved: [Move]) -> Bool {
   (ran is none or ran == plan.combination)

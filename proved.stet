@@ -2,10 +2,11 @@
 import ./backpressure {
   Amount, CombinationId, Move, Network, Plan, Scheduler, debt_curbs_spending, full_rate_spending,
   gains_too_much, is_right_plan, is_sound_request, keeps_to, most_spending, spending, stays_within,
-  stopping_debt,
+  stopping_debt, any_longest_wait, debt_curbs_a_shortest_run, no_tick_is_dearer, has_running_cost,
+  ticks_owed_to, greatest_lateness, Combination, balance_after,
 }
 
-pub data Report { ran: CombinationId?, moved: List<Move> }
+pub data Report { ran: CombinationId?, moved: List<Move>, backlogs: List<Amount>? }
 
 // No overspending is forgotten: whatever is reported, and for however long, a budget's spending
 // exceeds its limits by no more than its debt has grown.
@@ -27,7 +28,7 @@ pub fn debt_covers_overspending(
     invariant spent - ticks * limit <= scheduler.debts[budget] - start.debts[budget]
 
     spec before = scheduler
-    scheduler.record(report.ran, report.moved) catch _ { continue }
+    scheduler.record(report.ran, report.moved, report.backlogs) catch _ { continue }
     spec spent += spending(before, report.ran, report.moved, budget)
     spec ticks += 1
   }
@@ -36,7 +37,8 @@ pub fn debt_covers_overspending(
 }
 
 // While the network is allowed to stand idle for free, it's never told to do something that costs
-// more than it gains, and no debt or cost can leave it without a plan.
+// more than it gains, except to finish a shortest run or to serve an overdue queue. And no debt or
+// cost can leave it without a plan.
 pub fn never_runs_at_a_loss(
   scheduler: Scheduler,
   backlogs: [Amount],
@@ -46,7 +48,10 @@ pub fn never_runs_at_a_loss(
   require allowed.has(idle)
   require is_free_and_empty(scheduler.network, idle)
 
-  claim if succeeds { result is some(best) and best.score >= 0 }
+  claim if succeeds {
+    result is some(best) and (best.score >= 0 or is_forced(scheduler, backlogs, best))
+  }
+
   claim if fails and is_sound_request(scheduler.network, backlogs, allowed) {
     any id in allowed { gains_too_much(scheduler, backlogs, id) }
   }
@@ -54,6 +59,12 @@ pub fn never_runs_at_a_loss(
   // Standing idle scores 0, and the choice holds against it.
   prove is_right_plan(scheduler, backlogs, Plan { combination: idle, orders: [], score: 0 })
   scheduler.choose_among(backlogs, allowed)
+}
+
+// The plan is for an unfinished shortest run, or serves an overdue queue.
+pub spec fn is_forced(scheduler: Scheduler, backlogs: [Amount], plan: Plan) -> Bool {
+  ticks_owed_to(scheduler, plan.combination) > 0
+    or greatest_lateness(scheduler, backlogs, plan.orders) >= 0
 }
 
 // With no list of what's allowed, everything is.
@@ -87,7 +98,7 @@ pub fn the_limit_wins(
     invariant overspent <= scheduler.debts[budget]
 
     spec before = scheduler
-    Report { ran, moved } = tick.report
+    Report { ran, moved, backlogs } = tick.report
     chosen = choose_with_cutoff(scheduler, tick, budget, idle, cutoff) catch _ { none }
 
     // The backlogs are within the ceilings, idleness is allowed, and no more runs than was ordered.
@@ -108,7 +119,15 @@ pub fn the_limit_wins(
       }
     }
 
-    scheduler.record(ran, moved) catch _ { continue }
+    scheduler.record(ran, moved, backlogs) catch _ { continue }
+    prove if applies {
+      covers_present_run(scheduler, budget, ceilings, cutoff, bound)
+    } by {
+      if chosen is some(plan) and ran is not none {
+        one_tick_covers_the_run(before, scheduler, tick, plan, budget, ceilings, cutoff, bound)
+      }
+    }
+
     spec overspent += spent - limit
   }
 
@@ -116,7 +135,7 @@ pub fn the_limit_wins(
 }
 
 // README.md's bound for a cutoff alone is one that `the_limit_wins` holds for, however long the
-// queues get.
+// queues get, and with any timing.
 pub proof fn a_cutoff_needs_no_capacities(
   scheduler: Scheduler,
   b: Size,
@@ -135,8 +154,9 @@ pub proof fn a_cutoff_needs_no_capacities(
   claim is_debt_bound(scheduler, b, ceilings, cutoff, bound)
 }
 
-// The bound covers the present debt, and each combination's dearest tick on top of the highest debt
-// at which it could still spend.
+// The bound covers the present debt and the present run. For each combination, it covers either its
+// dearest tick on top of the cutoff, or a whole shortest run on top of the highest debt at which it
+// could start. Only the first will do if any queue has a longest wait.
 pub spec fn is_debt_bound(
   scheduler: Scheduler,
   b: Int,
@@ -145,12 +165,55 @@ pub spec fn is_debt_bound(
   bound: Int,
 ) -> Bool {
   network = scheduler.network
-  budget = network.budgets.get(b) else return false
-  scheduler.debts[b] <= bound and every combination in network.combinations {
-    min(cutoff, stopping_debt(network, scheduler.pressure_weight, ceilings, combination, b))
-        + most_spending(network, ceilings, combination, b)
-        - budget.limit
-      <= bound
+  debt = scheduler.debts.get(b) else return false
+  debt <= bound
+    and covers_present_run(scheduler, b, ceilings, cutoff, bound)
+    and every combination in network.combinations {
+      cutoff + dearest_rise(network, ceilings, combination, b) <= bound
+        or (not any_longest_wait(network.queues)
+          and stopping_debt(network, scheduler.pressure_weight, ceilings, combination, b)
+              + dearest_rise(network, ceilings, combination, b)
+              + max(combination.shortest_run - 1, 0) * forced_rise(
+                network, ceilings, combination, b,
+              )
+            <= bound)
+    }
+}
+
+// The bound covers what's left of the running combination's shortest run.
+spec fn covers_present_run(
+  scheduler: Scheduler,
+  b: Int,
+  ceilings: [Amount],
+  cutoff: Int,
+  bound: Int,
+) -> Bool {
+  network = scheduler.network
+  id = scheduler.running else return true
+  combination = network.combinations.get(Int(id)) else return true
+  debt = scheduler.debts.get(b) else return false
+  cutoff + dearest_rise(network, ceilings, combination, b) <= bound
+    or debt + ticks_owed_to(scheduler, id) * forced_rise(network, ceilings, combination, b) <= bound
+}
+
+// A combination's dearest tick, less the limit.
+spec fn dearest_rise(
+  network: Network,
+  ceilings: [Amount],
+  combination: Combination,
+  b: Int,
+) -> Int {
+  most_spending(network, ceilings, combination, b) - (network.budgets.get(b)?.limit else 0)
+}
+
+// The most that a tick of a shortest run can add to a debt, however high that is already.
+spec fn forced_rise(network: Network, ceilings: [Amount], combination: Combination, b: Int) -> Int {
+  claim result >= 0
+
+  if has_running_cost(combination, b) {
+    max(dearest_rise(network, ceilings, combination, b), 0)
+  } else {
+    0
   }
 }
 
@@ -166,7 +229,8 @@ proof fn one_tick_keeps_the_bound(
 ) {
   require is_debt_bound(scheduler, b, ceilings, cutoff, bound),
     stays_within(tick.backlogs, ceilings)
-  require is_right_plan(scheduler, tick.backlogs, plan), plan.score >= 0
+  require is_right_plan(scheduler, tick.backlogs, plan)
+  require plan.score >= 0 or is_forced(scheduler, tick.backlogs, plan)
   require keeps_to(plan, tick.report.ran, tick.report.moved)
   require is_free_and_empty(scheduler.network, idle)
   require scheduler.debts[b] <= cutoff or plan.combination == idle
@@ -175,9 +239,47 @@ proof fn one_tick_keeps_the_bound(
 
   claim scheduler.debts[b] + spent - scheduler.network.budgets[b].limit <= bound
 
-  debt_curbs_spending(
-    scheduler, tick.backlogs, ceilings, plan, tick.report.ran, tick.report.moved, b,
-  )
+  Report { ran, moved, .. } = tick.report
+  no_tick_is_dearer(scheduler, tick.backlogs, ceilings, plan, ran, moved, b)
+  if plan.score >= 0 {
+    debt_curbs_spending(scheduler, tick.backlogs, ceilings, plan, ran, moved, b)
+  } else if not any_longest_wait(scheduler.network.queues) {
+    prove ticks_owed_to(scheduler, plan.combination) > 0
+    debt_curbs_a_shortest_run(scheduler, tick.backlogs, ceilings, plan, ran, moved, b)
+  }
+}
+
+// A run with running costs only starts below the stopping debt, so the bound covers all of it.
+proof fn one_tick_covers_the_run(
+  before: Scheduler,
+  after: Scheduler,
+  tick: Tick,
+  plan: Plan,
+  b: Size,
+  ceilings: [Amount],
+  cutoff: Amount,
+  bound: Amount,
+) {
+  require is_debt_bound(before, b, ceilings, cutoff, bound), stays_within(tick.backlogs, ceilings)
+  require is_right_plan(before, tick.backlogs, plan)
+  require plan.score >= 0 or is_forced(before, tick.backlogs, plan)
+
+  spec id = plan.combination
+  spec network = before.network
+  spec moved = tick.report.moved
+
+  require keeps_to(plan, id, moved), identical(after.network, network), after.running == id
+  require after.debts[b] == max(balance_after(before, id, moved, b), 0), after.debts[b] <= bound
+  require ticks_owed_to(after, id) == max(ticks_owed_to(before, id) - 1, 0)
+    or (before.running != id and after.run_length == 1)
+
+  claim covers_present_run(after, b, ceilings, cutoff, bound)
+
+  no_tick_is_dearer(before, tick.backlogs, ceilings, plan, id, moved, b)
+  if ticks_owed_to(before, id) == 0 and not any_longest_wait(network.queues) {
+    prove plan.score >= 0
+    debt_curbs_spending(before, tick.backlogs, ceilings, plan, id, moved, b)
+  }
 }
 
 // Allows only idleness while the budget's debt is above the cutoff.
@@ -193,7 +295,9 @@ fn choose_with_cutoff(
   claim if succeeds and result is some(best) {
     is_right_plan(scheduler, tick.backlogs, best)
       and (if scheduler.debts[budget] > cutoff { best.combination == idle })
-      and if (if tick.allowed is some(allowed) { allowed.has(idle) }) { best.score >= 0 }
+      and if (if tick.allowed is some(allowed) { allowed.has(idle) }) {
+        best.score >= 0 or is_forced(scheduler, tick.backlogs, best)
+      }
   }
 
   prove is_right_plan(scheduler, tick.backlogs, Plan { combination: idle, orders: [], score: 0 })

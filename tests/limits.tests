@@ -52,6 +52,7 @@ fn Plant.tick(edit self, jammed: Amount = 0) {
   }
 
   moved = plan.orders.map(order => Move { ..order, amount: max(order.amount - jammed, 0) })
+  @scheduler.record(plan.combination, moved, @backlogs)
   for move in moved {
     transfer = network.transfers[move.transfer]
     for _ in 0..move.amount { bills.extend(transfer.unit_costs) }
@@ -64,7 +65,6 @@ fn Plant.tick(edit self, jammed: Amount = 0) {
   }
 
   for bill in bills { @spent[Int(bill.budget)] += bill.amount }
-  @scheduler.record(plan.combination, moved)
 }
 
 fn share_of(budget: Size, costs: [Cost]) -> Int {
@@ -89,8 +89,10 @@ fn Plant.debt_bound(self, budget: Size) -> Int {
       dearest += load * share_of(budget, transfer.unit_costs)
     }
 
-    stops_above = @cutoff else (relief / max(running, 1))
-    bound = max(bound, stops_above + dearest - network.budgets[BudgetId(budget)].limit)
+    rise = dearest - network.budgets[BudgetId(budget)].limit
+    run_adds = if running > 0 { max(combination.shortest_run - 1, 0) * max(rise, 0) } else { 0 }
+    stops_above = @cutoff else (relief / max(running, 1) + run_adds)
+    bound = max(bound, stops_above + rise)
   }
 
   bound
@@ -103,11 +105,13 @@ fn random_costs(edit rng: Rng, budgets: [BudgetId]) -> List<Cost> {
 }
 
 // The limits are low, so that a scheduler that ignored its debts would soon pass the bound.
-fn random_network(edit rng: Rng, needs_capacities: Bool) -> Network {
+// Longest waits need a cutoff, so a network that relies on capacities has none.
+fn random_network(edit rng: Rng, needs_capacities: Bool, is_timed: Bool) -> Network {
   var network = Network.new()
   for _ in 0..3 {
     _ = network.add_queue(
-      if needs_capacities or rng.below(3) > 0 { 1 + rng.below(8) } else { none }
+      if needs_capacities or rng.below(3) > 0 { 1 + rng.below(8) } else { none },
+      if is_timed and not needs_capacities { rng.below(6) } else { none },
     )
   }
 
@@ -129,6 +133,7 @@ fn random_network(edit rng: Rng, needs_capacities: Bool) -> Network {
       running_costs: random_costs(edit rng, work_budgets),
       start_costs: random_costs(edit rng, start_budgets),
       changeover: rng.below(3),
+      shortest_run: if is_timed { rng.below(40) } else { 0 },
     })
   }
 
@@ -139,9 +144,9 @@ fn random_network(edit rng: Rng, needs_capacities: Bool) -> Network {
 
 // Checks each budget's bound after every tick. With a cutoff, nothing else holds the limits: no
 // arrival is turned away, and some queues have no capacity.
-fn overloaded_plant(seed: u32, cutoff: Amount? = none) -> Plant {
+fn overloaded_plant(seed: u32, cutoff: Amount? = none, is_timed: Bool = false) -> Plant {
   var rng = random.new(seed)
-  network = random_network(edit rng, needs_capacities: cutoff is none)
+  network = random_network(edit rng, needs_capacities: cutoff is none, is_timed: is_timed)
   var plant = Plant { ..Plant.new(Scheduler.new(network, 1 + rng.below(3))), cutoff }
   limits = plant.scheduler.network.budgets.map(budget => budget.limit)
   bounds = List.filled_by(limits.size, b => plant.debt_bound(b))
@@ -167,6 +172,17 @@ test "on an overloaded network with a cutoff alone, no budget is ever overspent 
   cutoff: u8,
 ) {
   _ = overloaded_plant(seed, Int(cutoff))
+}
+
+test "with shortest runs, capacities still hold each budget to its bound" (seed: u32) {
+  _ = overloaded_plant(seed, is_timed: true)
+}
+
+test "with shortest runs and longest waits, a cutoff holds each budget to the same bound as without" (
+  seed: u32,
+  cutoff: u8,
+) {
+  _ = overloaded_plant(seed, Int(cutoff), is_timed: true)
 }
 
 test "the overloaded networks reach starts that debt has made dear" {
@@ -227,14 +243,15 @@ test "a budget that only starts spend is kept, though switching in every tick wo
 
 // A queue that holds 5 loses an item in each tick that it drips, for 1 of a budget with a limit
 // of 0.
-fn tap(idle_cost: Amount = 0) -> Plant {
+fn tap(idle_cost: Amount = 0, shortest_run: Amount = 0, longest_wait: Amount? = none) -> Plant {
   var network = Network.new()
-  from = network.add_queue(capacity: 5)
+  from = network.add_queue(capacity: 5, longest_wait: longest_wait)
   budget = network.add_budget(limit: 0)
   drip = network.add_transfer(Transfer { from, to: none, rate: 1 })
   _ = network.add_combination(Combination {
     transfers: [drip],
     running_costs: [Cost { budget, amount: 1 }],
+    shortest_run,
   })
 
   _ = network.add_combination(Combination {
@@ -253,6 +270,27 @@ test "a debt can reach its bound exactly" {
   }
 
   expect plant.scheduler.debts == [6] and plant.debt_bound(0) == 6
+}
+
+test "a shortest run that starts at the highest debt that it can reaches its bound exactly" {
+  var plant = tap(shortest_run: 10)
+  plant.scheduler.restore([5], running: none)
+  plant = plant.after_steady_load([5])
+  expect plant.scheduler.debts == [15] and plant.debt_bound(0) == 15
+}
+
+test "a run that's restored part of the way through adds the rest of it to the restored debt" {
+  var plant = tap(shortest_run: 10)
+  plant.scheduler.restore([100], CombinationId(0), run_length: 3)
+  expect plant.after_steady_load([5]).scheduler.debts == [107]
+}
+
+test "a capacity doesn't hold the limit against a longest wait, but a cutoff does" {
+  (cutoff, debt) = each((none, 254), (20, 21))
+  var network = tap(longest_wait: 3).scheduler.network
+  _ = network.add_combination(Combination { transfers: [] })  // For the cutoff to allow.
+  plant = Plant { ..Plant.new(Scheduler.new(network)), cutoff }.after_steady_load([5])
+  expect plant.scheduler.debts == [debt]
 }
 
 test "a capacity doesn't hold the limit if the backlog is let past it" {
