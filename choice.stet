@@ -74,6 +74,14 @@ pub fn Scheduler.choose_among(self, backlogs: [Amount], allowed: [CombinationId]
     }
   }
 
+  // Nothing cuts an allowed combination's shortest run off, but a score that's too low to hold.
+  claim if succeeds and @running is some(id) and allowed.has(id) {
+    if @run_length < @network.combinations[id].shortest_run
+        and not loses_too_much(self, backlogs, id) {
+      result?.combination == id
+    }
+  }
+
   // This goes by the rules alone, and not by what `plan` returns.
   claim if succeeds and result is some(best) {
     every rival: Plan {

@@ -3,7 +3,9 @@ import ./backpressure {
   Amount, CombinationId, Move, Network, Plan, Scheduler, debt_curbs_spending, full_rate_spending,
   gains_too_much, is_right_plan, is_sound_request, keeps_to, most_spending, spending, stays_within,
   stopping_debt, any_longest_wait, debt_curbs_a_shortest_run, no_tick_is_dearer, has_running_cost,
-  ticks_owed_to, greatest_lateness, Combination, balance_after,
+  ticks_owed_to, greatest_lateness, Combination, balance_after, QueueId, could_move_from,
+  has_counted, is_on_course, is_overdue, lateness_of, longest_wait_of, on_course_is_in_time,
+  one_tick_stays_on_course, runs_fit_in, timed_queue_count, wait_of, wins_against,
 }
 
 pub data Report { ran: CombinationId?, moved: List<Move>, backlogs: List<Amount>? }
@@ -312,4 +314,87 @@ fn is_free_and_empty(network: Network, idle: CombinationId) -> Bool {
     and combination.running_costs.is_empty()
     and combination.start_costs.is_empty()
     and combination.changeover == 0
+}
+
+// No queue starves: its wait never passes its longest wait + N × S − 1, whatever arrives, whatever
+// is reported to move, and for however long. It starts from any state in which that wait isn't yet
+// past the longest wait. In each tick the chosen combination runs, and is reported with the same
+// backlogs.
+pub fn no_wait_passes_its_bound(
+  edit scheduler: Scheduler,
+  ticks: [Tick],
+  queue: QueueId,
+  longest_wait: Amount,
+  slot: Amount,
+) -> ProofOnly<Bool> {
+  proved require longest_wait_of(scheduler.network, queue) == longest_wait
+  proved require runs_fit_in(scheduler.network, slot), wait_of(scheduler, queue) <= longest_wait
+
+  claim result
+
+  spec network = scheduler.network
+  spec bound = longest_wait + timed_queue_count(network) * slot - 1
+  spec var applies = true
+  for tick in ticks {
+    invariant identical(scheduler.network, network)
+
+    // The law holds after every tick, for as long as the user keeps to its condition. A bound
+    // beyond the largest Int holds anyway, since a wait stops there.
+    invariant if applies and bound < Int.max_value() { is_on_course(scheduler, queue, slot) }
+
+    spec before = scheduler
+    plan = (choose_for(scheduler, tick) catch _ { none }) else continue
+    spec applies = applies
+      and if is_overdue(before, tick.backlogs, queue) {
+        any rival: Plan { offers_a_way_out(before, tick, rival, queue) }
+      }
+
+    scheduler.record(plan.combination, tick.report.moved, tick.backlogs) catch _ { continue }
+    prove has_counted(before, scheduler, tick.backlogs, plan.combination, tick.report.moved)
+    prove if not is_overdue(before, tick.backlogs, queue) { lateness_of(scheduler, queue) <= 0 }
+    prove every rival: Plan {
+      if applies
+          and bound < Int.max_value()
+          and is_overdue(before, tick.backlogs, queue)
+          and offers_a_way_out(before, tick, rival, queue) {
+        is_on_course(scheduler, queue, slot)
+      }
+    } by {
+      on_course_is_in_time(before, queue, slot)
+      one_tick_stays_on_course(
+        before, scheduler, tick.backlogs, plan, rival, tick.report.moved, queue, slot,
+      )
+    }
+  }
+
+  prove if applies and bound < Int.max_value() { wait_of(scheduler, queue) <= bound } by {
+    on_course_is_in_time(scheduler, queue, slot)
+  }
+
+  proof_only(if applies { wait_of(scheduler, queue) <= bound })
+}
+
+// The plan's combination is allowed and could move an item from the queue. A combination has a
+// right plan just when its score fits.
+spec fn offers_a_way_out(scheduler: Scheduler, tick: Tick, plan: Plan, queue: QueueId) -> Bool {
+  is_allowed(tick, plan.combination)
+    and is_right_plan(scheduler, tick.backlogs, plan)
+    and could_move_from(scheduler, tick.backlogs, plan.combination, queue)
+}
+
+spec fn is_allowed(tick: Tick, id: CombinationId) -> Bool {
+  if tick.allowed is some(allowed) { allowed.has(id) } else { true }
+}
+
+fn choose_for(scheduler: Scheduler, tick: Tick) -> Plan? {
+  claim if succeeds and result is some(best) {
+    is_right_plan(scheduler, tick.backlogs, best) and every rival: Plan {
+      if is_allowed(tick, rival.combination) and is_right_plan(scheduler, tick.backlogs, rival) {
+        wins_against(scheduler, tick.backlogs, best, rival)
+      }
+    }
+  }
+
+  allowed = tick.allowed else return scheduler.choose(tick.backlogs)
+  scheduler.choose_among(tick.backlogs, allowed)
 }
