@@ -271,7 +271,7 @@ fn scaled_costs(costs: [Cost], factor: Amount, copies: Size = 1) -> List<Cost> {
 fn subdivided(network: Network, parts: Amount, copies: Size) -> Network {
   var fine = Network.new()
   for queue in network.queues {
-    _ = fine.add_queue(queue.capacity.map(n => Amount(n * parts)))
+    _ = fine.add_queue(queue.capacity.map(n => Amount(n * parts)), queue.longest_wait)
   }
 
   for budget in network.budgets { _ = fine.add_budget(budget.limit) }
@@ -285,6 +285,7 @@ fn subdivided(network: Network, parts: Amount, copies: Size) -> Network {
       transfers: combination.transfers,
       running_costs: scaled_costs(combination.running_costs, parts * parts, copies),
       start_costs: scaled_costs(combination.start_costs, parts * parts, copies),
+      shortest_run: combination.shortest_run,
     })
   }
 
@@ -292,9 +293,9 @@ fn subdivided(network: Network, parts: Amount, copies: Size) -> Network {
 }
 
 // Returns how many scores the price of a start took below the smallest i128.
-fn compare_at_large_scale(seed: u32) -> Int {
-  var rng = random.new(seed), sunk_by_starts = 0
-  network = random_network(edit rng)
+fn compare_at_large_scale(seed: u32, is_timed: Bool = false) -> Int {
+  var rng = random.new(seed), sunk_by_starts = 0, network = random_network(edit rng)
+  if is_timed { network = with_random_timing(edit rng, network) }
   (parts, factor) = (1 << 30, 1 << 60)
   for _ in 0..12 {
     debts = List.filled_by(4, _ => Int(rng.below(8)))
@@ -304,10 +305,12 @@ fn compare_at_large_scale(seed: u32) -> Int {
       weight: 1 + rng.below(7),
       debts,
       history: [CombinationId(rng.below(4))],
+      waits: List.filled_by(4, _ => if is_timed { Int(rng.below(6)) } else { 0 }),
     }
 
     var scheduler = Scheduler.new(subdivided(network, parts, copies), model.weight * factor)
-    scheduler.restore(debts.map(debt => Amount(debt * factor)), model.running())
+    waits = model.waits.map(wait => Amount(wait))
+    scheduler.restore(debts.map(debt => Amount(debt * factor)), model.running(), waits: waits)
 
     backlogs = List.filled_by(4, _ => Amount(rng.below(10)))
     large_backlogs = backlogs.map(backlog => Amount(backlog * parts))
@@ -332,8 +335,8 @@ fn compare_at_large_scale(seed: u32) -> Int {
       }
     }
 
-    best = model.choose(backlogs, allowed)
-    if gains_fit and (best?.score else 0) >= -128 {
+    best = model.choose(backlogs, allowed.filter(id => model.plan(backlogs, id).score >= -128))
+    if gains_fit and (best is not none or allowed.is_empty()) {
       expect scheduler.choose_among(large_backlogs, allowed)?.combination == best?.combination
     } else {
       expect scheduler.choose_among(large_backlogs, allowed) fails :score_too_large
@@ -347,6 +350,12 @@ test "at 2^120 times the model's scores, plans and choices are exact, or refused
   seed: u32,
 ) {
   _ = compare_at_large_scale(seed)
+}
+
+test "with timing, plans and choices at that scale are exact too, or passed over just when too low" (
+  seed: u32,
+) {
+  _ = compare_at_large_scale(seed, is_timed: true)
 }
 
 test "the large-scale comparison reaches scores that the price of a start takes below an i128" {
