@@ -1,7 +1,7 @@
 # Notes
 
 ## Open questions
-None.
+- **Is this close enough to "programs that use no timing work unedited"?** Queue, Combination and Scheduler have new fields for timing. Every call and literal works as before, but a pattern that lists all of one's fields needs a `..`, and printing one shows the new fields. Two schedulers are now `==` only if their counts are equal too, so one that's restored without its run length may differ from the one that was saved.
 
 ## Rules that must always hold
 1. The combination that I'm given is one that I allowed, and no allowed one scores higher, unless a shortest run or an overdue queue decides.

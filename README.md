@@ -48,8 +48,8 @@ demo/main.stet is a longer program, which runs a parcel depot through a rush.
 | `choose(backlogs)` | Returns the best Plan, which is a combination, its orders and its score. It changes nothing. |
 | `choose_among(backlogs, allowed)` | The same, among the combinations that are allowed just now. It returns none if none are. |
 | `plan(backlogs, combination)` | Returns one combination's Plan, to show why it won or lost. |
-| `record(ran, moved)` | Ends a tick. Call it for every tick, with none if nothing ran, since that's what pays debts off. |
-| `restore(debts, running)` | Takes up an earlier scheduler's `debts` and `running`, after a restart. |
+| `record(ran, moved, backlogs)` | Ends a tick. Call it for every tick, with none if nothing ran, since that's what pays debts off. The backlogs are those that the tick began with, and may be left out if no queue has a longest wait. |
+| `restore(debts, running, run_length, waits)` | Takes up those fields of an earlier scheduler, after a restart. The last two may be left out. |
 
 A call that's refused fails with a `Problem`. Amounts are whole numbers from 0 up, so count fractional costs in a smaller unit.
 
@@ -63,15 +63,73 @@ Each `Cost` is an amount of one budget. A transfer has `unit_costs` for each ite
                      − (changeover + price of start_costs, unless it's already running)
     new debt       = max(0, debt + what the tick spent − limit)
 
-Items that leave the network count as going to an empty queue. Within a combination, the transfers with a positive gain each get as much as they can move, the greatest gain first, and equal gains as they're listed. A tie between combinations goes to the one that's running, and otherwise to the one that was added first.
+Items that leave the network count as going to an empty queue. Within a combination, the transfers with a positive gain each get as much as they can move, the greatest gain first, and equal gains as they're listed. A tie between combinations goes to the one that's running, and otherwise to the one that was added first. Timing comes before all of this, as the next section explains.
 
 - **Raise the weight if your costs are large.** Spending pauses when debt × cost outweighs pressure, so one dear tick can stall a network of short queues. With `Scheduler.new(network, pressure_weight: 20)`, debts run higher before that happens, and the limit is met over a longer time. Scale changeovers to match.
 - **Leave room for pressure to build.** A capacity caps a queue's pressure too. Keep a changeover below what its combination gains in one tick from full queues, or it may never run. Backlogs have to fall at each hop, so a long line needs capacities that grow with its length to run at its full rate.
-- **Give start costs a budget of their own.** One that would pay for both starts and work is refused, as the next section explains.
+- **Give start costs a budget of their own.** One that would pay for both starts and work is refused, as "Starts need a budget of their own" explains.
 - **List an empty combination if the network may stop.** Otherwise something always runs, whatever it costs.
 - **A limit is an average, and debt only deters.** If arrivals need more than the limit pays for, queues with no capacity grow until they outweigh any debt. "Making the limit win" says how to prevent that.
 
 Describing a network takes time in proportion to its size, which was 0.2 s for a million parts of each kind. A choice takes time in proportion to the transfers and costs that the allowed combinations list, apart from a sort of each. That was about 0.1 µs a transfer, or 6 ms for 1,000 combinations of 100.
+
+## Shortest runs and longest waits
+
+A combination may have a `shortest_run`, and a queue a `longest_wait`, both in ticks. At this junction the changeover keeps the main road green, the longest wait gets the side road its turn, and the shortest runs stop a green from lasting a single tick.
+
+```stet
+import local/backpressure { Amount, Combination, Network, Scheduler, Transfer }
+
+fn main() {
+  var network = Network.new()
+  main_road = network.add_queue()
+  side_road = network.add_queue(longest_wait: 6)
+  for (from, shortest_run) in [(main_road, 4), (side_road, 2)] {
+    exit = network.add_transfer(Transfer { from, to: none, rate: 2 })
+    _ = network.add_combination(Combination { transfers: [exit], changeover: 20, shortest_run })
+  }
+
+  var scheduler = Scheduler.new(network), backlogs: List<Amount> = [30, 1], greens = ""
+  for tick in 0..24 {
+    plan = scheduler.choose(backlogs) else panic("there are combinations")
+    greens.add(["M", "s"][Int(plan.combination)])
+
+    // The report has the backlogs that the tick began with, so it comes before they change.
+    scheduler.record(plan.combination, plan.orders, backlogs)
+    for order in plan.orders {
+      backlogs[Int(scheduler.network.transfers[order.transfer].from)] -= order.amount
+    }
+
+    backlogs[Int(main_road)] += 1
+    if tick % 3 == 0 { backlogs[Int(side_road)] += 1 }
+  }
+
+  Console.print(greens)
+  Console.print("run length {scheduler.run_length}, waits {scheduler.waits}")
+}
+```
+```text
+MMMMMMssMMMMMMMMssMMMMMM
+run length 6, waits [0, 5]
+```
+
+**Counting.** `run_length` is how many reports in a row have named the running combination, or 0 if nothing ran. `waits` has one count for each queue, and a report with backlogs adds 1 to each. A wait becomes 0 instead if its queue began the tick empty, if any item left it, or if it was overdue and the plan of the combination that ran had an order from it. So a jam can't hold up other queues. The counts stop at the largest Int. A queue is *overdue* when it has items and its wait has reached its longest wait, and its *lateness* is its wait less its longest wait.
+
+**Plans** serve overdue queues first, by the greatest lateness and then as they were added. Each gets one order for as much as can move, even at a loss. It uses the transfer with the greatest gain among those that can still move anything, or the first listed of equals. The other transfers follow by gain.
+
+**Choices** go in three steps, among the allowed combinations:
+1. The running one is chosen while its run length is below its shortest run, even at a loss or with another queue overdue.
+2. Otherwise, if any plans have an order from an overdue queue, only those that serve the greatest such lateness remain.
+3. The highest score wins.
+
+A transfer whose gain, or a plan whose score, is below the smallest i128 is passed over at every step.
+
+- **A queue can wait past its longest wait,** while a run ends and other overdue queues have their turns. If you run what's chosen and report the same backlogs, its wait never passes `longest wait + N × S − 1`. N counts the queues with a longest wait, and S is the largest shortest run, or 1 if that's greater. This needs some allowed combination to be able to move an item from it in every tick, at a score that fits. A queue whose destinations are full just goes on waiting.
+- **A wait is a queue's, and not each item's.** One item leaving ends it, and so does an order that jams. An item at the back of a long queue can wait through many turns.
+- **Longest waits need a cutoff if the limit has to win.** Timing outranks debt, though all that's spent is still charged. An overdue queue is served at any price, so capacities no longer bound your overspending.
+- **Save `run_length` and `waits` with the debts.** A restore without them makes every wait 0, and counts a running combination as having run for one tick. If you do that often, a queue may never become overdue, and a shortest run may never end.
+
+With longest waits, a choice sorts each combination's overdue transfers too. A report with backlogs takes time in proportion to the queues, and to one plan. A choice and a report took 0.8 s with a million overdue queues.
 
 ## Starts need a budget of their own
 
@@ -91,39 +149,49 @@ The reason is that in a shared budget, the debt from work raises the price of le
 
 List an empty combination with no costs and no changeover, and always allow it. Run the chosen combination or none, and move no more than was ordered. Then do either of these:
 
-- **Give every queue a capacity, and turn away arrivals that don't fit.** A capacity only limits what the scheduler sends, so a backlog that you let grow past it can still outweigh any debt.
-- **Set a cutoff.** Use `choose_among` to allow only the empty combination while a debt is above it.
+- **Give every queue a capacity, and turn away arrivals that don't fit.** This only works if no queue has a longest wait. A capacity only limits what the scheduler sends, so a backlog that you let grow past it can still outweigh any debt.
+- **Set a cutoff.** Use `choose_among` to allow only the empty combination while a debt is above it. This works with any timing.
 
 To find how high a budget's debt can then go, work this out for each combination, with just that budget's costs:
 
     dearest tick = running_costs + start_costs + the sum of load × unit_costs
     bound        = stops above + dearest tick − limit
 
-If every queue has a capacity, and you keep its backlog within it:
+If every queue has a capacity, you keep its backlog within it, and none has a longest wait:
 
     load         = the smaller of a transfer's rate and its source's capacity
-    stops above  = pressure_weight × (the sum of load × source's capacity) / max(1, running_costs),
+    rest of run  = (shortest_run − 1) × (dearest tick − limit),
+                   or 0 if either of those is negative or running_costs is 0
+    stops above  = pressure_weight × (the sum of load × source's capacity) / max(1, running_costs)
+                   + rest of run,
                    or the cutoff if you have one too and it's lower
 
-If you rely on a cutoff alone, because a queue has no capacity or its backlog may pass it, capacities don't count:
+So take an exit with a rate of 1 from a queue that holds 5, at a weight of 1. With a running cost of 1 against a limit of 0, its bound is 5 + 1 = 6. With a shortest run of 10, it's 5 + 9 + 1 = 15.
+
+If you rely on a cutoff alone, because a queue has a longest wait, has no capacity or may pass it, then capacities and timing don't count:
 
     load         = a transfer's rate
     stops above  = the cutoff
 
 So with a cutoff of 5 and a limit of 1, an exit with a rate of 10 and a unit cost of 1 has a bound of 5 + 10 − 1 = 14, whether its queue's capacity is 2 or none.
 
-The debt never passes the largest of those bounds, or the debt that you started with if that's larger. Some networks reach the bound exactly. Those whose costs are mostly unit costs or start costs can stay far below it.
+The debt never passes the largest of those bounds, or the debt that you started with if that's larger. If you rely on capacities and restore an unfinished shortest run with running costs, add (dearest tick − limit) to that starting debt for each tick that's left of it, if that's positive. Some networks reach the bound exactly. Those whose costs are mostly unit costs or start costs can stay far below it.
 
 ## What's proved
 
 **Plans and choices**
-- A plan's orders together never take more than a queue holds, or send more than a queue can fit. Each is for a transfer of the combination that has a positive gain, and is within its rate.
+- With any timing, a plan's orders together never take more than a queue holds, or send more than a queue can fit. Each is for a transfer of the combination, and is within its rate. It has a positive gain, unless it's an overdue queue's first order.
 - No transfer with a positive gain is left short, unless its source is emptied or its destination is filled.
-- Transfers are served by gain, and then as listed. Each takes all that the earlier ones left for it.
+- Overdue queues are served first, as above, and none is left out while a transfer whose gain fits could move an item from it. Other transfers are served by gain, and then as listed. Each takes all that the earlier ones left for it.
 - A plan's score is exactly the formula above, applied to its orders.
 - Those rules allow only one plan for a combination, so its score doesn't depend on how the code works it out.
-- The chosen combination is an allowed one, none of those scores higher by those rules, and ties go as above. There's no plan only if nothing is allowed. This compares combinations: a split of one combination that isn't by gain can score more (see NOTES.md).
-- While an empty combination with no costs or changeover is allowed, the chosen score is never negative.
+- The chosen combination is an allowed one, none of those beats it by the three steps, and ties go as above. So unless timing decides, none scores higher. There's no plan only if nothing is allowed. This compares combinations: a split of one combination that isn't by gain can score more (see NOTES.md).
+- While an empty combination with no costs or changeover is allowed, the chosen score is never negative, except to finish a shortest run or to serve an overdue queue.
+
+**Timing**
+- The run length and the waits follow the rules above exactly, from what was reported or restored.
+- You're never told to leave an allowed combination before its shortest run is over, unless its score is below the smallest i128.
+- On the conditions above, a wait never passes `longest wait + N × S − 1`. That holds for any network, any arrivals, any jams and any length of run, from a new scheduler or any state in which that wait isn't yet past its longest wait.
 
 **Debts and limits**
 - Each debt follows the formula exactly, from what was reported. Over any run of reports, spending exceeds the limits by no more than the debt has grown.
@@ -133,20 +201,20 @@ The debt never passes the largest of those bounds, or the debt that you started 
 - These count only the reports that were accepted, and take your word for the backlogs and for what moved.
 
 **Refusals**
-- A transfer, a combination, a report or a restored state is refused just when it doesn't fit the network, a budget would pay for both starts and work, or a debt would pass the largest Int. A refusal changes nothing.
+- A transfer, a combination, a report or a restored state is refused just when it doesn't fit the network, a budget would pay for both starts and work, a debt would pass the largest Int, a report lacks backlogs though a queue has a longest wait, or a restored run length isn't 0 just when nothing is running. A refusal changes nothing.
 - A well-formed request for a plan is refused just when the orders' total gain is above the largest i128, or the score is below the smallest. It then fails as `:score_too_large`.
 - A well-formed choice is refused just when an allowed combination's total gain is that high, or something is allowed and every allowed score is that low. So while idleness is free and allowed, no debt or cost gets a choice refused.
-- No debt gets even a plan refused while each of these fits in an Int: pressure_weight × each backlog, and for each combination, the sum of its rates, the sum of its running costs and the sum of its start costs.
-- No arithmetic overflows, and no index is out of range, in a network with fewer than 2^32 parts of each kind.
+- With no queue overdue, no debt gets even a plan refused while each of these fits in an Int: pressure_weight × each backlog, and for each combination, the sum of its rates, the sum of its running costs and the sum of its start costs.
+- No arithmetic overflows, and no index is out of range, in a network with fewer than 2^32 parts of each kind. A total that passes an i128 on the way is worked out by Stet's `big` package, whose own claims are relied on.
 
 ## What's only tested
 
 - That a load which the limits can carry is carried, and that under overload about as much is delivered as they pay for. These are tested on a relay, a pump with three budgets, and the demo. Neither is true of every network, and NOTES.md has cases where they fail.
 - That with no capacities and no cutoff, spending stays near the limit under a load that it can carry. That's tested on the relay. It depends on the arrivals.
 - That a costly combination is left in the end. That's tested on the belt, and on a tank with two pumps. A large changeover, or too small a share for starts, can still keep a cheaper one out.
-- The time that it takes to describe a network.
-- Which `Problem` a refusal names, apart from `:score_too_large`. For `:shared_budget`, the budget that's named is compared with a slow model.
+- The time that it takes to describe a network, and to run a tick with many overdue queues.
+- Which `Problem` a refusal names, apart from `:score_too_large`, and so which reason comes first. For `:shared_budget`, the budget that's named is compared with a slow model.
 
-As a check on the claims themselves, plans, choices and debts are also compared with a slow model on random networks, and plans and choices again with scores near 2^127. Both bounds on debts are tried in long runs on random networks.
+As a check on the claims themselves, plans, choices, debts and counts are also compared with a slow model on random networks, and plans and choices again with scores near 2^127. Both bounds on debts are tried in long runs on random networks. All of that is done with timing and without, and the bound on waits is tried in long runs too.
 
 At run time, Stet checks that an amount isn't negative, a weight is at least 1 and an id is from 0 to 2^32 − 1, and panics otherwise. Use `Amount.of(n)` on a number from outside, and check a saved id's range before `CombinationId(n)`.

@@ -203,3 +203,17 @@ test "a plan whose score is too low to hold is passed over, though it serves an 
   expect scheduler.choose([2]) == plan_of(leaving, [(0, 2)], 4 - 2 * i128(most) * most)
   expect scheduler.choose([3]) == plan_of(idle, [], 0)
 }
+
+test "README.md's junction gives the greens that it shows" {
+  side = Road { shortest_run: 2, longest_wait: 6 }
+  var scheduler = junction(Road { shortest_run: 4 }, side, changeover: 20)
+  var backlogs: List<Amount> = [30, 1], greens = ""
+  for number in 0..24 {
+    greens.add(["M", "s"][Int(tick(edit scheduler, edit backlogs).combination)])
+    backlogs[0] += 1
+    if number % 3 == 0 { backlogs[1] += 1 }
+  }
+
+  expect greens == "MMMMMMssMMMMMMMMssMMMMMM"
+  expect scheduler.run_length == 6 and scheduler.waits == [0, 5]
+}
