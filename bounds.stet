@@ -96,7 +96,6 @@ pub proof fn debt_curbs_a_shortest_run(
     or spending(scheduler, ran, moved, b) == 0
 
   prove every order in plan.orders { gain_of(scheduler, backlogs, order.transfer) > 0 }
-  prove benefit_of(scheduler, backlogs, plan.orders) >= 0
   fewer_moves_spend_less(network, moved, plan.orders, b)
   benefit_is_bounded(scheduler, backlogs, ceilings, combination.transfers, plan.orders, b)
 }

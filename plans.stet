@@ -97,9 +97,7 @@ fn Scheduler.narrow_benefit(self, backlogs: [Amount], orders: [Move]) -> i128? {
   claim if result is some(total) { total == benefit_of(self, backlogs, orders) }
 
   var total = i128(0)
-  for at, order in orders {
-    invariant total == benefit_of(self, backlogs, orders[..at])
-
+  for order in orders {
     gain = try @gain(backlogs, order.transfer)
     total = try total.checked_add(try gain.checked_mul(order.amount))
   }

@@ -246,7 +246,6 @@ proof fn one_tick_keeps_the_bound(
   if plan.score >= 0 {
     debt_curbs_spending(scheduler, tick.backlogs, ceilings, plan, ran, moved, b)
   } else if not any_longest_wait(scheduler.network.queues) {
-    prove ticks_owed_to(scheduler, plan.combination) > 0
     debt_curbs_a_shortest_run(scheduler, tick.backlogs, ceilings, plan, ran, moved, b)
   }
 }
@@ -279,7 +278,6 @@ proof fn one_tick_covers_the_run(
 
   no_tick_is_dearer(before, tick.backlogs, ceilings, plan, id, moved, b)
   if ticks_owed_to(before, id) == 0 and not any_longest_wait(network.queues) {
-    prove plan.score >= 0
     debt_curbs_spending(before, tick.backlogs, ceilings, plan, id, moved, b)
   }
 }
@@ -336,8 +334,6 @@ pub fn no_wait_passes_its_bound(
   spec bound = longest_wait + timed_queue_count(network) * slot - 1
   spec var applies = true
   for tick in ticks {
-    invariant identical(scheduler.network, network)
-
     // The law holds after every tick, for as long as the user keeps to its condition. A bound
     // beyond the largest Int holds anyway, since a wait stops there.
     invariant if applies and bound < Int.max_value() { is_on_course(scheduler, queue, slot) }
@@ -350,7 +346,6 @@ pub fn no_wait_passes_its_bound(
       }
 
     scheduler.record(plan.combination, tick.report.moved, tick.backlogs) catch _ { continue }
-    prove has_counted(before, scheduler, tick.backlogs, plan.combination, tick.report.moved)
     prove if not is_overdue(before, tick.backlogs, queue) { lateness_of(scheduler, queue) <= 0 }
     prove every rival: Plan {
       if applies
@@ -365,10 +360,6 @@ pub fn no_wait_passes_its_bound(
         before, scheduler, tick.backlogs, plan, rival, tick.report.moved, queue, slot,
       )
     }
-  }
-
-  prove if applies and bound < Int.max_value() { wait_of(scheduler, queue) <= bound } by {
-    on_course_is_in_time(scheduler, queue, slot)
   }
 
   proof_only(if applies { wait_of(scheduler, queue) <= bound })

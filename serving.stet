@@ -171,10 +171,6 @@ fn Scheduler.ranked(self, backlogs: [Amount], ids: [TransferId]) -> List<Transfe
       }
     }
 
-    invariant every candidate in candidates {
-      ids[..at].has(candidate.id) and gain_of(self, backlogs, candidate.id) > 0
-    }
-
     invariant every done in ids[..at] {
       if gain_of(self, backlogs, done) > 0 {
         any candidate in candidates { candidate.id == done }

@@ -52,10 +52,6 @@ fn Scheduler.waits_after(
       right_orders_agree(self, backlogs, listed, other, orders)
     }
 
-    prove every queue: QueueId {
-      was_ordered_from(self, backlogs, ran, queue) == draws_on(@network, orders, queue)
-    }
-
     spec by_moves = waits
     for at, order in orders {
       invariant every queue: QueueId {

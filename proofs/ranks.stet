@@ -56,9 +56,6 @@ proof fn first_order_is_latest(
     <= lateness_behind(scheduler, backlogs, orders[0])
 
   id = orders[at].transfer
-  less_would_not_saturate(scheduler.network, backlogs, orders, at, 0)
   prove not is_saturated(scheduler.network, backlogs, orders[..0], id)
-  prove has_its_turn(scheduler, backlogs, listed, orders[..at], id)
   prove has_its_turn(scheduler, backlogs, listed, orders[..0], orders[0].transfer)
-  prove not comes_before(scheduler, backlogs, listed, orders[..0], id, orders[0].transfer)
 }

@@ -47,7 +47,6 @@ proof fn benefit_is_bounded(
     <= most_relief(network, weight, ceilings, listed)
 
   gains_come_from_pressure(scheduler, backlogs, ceilings, orders, b)
-  orders_are_bounded(network, backlogs, ceilings, orders)
   total_is_bounded(
     orders,
     listed,
@@ -136,20 +135,6 @@ proof fn spending_splits(network: Network, moves: [Move], id: TransferId, b: Int
 
 spec fn apart_from(moves: [Move], id: TransferId) -> [Move] {
   moves.filter(move => move.transfer != id)
-}
-
-proof fn orders_are_bounded(
-  network: Network,
-  backlogs: [Amount],
-  ceilings: [Amount],
-  orders: [Move],
-) {
-  require never_overdraws(network, backlogs, orders), keeps_to_rates(network, orders)
-  require stays_within(backlogs, ceilings)
-
-  claim every order in orders {
-    order.amount <= most_moved(network, ceilings, order.transfer)
-  }
 }
 
 // Orders for different ones of the listed transfers are worth no more than all of those at their

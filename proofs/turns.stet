@@ -86,8 +86,6 @@ pub proof fn on_course_is_in_time(scheduler: Scheduler, queue: QueueId, slot: In
   claim lateness_of(scheduler, queue) <= timed_queue_count(scheduler.network) * slot - 1
 
   prove timed_queue_count(scheduler.network) >= 1
-
-  a_queue_is_as_late_as_itself(scheduler, queue, scheduler.waits.size)
 }
 
 // The rival is any allowed plan that could move an item from the queue.
@@ -116,6 +114,8 @@ pub proof fn one_tick_stays_on_course(
   if lateness_of(after, queue) > 0 {
     prove lateness_of(after, queue) == lateness + 1
     only_timed_queues_are_late(before, lateness, count)
+
+    // No queue gains on this one, since each wait grows by one at most.
     prove every other: QueueId {
       if lateness_of(after, other) > lateness { lateness_of(before, other) >= lateness }
     }
@@ -145,9 +145,7 @@ proof fn a_way_out_is_served(scheduler: Scheduler, backlogs: [Amount], plan: Pla
 
   listed = scheduler.network.combinations[plan.combination].transfers
   if listed.first_where(way => is_way_out(scheduler, backlogs, way, queue)) is some(way) {
-    prove is_urgent(scheduler, backlogs, plan.orders[..0], way)
     prove not is_saturated(scheduler.network, backlogs, plan.orders[..0], way)
-    prove plan.orders.size > 0
     prove has_its_turn(scheduler, backlogs, listed, plan.orders[..0], plan.orders[0].transfer)
     prove lateness_behind(scheduler, backlogs, plan.orders[0]) >= lateness_of(scheduler, queue)
   }
@@ -182,12 +180,4 @@ proof fn only_timed_queues_are_late(scheduler: Scheduler, lateness: Int, count: 
     <= scheduler.network.queues[..count].count(queue => queue.longest_wait is not none)
 
   if count > 0 { only_timed_queues_are_late(scheduler, lateness, count - 1) }
-}
-
-proof fn a_queue_is_as_late_as_itself(scheduler: Scheduler, queue: QueueId, count: Int) {
-  require Int(queue) < count
-
-  claim queues_as_late(scheduler, lateness_of(scheduler, queue), count) >= 1
-
-  if Int(queue) < count - 1 { a_queue_is_as_late_as_itself(scheduler, queue, count - 1) }
 }
