@@ -182,7 +182,7 @@ The debt never passes the largest of those bounds, or the debt that you started 
 **Plans and choices**
 - With any timing, a plan's orders together never take more than a queue holds, or send more than a queue can fit. Each is for a transfer of the combination, and is within its rate. It has a positive gain, unless it's an overdue queue's first order.
 - No transfer with a positive gain is left short, unless its source is emptied or its destination is filled.
-- Overdue queues are served first, as above, and none is left out while a transfer whose gain fits could move an item from it. Other transfers are served by gain, and then as listed. Each takes all that the earlier ones left for it.
+- Overdue queues are served first, as above, and none is left out while a transfer whose gain fits could still move an item from it. Other transfers are served by gain, and then as listed. Each takes all that the earlier ones left for it.
 - A plan's score is exactly the formula above, applied to its orders.
 - Those rules allow only one plan for a combination, so its score doesn't depend on how the code works it out.
 - The chosen combination is an allowed one, none of those beats it by the three steps, and ties go as above. So unless timing decides, none scores higher. There's no plan only if nothing is allowed. This compares combinations: a split of one combination that isn't by gain can score more (see NOTES.md).
