@@ -33,9 +33,9 @@ pub data Transfer {
 pub data Combination {
   transfers: List<TransferId>,
   running_costs: List<Cost> = [],  // Spent in each tick that it runs, even if nothing moves.
-  start_costs: List<Cost> = [],  // Spent each time that it takes over.
-  changeover: Amount = 0,  // Taken off its score while it isn't the one running.
-  shortest_run: Amount = 0,  // Once it's running, it's chosen until it has run this many ticks.
+  start_costs: List<Cost> = [],    // Spent each time that it takes over.
+  changeover: Amount = 0,          // Taken off its score while it isn't the one running.
+  shortest_run: Amount = 0,        // Once it starts, it's chosen for this many ticks in all.
 }
 
 pub type Network {

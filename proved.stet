@@ -1,11 +1,11 @@
 // Laws about several calls. This file is only here for its proofs, and users can't import it.
 import ./backpressure {
-  Amount, CombinationId, Move, Network, Plan, Scheduler, debt_curbs_spending, full_rate_spending,
-  gains_too_much, is_right_plan, is_sound_request, keeps_to, most_spending, spending, stays_within,
-  stopping_debt, any_longest_wait, debt_curbs_a_shortest_run, no_tick_is_dearer, has_running_cost,
-  ticks_owed_to, greatest_lateness, Combination, balance_after, QueueId, could_move_from,
-  has_counted, is_on_course, is_overdue, lateness_of, longest_wait_of, on_course_is_in_time,
-  one_tick_stays_on_course, runs_fit_in, timed_queue_count, wait_of, wins_against,
+  Amount, Combination, CombinationId, Move, Network, Plan, QueueId, Scheduler, any_longest_wait,
+  balance_after, could_move_from, debt_curbs_a_shortest_run, debt_curbs_spending,
+  full_rate_spending, gains_too_much, greatest_lateness, has_counted, has_running_cost,
+  is_on_course, is_overdue, is_right_plan, is_sound_request, keeps_to, lateness_of, longest_wait_of,
+  most_spending, no_tick_is_dearer, on_course_is_in_time, one_tick_stays_on_course, runs_fit_in,
+  spending, stays_within, stopping_debt, ticks_owed_to, timed_queue_count, wait_of, wins_against,
 }
 
 pub data Report { ran: CombinationId?, moved: List<Move>, backlogs: List<Amount>? }
@@ -315,9 +315,9 @@ fn is_free_and_empty(network: Network, idle: CombinationId) -> Bool {
 }
 
 // No queue starves: its wait never passes its longest wait + N × S − 1, whatever arrives, whatever
-// is reported to move, and for however long. It starts from any state in which that wait isn't yet
-// past the longest wait. In each tick the chosen combination runs, and is reported with the same
-// backlogs.
+// is reported to move, and for however long. S is `slot`. It starts from any state in which that
+// wait isn't yet past the longest wait. In each tick the chosen combination runs, and is reported
+// with the same backlogs.
 pub fn no_wait_passes_its_bound(
   edit scheduler: Scheduler,
   ticks: [Tick],
