@@ -1,7 +1,7 @@
 # Notes
 
 ## Open questions
-- **Is this close enough to "programs that use no timing work unedited"?** Queue, Combination and Scheduler have new fields for timing. Every call and literal works as before, but a pattern that lists all of one's fields needs a `..`, and printing one shows the new fields. Two schedulers are now `==` only if their counts are equal too, so one that's restored without its run length may differ from the one that was saved.
+- **Should a longest wait send off less than a smallest load?** The ticket gives a short load no order, and doesn't mention longest waits. But 5 parcels whose only way out is a cart that needs 6 would then wait for ever, against rule 13. So that rule wins: an overdue queue's one order may be short, if none of the combination's transfers from it can make up its load. If the load should win, rule 13 has to be weakened to "could move a smallest load".
 
 ## Rules that must always hold
 1. The combination that I'm given is one that I allowed, and no allowed one scores higher, unless a shortest run or an overdue queue decides.
@@ -10,14 +10,17 @@
 4. A tick's orders, taken together, never send a queue more than it can fit.
 5. My debts follow what I report, to the unit, and not what was ordered. No overspending is forgotten.
 6. A call that's refused changes nothing.
-7. Within a combination, no transfer gets items or room that one with a greater gain could have used, apart from each overdue queue's one order.
+7. Within a combination, no transfer gets items or room that one with a greater gain could have used, apart from each overdue queue's one order. A transfer has no use for less than its smallest load.
 8. A score is exact, and no combination is so costly that it stops me being given a better one.
 9. If I keep to a cutoff, or my backlogs stay within capacities and no queue has a longest wait, and idleness is free and allowed, and I do no more than I'm told, then my overspending has a bound, however long I run.
 10. In any network that I can describe, no budget pays for both starts and work. So staying in a combination never makes it dearer to start another.
-11. A transfer or a combination is refused only if it would break rule 10, names a part that the network lacks, leads from a queue to itself or lists a transfer twice.
+11. A transfer or a combination is refused only if it would break rule 10, names a part that the network lacks, leads from a queue to itself, has a smallest load above its rate or lists a transfer twice.
 12. I'm never told to leave an allowed combination before its shortest run is over, unless its score is too low to hold.
-13. If I run what's chosen and report those backlogs, a queue's wait never passes its longest wait + N × S − 1, so long as some allowed combination could move an item from it in every tick, at a score that fits. N counts the queues with a longest wait, and S is the largest shortest run, or 1 if that's greater.
+13. If I run what's chosen and report those backlogs, a queue's wait never passes its longest wait + N × S − 1, so long as some allowed combination could move an item from it in every tick, at a score that fits. N counts the queues with a longest wait, and S is the largest shortest run, or 1 if that's greater. Smallest loads don't change this.
 14. No timing makes orders overdraw a queue, overfill one, or pass a rate.
+15. No order is for less than its transfer's smallest load, unless it's an overdue queue's one order, and none of the combination's transfers from that queue can make up its load.
+16. A transfer that's left out for its load takes no items or room from any other, and adds nothing to the score.
+17. A smallest load of 0 or 1 changes no plan.
 
 ## Other rules that a user would notice
 The owner has decided these four:
@@ -43,3 +46,5 @@ The rest:
 - A report is never refused for a score. An order from an overdue queue ends its wait even if that plan's score wouldn't fit.
 - An allowed combination that gains more than an i128 holds gets a choice refused, even during another's shortest run.
 - A restore may give the run length without the waits, or the waits without it. Its older reasons for refusal come first, then the count of waits, and then the run length.
+- An overdue queue uses a transfer that can make up its smallest load, even at a loss, before one that can't. A transfer whose gain is below the smallest i128 doesn't count.
+- Each combination's plan serves an overdue queue by its own transfers. So a short load can win on score against another combination's full one.
