@@ -93,6 +93,7 @@ pub type Problem =
   | unknown_transfer(TransferId)
   | unknown_combination(CombinationId)
   | feeds_itself(QueueId)
+  | load_above_rate
   | repeated_transfer(TransferId)
   | shared_budget(BudgetId)
   | wrong_backlog_count(Size)
@@ -111,6 +112,7 @@ Problem is Shown {
       :unknown_transfer(id) => "the network has no transfer {id}"
       :unknown_combination(id) => "the network has no combination {id}"
       :feeds_itself(id) => "a transfer can't lead from queue {id} back into it"
+      :load_above_rate => "a transfer's smallest load can't be above its rate"
       :repeated_transfer(id) => "a combination lists transfer {id} twice"
       :shared_budget(id) =>
         "budget {id} can't pay for both starts and work, so give start costs a budget of their own"

@@ -24,6 +24,7 @@ pub data Transfer {
   to: QueueId?,                 // With none, the items leave the network.
   rate: Amount,                 // The most items that it can move in a tick.
   unit_costs: List<Cost> = [],  // Spent for each item that moves.
+  smallest_load: Amount = 0,    // The fewest items that are worth sending at once.
 }
 
 // Transfers that may run at the same time. One with no transfers lets the network stand idle.
@@ -123,6 +124,7 @@ pub fn Network.add_transfer(edit self, take transfer: Transfer) -> TransferId fa
   }
 
   @check_costs(transfer.unit_costs)
+  if transfer.smallest_load > transfer.rate { fail :load_above_rate }
   assign_purposes(edit @purposes, transfer.unit_costs, start_costs: [])
   @transfers.push(transfer)
   TransferId.at(@transfers, @transfers.size - 1)
@@ -179,6 +181,7 @@ spec fn is_sound_transfer(transfer: Transfer, queues: Int, budgets: Int) -> Bool
   Int(transfer.from) < queues
     and (if transfer.to is some(to) { Int(to) < queues and to != transfer.from })
     and are_sound_costs(transfer.unit_costs, budgets)
+    and transfer.smallest_load <= transfer.rate
 }
 
 // Each id names a transfer, and none is there twice.

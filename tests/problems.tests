@@ -38,6 +38,7 @@ test "a refused transfer names its fault" {
     (Transfer { ..exit, to: QueueId(7) }, "the network has no queue 7"),
     (Transfer { ..exit, to: tank }, "a transfer can't lead from queue 1 back into it"),
     (Transfer { ..exit, unit_costs: costs_to([0, 7, 1]) }, "the network has no budget 7"),
+    (Transfer { ..exit, smallest_load: 2 }, "a transfer's smallest load can't be above its rate"),
   )
 
   expect refusal(() => network.add_transfer(transfer)) == message
