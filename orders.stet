@@ -10,10 +10,17 @@ type Draft {
   sent: Map<QueueId, Amount> = Map(),
 }
 
-// Gives a transfer as much as it can still move. Only the observed backlogs count: an item that's
-// due to arrive can't be sent on, and one that's due to leave makes no room. So the orders are safe
-// in any sequence, and if any of them fall short.
-fn Draft.fill(edit self, network: Network, backlogs: [Amount], id: TransferId) {
+// Gives a transfer as much as it can still move, or nothing if that's short of its smallest load
+// and mustn't be. Only the observed backlogs count: an item that's due to arrive can't be sent on,
+// and one that's due to leave makes no room. So the orders are safe in any sequence, and if any of
+// them fall short.
+fn Draft.fill(
+  edit self,
+  network: Network,
+  backlogs: [Amount],
+  id: TransferId,
+  may_be_short: Bool = false,
+) {
   proved require backlogs.size == network.queues.size and Int(id) < network.transfers.size
   proved require is_sound_draft(network, backlogs, self)
   proved require every order in @orders { order.transfer != id }
@@ -23,16 +30,17 @@ fn Draft.fill(edit self, network: Network, backlogs: [Amount], id: TransferId) {
   claim if is_saturated(network, backlogs, old @orders, id) { @orders == old @orders }
 
   transfer = network.transfers[id]
+  least = if may_be_short { 1 } else { max(transfer.smallest_load, 1) }
   already_taken = @taken.get(transfer.from) else 0
   var amount: Int = min(transfer.rate, backlogs[Int(transfer.from)] - already_taken)
   if transfer.to is some(to) and network.queues[to].capacity is some(capacity) {
     already_sent = @sent.get(to) else 0
     room = max(capacity - backlogs[Int(to)], 0)  // A queue may be seen to be over its capacity.
     amount = min(amount, room - already_sent)
-    @sent[to] = already_sent + amount
+    if amount >= least { @sent[to] = already_sent + amount }
   }
 
-  if amount == 0 { return }
+  if amount < least { return }
   @taken[transfer.from] = already_taken + amount
   @orders.push(Move { transfer: id, amount })
 }

@@ -76,7 +76,7 @@ fn Scheduler.serve_overdue(self, backlogs: [Amount], listed: [TransferId]) -> Dr
     if (draft.taken.get(@network.transfers[id].from) else 0) > 0 { continue }
     spec earlier = draft.orders
     prove has_its_turn(self, backlogs, listed, earlier, id)
-    draft.fill(@network, backlogs, id)
+    draft.fill(@network, backlogs, id, may_be_short: true)
     proof fill_keeps_rank(self, backlogs, listed, earlier, draft.orders, id)
   }
 

@@ -1,8 +1,98 @@
 // Transfers that aren't worth sending with only a few items.
-import backpressure { BudgetId, Combination, Cost, Network, QueueId, Transfer, TransferId }
+import backpressure {
+  Amount, BudgetId, Combination, CombinationId, Cost, Move, Network, Queue, QueueId, Scheduler,
+  Transfer, TransferId,
+}
 
 const a = QueueId(0)
 const b = QueueId(1)
+const c = QueueId(2)
+const roomy = Queue { capacity: none }
+const bin = Queue { capacity: 10 }
+
+fn cart(from: QueueId, to: QueueId? = none) -> Transfer {
+  Transfer { from, to, rate: 10, smallest_load: 6 }
+}
+
+fn belt(from: QueueId, to: QueueId? = none) -> Transfer { Transfer { from, to, rate: 3 } }
+
+// Each combination lists its transfers by their positions. There's one budget, with a limit of 1.
+fn scheduler_of(queues: [Queue], transfers: [Transfer], combinations: [List<Int>]) -> Scheduler {
+  var network = Network.new()
+  for queue in queues { _ = network.add_queue(queue.capacity, queue.longest_wait) }
+  _ = network.add_budget(limit: 1)
+  for transfer in transfers { _ = network.add_transfer(transfer) }
+  for listed in combinations {
+    _ = network.add_combination(Combination { transfers: listed.map(n => TransferId(n)) })
+  }
+
+  Scheduler.new(network)
+}
+
+// Returns the chosen combination, each order's transfer and amount, and the score.
+fn chosen(scheduler: Scheduler, backlogs: [Amount]) -> (Int, List<(Int, Int)>, i128) {
+  plan = scheduler.choose(backlogs) else panic("there are combinations")
+  orders = plan.orders.map(order => (Int(order.transfer), Int(order.amount)))
+  (Int(plan.combination), orders, plan.score)
+}
+
+test "a cart waits for its smallest load, and then takes as much as it can" {
+  scheduler = scheduler_of([roomy], [cart(a)], [[], [0]])
+  own = scheduler.plan([5], CombinationId(1))
+  expect own.orders.is_empty() and own.score == 0
+  expect chosen(scheduler, [5]) == (0, [], 0)
+  expect chosen(scheduler, [6]) == (1, [(0, 6)], 36)
+  expect chosen(scheduler, [7]) == (1, [(0, 7)], 49)
+  expect chosen(scheduler, [13]) == (1, [(0, 10)], 130)
+}
+
+test "a cart waits for room for its smallest load" {
+  scheduler = scheduler_of([roomy, bin], [cart(a, b)], [[0]])
+  expect chosen(scheduler, [20, 4]) == (0, [(0, 6)], 96)
+  expect chosen(scheduler, [20, 5]) == (0, [], 0)
+}
+
+test "a cart gets the room that's left in its turn, and takes none if that's too little" {
+  scheduler = scheduler_of([roomy, roomy, bin], [cart(a, c), belt(b, c)], [[0, 1]])
+  expect chosen(scheduler, [20, 9, 5]) == (0, [(1, 3)], 12)
+  expect chosen(scheduler, [20, 30, 2]) == (0, [(1, 3)], 84)
+  expect chosen(scheduler, [20, 30, 1]) == (0, [(1, 3), (0, 6)], 201)
+}
+
+test "a cart gets the items that are left in its turn, and takes none if they're too few" {
+  expect chosen(scheduler_of([roomy], [cart(a), belt(a)], [[0, 1]]), [5]) == (0, [(1, 3)], 15)
+
+  belt_first = scheduler_of([roomy], [cart(a), belt(a)], [[1, 0]])
+  expect chosen(belt_first, [8]) == (0, [(1, 3)], 24)
+  expect chosen(belt_first, [9]) == (0, [(1, 3), (0, 6)], 81)
+}
+
+test "a short load doesn't win a tick that the belt could use" {
+  scheduler = scheduler_of([roomy, roomy], [cart(a), Transfer { ..belt(b), rate: 2 }], [[0], [1]])
+  expect chosen(scheduler, [5, 3]) == (1, [(1, 2)], 6)
+  expect chosen(scheduler, [6, 3]) == (0, [(0, 6)], 36)
+}
+
+test "a report of less than a smallest load is accepted and charged" {
+  unit_costs: List<Cost> = [Cost { budget: BudgetId(0), amount: 2 }]
+  var scheduler = scheduler_of([roomy], [Transfer { ..cart(a), unit_costs }], [[0]])
+  expect chosen(scheduler, [8]) == (0, [(0, 8)], 64)
+  scheduler.record(CombinationId(0), [Move { transfer: TransferId(0), amount: 2 }])
+  expect scheduler.debts == [3]
+  expect chosen(scheduler, [6]) == (0, [], 0)
+  expect chosen(scheduler, [7]) == (0, [(0, 7)], 7)
+}
+
+test "a load that's short of items or room is sent once its queue is overdue, and no sooner" {
+  (held, ahead, score) = each((5, 0, 25), (20, 5, 75))
+  var scheduler = scheduler_of([Queue { ..roomy, longest_wait: 3 }, bin], [cart(a, b)], [[], [0]])
+  for _ in 0..3 {
+    expect chosen(scheduler, [held, ahead]) == (0, [], 0)
+    scheduler.record(CombinationId(0), [], [held, ahead])
+  }
+
+  expect chosen(scheduler, [held, ahead]) == (1, [(0, 5)], score)
+}
 
 test "a smallest load above the rate is refused, and changes nothing" {
   var network = Network.new()
