@@ -56,7 +56,7 @@ fn Scheduler.orders_for(self, backlogs: [Amount], listed: [TransferId]) -> List<
   draft.orders
 }
 
-// Gives each overdue queue one order, by the first of its transfers that can still move anything.
+// Gives each overdue queue one order, in the first of its turns that can still move anything.
 fn Scheduler.serve_overdue(self, backlogs: [Amount], listed: [TransferId]) -> Draft {
   proved require backlogs.size == @network.queues.size
   proved require are_sound_ids(listed, @network.transfers.size)
@@ -66,78 +66,81 @@ fn Scheduler.serve_overdue(self, backlogs: [Amount], listed: [TransferId]) -> Dr
   claim has_served_overdue(self, backlogs, listed, result.orders)
 
   var draft = Draft {}
-  ranked = @ranked_by_lateness(backlogs, listed)
-  for at, id in ranked {
+  turns = @overdue_turns(backlogs, listed)
+  for at, turn in turns {
     invariant is_sound_draft(@network, backlogs, draft)
     invariant is_served_by_rank(self, backlogs, listed, draft.orders)
-    invariant every order in draft.orders { ranked[..at].has(order.transfer) }
-    invariant has_served_overdue(self, backlogs, ranked[..at], draft.orders)
+    invariant has_served_overdue(self, backlogs, turns[..at].map(done => done.id), draft.orders)
 
-    if (draft.taken.get(@network.transfers[id].from) else 0) > 0 { continue }
+    if (draft.taken.get(turn.from) else 0) > 0 { continue }
     spec earlier = draft.orders
-    prove has_its_turn(self, backlogs, listed, earlier, id)
-    draft.fill(@network, backlogs, id, may_be_short: true)
-    proof fill_keeps_rank(self, backlogs, listed, earlier, draft.orders, id)
+    prove has_its_turn(self, backlogs, listed, earlier, turn.id)
+    draft.fill(@network, backlogs, turn.id, turn.may_be_short)
+    proof fill_keeps_rank(self, backlogs, listed, earlier, draft.orders, turn.id)
   }
 
   draft
 }
 
-type LateCandidate { id: TransferId, from: QueueId, lateness: Amount, gain: i128 }
+// A transfer's chance to serve an overdue queue.
+type Turn { id: TransferId, from: QueueId, lateness: Amount, gain: i128, may_be_short: Bool }
 
-// Returns the transfers from overdue queues, even those that lose. They're in order of lateness, of
-// their sources, of gain, and then as they were listed.
-fn Scheduler.ranked_by_lateness(self, backlogs: [Amount], ids: [TransferId]) -> List<TransferId> {
+// Returns a turn for each transfer from an overdue queue, even one that loses. They're in order of
+// lateness, of their sources, of gain, and then as they were listed.
+//
+// A queue mustn't wait for ever to make up a load. So after all its first turns, each of its
+// transfers that needs more than one item has a second, in which its load may be short.
+fn Scheduler.overdue_turns(self, backlogs: [Amount], ids: [TransferId]) -> List<Turn> {
   proved require backlogs.size == @network.queues.size
   proved require are_sound_ids(ids, @network.transfers.size)
 
-  claim are_sound_ids(result, @network.transfers.size)
-  claim every id in result { ids.has(id) and is_late(self, backlogs, id) }
+  claim every turn in result { ids.has(turn.id) and is_late(self, backlogs, turn.id) }
   claim every id in ids {
-    if is_late(self, backlogs, id) { result.has(id) }
+    if is_late(self, backlogs, id) {
+      any turn in result { turn.id == id }
+    }
   }
 
-  claim every i, id in result {
-    every j in 0..i { is_more_urgent(self, backlogs, ids, result[j], id) }
+  claim every i, turn in result {
+    every j in 0..i { is_more_urgent(self, backlogs, ids, result[j].id, turn.id) }
   }
 
-  var candidates = List<LateCandidate>()
+  var turns = List<Turn>()
   for at, id in ids {
-    invariant every candidate in candidates {
-      candidate.gain == gain_of(self, backlogs, candidate.id)
-        and source_of(@network, candidate.id) == candidate.from
-        and candidate.lateness == lateness_of(self, candidate.from)
-        and position_in(ids, candidate.id) < at
+    invariant every turn in turns {
+      turn.gain == gain_of(self, backlogs, turn.id)
+        and source_of(@network, turn.id) == turn.from
+        and turn.lateness == lateness_of(self, turn.from)
+        and position_in(ids, turn.id) < at
     }
 
-    invariant every i, candidate in candidates {
-      every j in 0..i {
-        position_in(ids, candidates[j].id) < position_in(ids, candidate.id)
-      }
+    invariant every i, turn in turns {
+      every j in 0..i { position_in(ids, turns[j].id) < position_in(ids, turn.id) }
     }
 
-    invariant every candidate in candidates {
-      ids[..at].has(candidate.id) and is_late(self, backlogs, candidate.id)
-    }
+    invariant every turn in turns { ids[..at].has(turn.id) and is_late(self, backlogs, turn.id) }
 
     invariant every done in ids[..at] {
       if is_late(self, backlogs, done) {
-        any candidate in candidates { candidate.id == done }
+        any turn in turns { turn.id == done }
       }
     }
 
-    from = @network.transfers[id].from
+    Transfer { from, smallest_load, .. } = @network.transfers[id]
     if @lateness(backlogs, from) is some(lateness) and @gain(backlogs, id) is some(gain) {
-      candidates.push(LateCandidate { id, from, lateness, gain })
+      first = Turn { id, from, lateness, gain, may_be_short: false }
+      turns.push(first)
+      if smallest_load > 1 { turns.push(Turn { ..first, may_be_short: true }) }
     }
   }
 
-  candidates.sort_with((a, b) => {
+  turns.sort_with((a, b) => {
     if a.lateness != b.lateness { return a.lateness > b.lateness }
-    if a.from != b.from { a.from < b.from } else { a.gain > b.gain }
+    if a.from != b.from { return a.from < b.from }
+    if a.may_be_short != b.may_be_short { b.may_be_short } else { a.gain > b.gain }
   })
 
-  candidates.map(candidate => candidate.id)
+  turns
 }
 
 type Candidate { id: TransferId, gain: i128 }

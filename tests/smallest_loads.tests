@@ -9,6 +9,7 @@ const b = QueueId(1)
 const c = QueueId(2)
 const roomy = Queue { capacity: none }
 const bin = Queue { capacity: 10 }
+const overdue = Queue { capacity: none, longest_wait: 0 }
 
 fn cart(from: QueueId, to: QueueId? = none) -> Transfer {
   Transfer { from, to, rate: 10, smallest_load: 6 }
@@ -119,4 +120,29 @@ test "a load above the rate is named after an unknown part, and before a shared 
   expect network.add_transfer(costly) fails :load_above_rate
   _ = network.add_combination(Combination { transfers: [], start_costs: costs })
   expect network.add_transfer(costly) fails :load_above_rate
+}
+
+test "an overdue queue sends no short load if another transfer can serve it, even at a loss" {
+  scheduler = scheduler_of([overdue, bin], [cart(a), belt(a, b)], [[0, 1]])
+  expect chosen(scheduler, [6, 1]) == (0, [(0, 6)], 36)
+  expect chosen(scheduler, [5, 1]) == (0, [(1, 3)], 12)
+  expect chosen(scheduler, [5, 9]) == (0, [(1, 1)], -4)
+  expect chosen(scheduler, [5, 10]) == (0, [(0, 5)], 25)
+}
+
+test "an overdue queue sends one short load at most, by the greatest gain and then as listed" {
+  scheduler = scheduler_of([overdue, bin, bin], [cart(a, b), cart(a, c)], [[1, 0]])
+  expect chosen(scheduler, [20, 7, 8]) == (0, [(0, 3)], 39)
+  expect chosen(scheduler, [20, 8, 8]) == (0, [(1, 2)], 24)
+}
+
+test "a short load keeps its queue's place among the overdue ones" {
+  var scheduler = scheduler_of([overdue, overdue, bin], [cart(a, c), cart(b, c)], [[0, 1]])
+  scheduler.restore([0], none, waits: [0, 1, 0])
+  expect chosen(scheduler, [20, 2, 0]) == (0, [(1, 2), (0, 8)], 164)
+}
+
+test "a short load competes on score with another combination's full one" {
+  scheduler = scheduler_of([overdue], [cart(a), belt(a)], [[0], [1]])
+  expect chosen(scheduler, [5]) == (0, [(0, 5)], 25)
 }
