@@ -94,6 +94,20 @@ fn Model.can_move(self, backlogs: [Amount], items: [TransferId], id: TransferId)
   backlogs[Int(to)] + items.count(item => @network.transfers[item].to == to) < capacity
 }
 
+// Returns the transfers that would reach their smallest loads, if they moved all that they could.
+fn Model.worth_sending(
+  self,
+  backlogs: [Amount],
+  items: [TransferId],
+  ids: [TransferId],
+) -> List<TransferId> {
+  ids.filter(id => {
+    var tried = copy items
+    while @can_move(backlogs, tried, id) { tried.push(id) }
+    tried.count(item => item == id) >= @network.transfers[id].smallest_load
+  })
+}
+
 // Returns the first of the transfers with the greatest gain, among those that can move an item.
 fn Model.best_of(self, backlogs: [Amount], items: [TransferId], ids: [TransferId]) -> TransferId? {
   var best: TransferId? = none
@@ -112,12 +126,16 @@ fn Model.plan(self, backlogs: [Amount], id: CombinationId) -> Plan {
 
   var items = List<TransferId>()  // The transfer that moves each item.
   for (_, q) in overdue.sorted() {
-    way_out = @best_of(backlogs, items, listed.filter(way => @source(way) == q)) else continue
+    ways = listed.filter(way => @source(way) == q)
+    loaded = @best_of(backlogs, items, @worth_sending(backlogs, items, ways))
+    way_out = (loaded else @best_of(backlogs, items, ways)) else continue
     while @can_move(backlogs, items, way_out) { items.push(way_out) }
   }
 
   gainful = listed.filter(way => @gain(backlogs, way) > 0)
-  while @best_of(backlogs, items, gainful) is some(next) { items.push(next) }
+  while @best_of(backlogs, items, @worth_sending(backlogs, items, gainful)) is some(next) {
+    items.push(next)
+  }
 
   var moved = Map<TransferId, Int>()
   for item in items { moved.increment(item) }
@@ -208,10 +226,24 @@ fn with_random_timing(edit rng: Rng, network: Network) -> Network {
   timed
 }
 
+fn with_random_loads(edit rng: Rng, network: Network, most: Amount = 5) -> Network {
+  var loaded = Network.new()
+  for queue in network.queues { _ = loaded.add_queue(queue.capacity, queue.longest_wait) }
+  for budget in network.budgets { _ = loaded.add_budget(budget.limit) }
+  for transfer in network.transfers {
+    smallest_load = rng.below(min(transfer.rate, most) + 1)
+    _ = loaded.add_transfer(Transfer { ..transfer, smallest_load })
+  }
+
+  for combination in network.combinations { _ = loaded.add_combination(combination) }
+  loaded
+}
+
 // Returns how many choices the price of a start decided.
-fn compare_with_model(seed: u32, is_timed: Bool = false) -> Int {
+fn compare_with_model(seed: u32, is_timed: Bool = false, has_loads: Bool = false) -> Int {
   var rng = random.new(seed), decided_by_starts = 0, network = random_network(edit rng)
   if is_timed { network = with_random_timing(edit rng, network) }
+  if has_loads { network = with_random_loads(edit rng, network) }
   weight: Weight = 1 + rng.below(4)
   var scheduler = Scheduler.new(network, weight)
   var model = Model { network, weight, debts: [0, 0, 0, 0] }
@@ -261,6 +293,30 @@ test "the comparison reaches choices that the price of a start decides" {
   expect List.filled_by(100, seed => compare_with_model(u32(seed))).sum() >= 15
 }
 
+test "with smallest loads, they agree with the model too" (seed: u32, is_timed: Bool) {
+  _ = compare_with_model(seed, is_timed, has_loads: true)
+}
+
+fn loads_change_a_plan(seed: u32, most: Amount) -> Bool {
+  var rng = random.new(seed)
+  untimed = random_network(edit rng)
+  network = with_random_timing(edit rng, untimed)
+  (plain, loaded) =
+    (Scheduler.new(network), Scheduler.new(with_random_loads(edit rng, network, most)))
+  backlogs = List.filled_by(4, _ => Amount(rng.below(10)))
+  all = List.filled_by(4, n => CombinationId(n))
+  all.any(id => loaded.plan(backlogs, id) != plain.plan(backlogs, id))
+}
+
+test "smallest loads of 0 and 1 change no plan" (seed: u32) {
+  expect not loads_change_a_plan(seed, most: 1)
+}
+
+test "the random networks reach plans that larger loads change" {
+  expect List.filled_by(100, seed => u32(seed)).count(seed => loads_change_a_plan(seed, most: 5))
+    >= 25
+}
+
 fn scaled_costs(costs: [Cost], factor: Amount, copies: Size = 1) -> List<Cost> {
   costs.flat_map(cost => List.filled(copies, Cost { ..cost, amount: cost.amount * factor }))
 }
@@ -277,7 +333,8 @@ fn subdivided(network: Network, parts: Amount, copies: Size) -> Network {
   for budget in network.budgets { _ = fine.add_budget(budget.limit) }
   for transfer in network.transfers {
     unit_costs = scaled_costs(transfer.unit_costs, parts)
-    _ = fine.add_transfer(Transfer { ..transfer, rate: transfer.rate * parts, unit_costs })
+    (rate, smallest_load) = (transfer.rate * parts, transfer.smallest_load * parts)
+    _ = fine.add_transfer(Transfer { ..transfer, rate, unit_costs, smallest_load })
   }
 
   for combination in network.combinations {
@@ -293,9 +350,10 @@ fn subdivided(network: Network, parts: Amount, copies: Size) -> Network {
 }
 
 // Returns how many scores the price of a start took below the smallest i128.
-fn compare_at_large_scale(seed: u32, is_timed: Bool = false) -> Int {
+fn compare_at_large_scale(seed: u32, is_timed: Bool = false, has_loads: Bool = false) -> Int {
   var rng = random.new(seed), sunk_by_starts = 0, network = random_network(edit rng)
   if is_timed { network = with_random_timing(edit rng, network) }
+  if has_loads { network = with_random_loads(edit rng, network) }
   (parts, factor) = (1 << 30, 1 << 60)
   for _ in 0..12 {
     debts = List.filled_by(4, _ => Int(rng.below(8)))
@@ -356,6 +414,13 @@ test "with timing, plans and choices at that scale are exact too, or passed over
   seed: u32,
 ) {
   _ = compare_at_large_scale(seed, is_timed: true)
+}
+
+test "with smallest loads, plans and choices at that scale are exact too" (
+  seed: u32,
+  is_timed: Bool,
+) {
+  _ = compare_at_large_scale(seed, is_timed, has_loads: true)
 }
 
 test "the large-scale comparison reaches scores that the price of a start takes below an i128" {

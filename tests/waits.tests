@@ -7,7 +7,7 @@ import random { Rng }
 const queue_count = 4
 const combination_count = 5
 
-fn random_network(edit rng: Rng) -> Network {
+fn random_network(edit rng: Rng, has_loads: Bool) -> Network {
   var network = Network.new()
   for _ in 0..queue_count {
     capacity: Amount? = if rng.below(2) == 0 { none } else { 4 + rng.below(8) }
@@ -17,11 +17,13 @@ fn random_network(edit rng: Rng) -> Network {
   budget = network.add_budget(limit: 1)
   ids = List.filled_by(8, n => {
     (from, to) = (QueueId(n % queue_count), QueueId(rng.below(queue_count)))
+    rate = rng.below(4)
     network.add_transfer(Transfer {
       from,
       to: if to <= from { none } else { to },
-      rate: rng.below(4),
+      rate,
       unit_costs: [Cost { budget, amount: rng.below(5) }],
+      smallest_load: if has_loads { rate } else { 0 },
     })
   })
 
@@ -65,15 +67,15 @@ fn expect_safe(network: Network, backlogs: [Amount], orders: [Move]) {
 
 // Backlogs jump about, combinations are barred now and then, and orders jam. Returns how many times
 // a queue that was owed the bound had waited past its longest wait.
-fn try_promises(seed: u32) -> Int {
+fn try_promises(seed: u32, has_loads: Bool = false, most_backlog: Amount = 11) -> Int {
   var rng = random.new(seed), late_ticks = 0
-  network = random_network(edit rng)
+  network = random_network(edit rng, has_loads)
   timed = network.queues.count(queue => queue.longest_wait is not none)
   slot = max(network.combinations.map(combination => combination.shortest_run).max() else 0, 1)
   var scheduler = Scheduler.new(network), is_owed = List.filled(queue_count, true)
   var last: CombinationId? = none, streak = 0
   for _ in 0..200 {
-    backlogs = List.filled_by(queue_count, _ => Amount(rng.below(12)))
+    backlogs = List.filled_by(queue_count, _ => Amount(rng.below(most_backlog + 1)))
     allowed = List.filled_by(combination_count, n => CombinationId(n)).filter(_ => rng.below(8) > 0)
     plan = scheduler.choose_among(backlogs, allowed) else continue
     expect_safe(network, backlogs, plan.orders)
@@ -101,6 +103,13 @@ fn try_promises(seed: u32) -> Int {
 
 test "on a random network, runs are finished, waits are bounded and orders are safe" (seed: u32) {
   _ = try_promises(seed)
+}
+
+test "those promises hold with smallest loads, even if backlogs never reach them" (
+  seed: u32,
+  is_quiet: Bool,
+) {
+  _ = try_promises(seed, has_loads: true, most_backlog: if is_quiet { 2 } else { 11 })
 }
 
 test "the random networks reach queues that are kept past their longest waits" {
