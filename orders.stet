@@ -25,7 +25,13 @@ fn Draft.fill(
   proved require is_sound_draft(network, backlogs, self)
   proved require every order in @orders { order.transfer != id }
 
-  claim is_sound_draft(network, backlogs, self) and is_saturated(network, backlogs, @orders, id)
+  claim is_sound_draft(network, backlogs, self)
+  claim if is_short(network, backlogs, old @orders, id) and not may_be_short {
+    @orders == old @orders
+  } else {
+    is_saturated(network, backlogs, @orders, id)
+  }
+
   claim adds_at_most(old @orders, @orders, id)
   claim if is_saturated(network, backlogs, old @orders, id) { @orders == old @orders }
 
@@ -109,6 +115,17 @@ pub spec fn is_saturated(
       and backlog_of(backlogs, to) + sent_to(network, orders, to) >= capacity)
 }
 
+// The orders leave fewer items, or less room, than the transfer's smallest load.
+pub spec fn is_short(network: Network, backlogs: [Amount], orders: [Move], id: TransferId) -> Bool {
+  transfer = network.transfers.get(Int(id)) else return false
+  load = transfer.smallest_load
+  load > 0
+    and (backlog_of(backlogs, transfer.from) - taken_from(network, orders, transfer.from) < load
+      or (transfer.to is some(to)
+        and capacity_of(network, to) is some(capacity)
+        and capacity - backlog_of(backlogs, to) - sent_to(network, orders, to) < load))
+}
+
 spec fn moved_by(moves: [Move], id: TransferId) -> Int {
   claim result >= 0
 
@@ -147,4 +164,8 @@ spec fn backlog_of(backlogs: [Amount], queue: QueueId) -> Int { backlogs.get(Int
 
 spec fn capacity_of(network: Network, queue: QueueId) -> Amount? {
   (try network.queues.get(Int(queue))).capacity
+}
+
+spec fn smallest_load_of(network: Network, id: TransferId) -> Int {
+  network.transfers.get(Int(id))?.smallest_load else 0
 }

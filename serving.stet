@@ -36,6 +36,7 @@ fn Scheduler.orders_for(self, backlogs: [Amount], listed: [TransferId]) -> List<
     invariant every done: TransferId {
       if served.has(done) or ranked[..at].has(done) {
         is_saturated(@network, backlogs, draft.orders, done)
+          or is_short(@network, backlogs, draft.orders, done)
       }
     }
 
@@ -70,11 +71,11 @@ fn Scheduler.serve_overdue(self, backlogs: [Amount], listed: [TransferId]) -> Dr
   for at, turn in turns {
     invariant is_sound_draft(@network, backlogs, draft)
     invariant is_served_by_rank(self, backlogs, listed, draft.orders)
-    invariant has_served_overdue(self, backlogs, turns[..at].map(done => done.id), draft.orders)
+    invariant every done in turns[..at] { is_used_up(self, backlogs, draft.orders, done) }
 
     if (draft.taken.get(turn.from) else 0) > 0 { continue }
     spec earlier = draft.orders
-    prove has_its_turn(self, backlogs, listed, earlier, turn.id)
+    proof next_turn_is_right(self, backlogs, listed, turns, at, earlier)
     draft.fill(@network, backlogs, turn.id, turn.may_be_short)
     proof fill_keeps_rank(self, backlogs, listed, earlier, draft.orders, turn.id)
   }
@@ -94,35 +95,16 @@ fn Scheduler.overdue_turns(self, backlogs: [Amount], ids: [TransferId]) -> List<
   proved require backlogs.size == @network.queues.size
   proved require are_sound_ids(ids, @network.transfers.size)
 
-  claim every turn in result { ids.has(turn.id) and is_late(self, backlogs, turn.id) }
-  claim every id in ids {
-    if is_late(self, backlogs, id) {
-      any turn in result { turn.id == id }
-    }
-  }
-
-  claim every i, turn in result {
-    every j in 0..i { is_more_urgent(self, backlogs, ids, result[j].id, turn.id) }
-  }
+  claim are_turns_of(self, backlogs, ids, result) and are_in_turn(ids, result)
 
   var turns = List<Turn>()
   for at, id in ids {
-    invariant every turn in turns {
-      turn.gain == gain_of(self, backlogs, turn.id)
-        and source_of(@network, turn.id) == turn.from
-        and turn.lateness == lateness_of(self, turn.from)
-        and position_in(ids, turn.id) < at
-    }
-
+    invariant are_turns_of(self, backlogs, ids[..at], turns)
+    invariant every turn in turns { position_in(ids, turn.id) < at }
     invariant every i, turn in turns {
-      every j in 0..i { position_in(ids, turns[j].id) < position_in(ids, turn.id) }
-    }
-
-    invariant every turn in turns { ids[..at].has(turn.id) and is_late(self, backlogs, turn.id) }
-
-    invariant every done in ids[..at] {
-      if is_late(self, backlogs, done) {
-        any turn in turns { turn.id == done }
+      every j in 0..i {
+        turns[j].may_be_short != turn.may_be_short
+          or position_in(ids, turns[j].id) < position_in(ids, turn.id)
       }
     }
 
@@ -240,7 +222,8 @@ spec fn is_wanted(
   earlier: [Move],
   id: TransferId,
 ) -> Bool {
-  gain_of(scheduler, backlogs, id) > 0 or is_urgent(scheduler, backlogs, earlier, id)
+  (gain_of(scheduler, backlogs, id) > 0 and not is_short(scheduler.network, backlogs, earlier, id))
+    or is_urgent(scheduler, backlogs, earlier, id)
 }
 
 // The transfer is late, and its source has had no order yet.
@@ -287,24 +270,33 @@ spec fn comes_before(
   b: TransferId,
 ) -> Bool {
   if is_urgent(scheduler, backlogs, earlier, b) {
-    is_urgent(scheduler, backlogs, earlier, a) and is_more_urgent(scheduler, backlogs, listed, a, b)
+    is_urgent(scheduler, backlogs, earlier, a)
+      and is_more_urgent(scheduler, backlogs, listed, earlier, a, b)
   } else {
-    is_urgent(scheduler, backlogs, earlier, a) or outranks(scheduler, backlogs, listed, a, b)
+    is_urgent(scheduler, backlogs, earlier, a)
+      or (outranks(scheduler, backlogs, listed, a, b)
+        and not is_short(scheduler.network, backlogs, earlier, a))
   }
 }
 
 // Transfer `a` is from a later queue than `b`, or from one that's as late and was added first. Or
-// it's from the same one, and outranks it.
+// they're from the same one, where a load that isn't short comes first, and then rank decides.
 spec fn is_more_urgent(
   scheduler: Scheduler,
   backlogs: [Amount],
   listed: [TransferId],
+  earlier: [Move],
   a: TransferId,
   b: TransferId,
 ) -> Bool {
   from_a = source_of(scheduler.network, a) else return false
   from_b = source_of(scheduler.network, b) else return false
-  if from_a == from_b { return outranks(scheduler, backlogs, listed, a, b) }
+  if from_a == from_b {
+    is_b_short = is_short(scheduler.network, backlogs, earlier, b)
+    if is_short(scheduler.network, backlogs, earlier, a) != is_b_short { return is_b_short }
+    return outranks(scheduler, backlogs, listed, a, b)
+  }
+
   lead = lateness_of(scheduler, from_a) - lateness_of(scheduler, from_b)
   lead > 0 or (lead == 0 and from_a < from_b)
 }

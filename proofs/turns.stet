@@ -14,7 +14,7 @@ pub spec fn runs_fit_in(network: Network, slot: Int) -> Bool {
 }
 
 // The combination lists a transfer that has an item to take from the queue, room to put it in, and
-// a gain that fits in a score.
+// a gain that fits in a score. It needn't be able to make up its smallest load.
 pub spec fn could_move_from(
   scheduler: Scheduler,
   backlogs: [Amount],
