@@ -63,7 +63,7 @@ Each `Cost` is an amount of one budget. A transfer has `unit_costs` for each ite
                      − (changeover + price of start_costs, unless it's already running)
     new debt       = max(0, debt + what the tick spent − limit)
 
-Items that leave the network count as going to an empty queue. Within a combination, the transfers with a positive gain each get as much as they can move, the greatest gain first, and equal gains as they're listed. A tie between combinations goes to the one that's running, and otherwise to the one that was added first. Timing comes before all of this, as the next section explains.
+Items that leave the network count as going to an empty queue. Within a combination, the transfers with a positive gain each get as much as they can move, the greatest gain first, and equal gains as they're listed. One that would get less than its smallest load gets nothing. A tie between combinations goes to the one that's running, and otherwise to the one that was added first. Timing comes before all of this, as the next section explains.
 
 - **Raise the weight if your costs are large.** Spending pauses when debt × cost outweighs pressure, so one dear tick can stall a network of short queues. With `Scheduler.new(network, pressure_weight: 20)`, debts run higher before that happens, and the limit is met over a longer time. Scale changeovers to match.
 - **Leave room for pressure to build.** A capacity caps a queue's pressure too. Keep a changeover below what its combination gains in one tick from full queues, or it may never run. Backlogs have to fall at each hop, so a long line needs capacities that grow with its length to run at its full rate.
@@ -115,7 +115,7 @@ run length 6, waits [0, 5]
 
 **Counting.** `run_length` is how many reports in a row have named the running combination, or 0 if nothing ran. `waits` has one count for each queue, and a report with backlogs adds 1 to each. A wait becomes 0 instead if its queue began the tick empty, if any item left it, or if it was overdue and the plan of the combination that ran had an order from it. So a jam can't hold up other queues. The counts stop at the largest Int. A queue is *overdue* when it has items and its wait has reached its longest wait, and its *lateness* is its wait less its longest wait.
 
-**Plans** serve overdue queues first, by the greatest lateness and then as they were added. Each gets one order for as much as can move, even at a loss. It uses the transfer with the greatest gain among those that can still move anything, or the first listed of equals. The other transfers follow by gain.
+**Plans** serve overdue queues first, by the greatest lateness and then as they were added. Each gets one order for as much as can move, even at a loss. It uses the transfer with the greatest gain among those that can still move anything, or the first listed of equals, but prefers any that can make up its smallest load. The other transfers follow by gain.
 
 **Choices** go in three steps, among the allowed combinations:
 1. The running one is chosen while its run length is below its shortest run, even at a loss or with another queue overdue.
@@ -130,6 +130,39 @@ A transfer whose gain, or a plan whose score, is below the smallest i128 is pass
 - **Save `run_length` and `waits` with the debts.** A restore without them makes every wait 0, and counts a running combination as having run for one tick. If you do that often, a queue may never become overdue, and a shortest run may never end.
 
 With longest waits, a choice sorts each combination's overdue transfers too. A report with backlogs takes time in proportion to the queues, and to one plan. A choice and a report took 0.8 s with a million overdue queues.
+
+## Smallest loads
+
+A transfer may have a `smallest_load`, which is the fewest items that are worth sending at once. It's 0 if you give none, and 0 or 1 changes no plan. This cart holds 10 parcels, and waits for 6.
+
+```stet
+import local/backpressure { Combination, Network, Scheduler, Transfer }
+
+fn main() {
+  var network = Network.new()
+  dock = network.add_queue()
+  cart = network.add_transfer(Transfer { from: dock, to: none, rate: 10, smallest_load: 6 })
+  _ = network.add_combination(Combination { transfers: [cart] })
+  scheduler = Scheduler.new(network)
+  for parcels in [5, 7, 13] {
+    plan = scheduler.choose([parcels]) else panic("there is a combination")
+    Console.print("{parcels} waiting: send {plan.orders.first()?.amount else 0}")
+  }
+}
+```
+```text
+5 waiting: send 0
+7 waiting: send 7
+13 waiting: send 10
+```
+
+If the items or the room that are left in a transfer's turn come to less than its smallest load, it gets no order. It then takes nothing from the others, and adds nothing to the score. Otherwise it gets as much as it can move. A report may have less than a smallest load, and is charged as usual.
+
+`add_transfer` fails with `:load_above_rate` if the smallest load is above the rate. That comes after its other reasons, but before `:shared_budget`.
+
+- **Items can be left behind when too few arrive.** The last 5 parcels stay at that dock until a sixth comes, however long that takes.
+- **They can also be left behind when a capacity is too small for the load.** That cart can never deliver to a queue that holds 5, or fill up from one. Even a queue that holds 10 is stuck between two such carts once it has 5, with too little room for one and too few items for the other. A capacity of at least the two loads together, less 1, prevents that.
+- **A longest wait outranks a smallest load,** so give a queue one if nothing may be left behind. An overdue queue is served by a transfer that can make up its load, if the combination has one. If not, its one order is for as much as can move, though that's less than the smallest load. This keeps the bound on waits.
 
 ## Starts need a budget of their own
 
@@ -181,8 +214,11 @@ The debt never passes the largest of those bounds, or the debt that you started 
 
 **Plans and choices**
 - With any timing, a plan's orders together never take more than a queue holds, or send more than a queue can fit. Each is for a transfer of the combination, and is within its rate. It has a positive gain, unless it's an overdue queue's first order.
-- No transfer with a positive gain is left short, unless its source is emptied or its destination is filled.
-- Overdue queues are served first, as above, and none is left out while a transfer whose gain fits could still move an item from it. Other transfers are served by gain, and then as listed. Each takes all that the earlier ones left for it.
+- No transfer with a positive gain is left short, unless its source is emptied or its destination is filled, or it gets no order because less than its smallest load was left in its turn.
+- Overdue queues are served first, as above, and none is left out while a transfer whose gain fits could still move an item from it. Other transfers are served by gain, and then as listed. Each order takes all that the earlier ones left for it.
+- No order is for less than its transfer's smallest load, unless it's an overdue queue's first, and none of the combination's transfers from that queue could make up its load at a gain that fits.
+- If a transfer gets no order, the others' orders, and so the score, are what they'd be if it weren't listed.
+- Changing smallest loads from 0 to 1, or back, changes no plan.
 - A plan's score is exactly the formula above, applied to its orders.
 - Those rules allow only one plan for a combination, so its score doesn't depend on how the code works it out.
 - The chosen combination is an allowed one, none of those beats it by the three steps, and ties go as above. So unless timing decides, none scores higher. There's no plan only if nothing is allowed. This compares combinations: a split of one combination that isn't by gain can score more (see NOTES.md).
@@ -191,7 +227,7 @@ The debt never passes the largest of those bounds, or the debt that you started 
 **Timing**
 - The run length and the waits follow the rules above exactly, from what was reported or restored.
 - You're never told to leave an allowed combination before its shortest run is over, unless its score is below the smallest i128.
-- On the conditions above, a wait never passes `longest wait + N × S − 1`. That holds for any network, any arrivals, any jams and any length of run, from a new scheduler or any state in which that wait isn't yet past its longest wait.
+- On the conditions above, a wait never passes `longest wait + N × S − 1`. That holds for any network, any smallest loads, any arrivals, any jams and any length of run, from a new scheduler or any state in which that wait isn't yet past its longest wait.
 
 **Debts and limits**
 - Each debt follows the formula exactly, from what was reported. Over any run of reports, spending exceeds the limits by no more than the debt has grown.
@@ -201,7 +237,7 @@ The debt never passes the largest of those bounds, or the debt that you started 
 - These count only the reports that were accepted, and take your word for the backlogs and for what moved.
 
 **Refusals**
-- A transfer, a combination, a report or a restored state is refused just when it doesn't fit the network, a budget would pay for both starts and work, a debt would pass the largest Int, a report lacks backlogs though a queue has a longest wait, or a restored run length isn't 0 just when nothing is running. A refusal changes nothing.
+- A transfer, a combination, a report or a restored state is refused just when it doesn't fit the network, a smallest load is above its rate, a budget would pay for both starts and work, a debt would pass the largest Int, a report lacks backlogs though a queue has a longest wait, or a restored run length isn't 0 just when nothing is running. A refusal changes nothing.
 - A well-formed request for a plan is refused just when the orders' total gain is above the largest i128, or the score is below the smallest. It then fails as `:score_too_large`.
 - A well-formed choice is refused just when an allowed combination's total gain is that high, or something is allowed and every allowed score is that low. So while idleness is free and allowed, no debt or cost gets a choice refused.
 - With no queue overdue, no debt gets even a plan refused while each of these fits in an Int: pressure_weight × each backlog, and for each combination, the sum of its rates, the sum of its running costs and the sum of its start costs.
@@ -212,9 +248,9 @@ The debt never passes the largest of those bounds, or the debt that you started 
 - That a load which the limits can carry is carried, and that under overload about as much is delivered as they pay for. These are tested on a relay, a pump with three budgets, and the demo. Neither is true of every network, and NOTES.md has cases where they fail.
 - That with no capacities and no cutoff, spending stays near the limit under a load that it can carry. That's tested on the relay. It depends on the arrivals.
 - That a costly combination is left in the end. That's tested on the belt, and on a tank with two pumps. A large changeover, or too small a share for starts, can still keep a cheaper one out.
-- The time that it takes to describe a network, and to run a tick with many overdue queues.
+- The time that it takes to describe a network, and to run a tick with many overdue queues or short loads.
 - Which `Problem` a refusal names, apart from `:score_too_large`, and so which reason comes first. For `:shared_budget`, the budget that's named is compared with a slow model.
 
-As a check on the claims themselves, plans, choices, debts and counts are also compared with a slow model on random networks, and plans and choices again with scores near 2^127. Both bounds on debts are tried in long runs on random networks. All of that is done with timing and without, and the bound on waits is tried in long runs too.
+As a check on the claims themselves, plans, choices, debts and counts are also compared with a slow model on random networks, and plans and choices again with scores near 2^127. Both bounds on debts are tried in long runs on random networks. All of that is done with timing and without, and the bound on waits is tried in long runs too. The comparisons and the bound on waits are also tried with smallest loads.
 
 At run time, Stet checks that an amount isn't negative, a weight is at least 1 and an id is from 0 to 2^32 − 1, and panics otherwise. Use `Amount.of(n)` on a number from outside, and check a saved id's range before `CombinationId(n)`.

@@ -146,3 +146,10 @@ test "a short load competes on score with another combination's full one" {
   scheduler = scheduler_of([overdue], [cart(a), belt(a)], [[0], [1]])
   expect chosen(scheduler, [5]) == (0, [(0, 5)], 25)
 }
+
+test "a queue between two carts can get stuck, unless it holds both loads less one" {
+  (capacity, stuck_at) = each((10, 5), (11, none))
+  scheduler = scheduler_of([roomy, Queue { capacity }], [cart(a, b), cart(b)], [[0, 1]])
+  held = each(0..=11)
+  expect chosen(scheduler, [99, held]).1.is_empty() == (stuck_at == held)
+}
