@@ -346,7 +346,6 @@ pub fn no_wait_passes_its_bound(
       }
 
     scheduler.record(plan.combination, tick.report.moved, tick.backlogs) catch _ { continue }
-    prove if not is_overdue(before, tick.backlogs, queue) { lateness_of(scheduler, queue) <= 0 }
     prove every rival: Plan {
       if applies
           and bound < Int.max_value()

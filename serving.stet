@@ -100,7 +100,6 @@ fn Scheduler.overdue_turns(self, backlogs: [Amount], ids: [TransferId]) -> List<
   var turns = List<Turn>()
   for at, id in ids {
     invariant are_turns_of(self, backlogs, ids[..at], turns)
-    invariant every turn in turns { position_in(ids, turn.id) < at }
     invariant every i, turn in turns {
       every j in 0..i {
         turns[j].may_be_short != turn.may_be_short

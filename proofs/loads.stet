@@ -28,10 +28,7 @@ pub proof fn short_loads_are_a_last_resort(
     }
   }
 
-  prove is_saturated(network, backlogs, orders[..at + 1], order.transfer)
-  prove moved_by(earlier, order.transfer) == 0
   prove is_short(network, backlogs, earlier, order.transfer)
-  prove has_its_turn(scheduler, backlogs, listed, earlier, order.transfer)
 }
 
 // A transfer that gets no order takes nothing from the others, whose orders are just what they'd be
@@ -51,19 +48,9 @@ pub proof fn left_out_is_as_if_unlisted(
 
   claim are_right_orders(scheduler, backlogs, rest, orders)
 
-  prove every id in rest { listed.has(id) }
-  prove every order in orders { rest.has(order.transfer) }
+  // No transfer is listed twice, so taking one out leaves the others' ties as they were.
   prove every i, id in listed { position_in(listed, id) == i }
-  prove every i, id in rest {
-    position_in(listed, id) == if i < at { i } else { i + 1 }
-  }
-
   prove every i, id in rest { position_in(rest, id) == i }
-  prove every a in rest {
-    every b in rest {
-      outranks(scheduler, backlogs, rest, a, b) == outranks(scheduler, backlogs, listed, a, b)
-    }
-  }
 }
 
 // A smallest load of 0 is what a transfer has if it's given none, and one of 1 gives the same

@@ -133,5 +133,4 @@ proof fn first_order_is_latest(
 
   id = orders[at].transfer
   prove not is_saturated(scheduler.network, backlogs, orders[..0], id)
-  prove has_its_turn(scheduler, backlogs, listed, orders[..0], orders[0].transfer)
 }

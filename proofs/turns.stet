@@ -145,7 +145,6 @@ proof fn a_way_out_is_served(scheduler: Scheduler, backlogs: [Amount], plan: Pla
 
   listed = scheduler.network.combinations[plan.combination].transfers
   if listed.first_where(way => is_way_out(scheduler, backlogs, way, queue)) is some(way) {
-    prove not is_saturated(scheduler.network, backlogs, plan.orders[..0], way)
     prove has_its_turn(scheduler, backlogs, listed, plan.orders[..0], plan.orders[0].transfer)
     prove lateness_behind(scheduler, backlogs, plan.orders[0]) >= lateness_of(scheduler, queue)
   }
