@@ -212,40 +212,57 @@ The debt never passes the largest of those bounds, or the debt that you started 
 
 ## What's proved
 
-**Plans and choices**
-- With any timing, a plan's orders together never take more than a queue holds, or send more than a queue can fit. Each is for a transfer of the combination, and is within its rate. It has a positive gain, unless it's an overdue queue's first order.
-- No transfer with a positive gain is left short, unless its source is emptied or its destination is filled, or it gets no order because less than its smallest load was left in its turn.
-- Overdue queues are served first, as above, and none is left out while a transfer whose gain fits could still move an item from it. Other transfers are served by gain, and then as listed. Each order takes all that the earlier ones left for it.
-- No order is for less than its transfer's smallest load, unless it's an overdue queue's first, and none of the combination's transfers from that queue could make up its load at a gain that fits.
-- If a transfer gets no order, the others' orders, and so the score, are what they'd be if it weren't listed.
+All of this takes your word for the backlogs and for what moved, and counts only the reports that were accepted. A gain or a score *fits* if an i128 can hold it. *Idleness* is an empty combination with no costs and no changeover.
+
+**None of it says that an item ever leaves the network,** even if every queue has a longest wait. Where transfers form a loop, items can go round it for ever while every wait stays low. REVIEWS.md has cases.
+
+**Plans**
+- With any timing, a plan's orders together never take more than a queue holds, or send more than a queue can fit.
+- Each order is for a transfer of the combination, and is within its rate. It has a positive gain, unless it's an overdue queue's first order.
+- Overdue queues are served first, as above. None is left out while one of the combination's transfers could still move an item from it, at a gain that fits.
+- The other transfers with a positive gain follow, by gain and then as listed. Each gets as much as it can move after the earlier orders, or nothing if that's less than its smallest load.
+- Only an overdue queue's first order can be for less than a smallest load. Even then, it's only if none of the combination's transfers from that queue could make up its load, at a gain that fits.
+- If a transfer gets no order, the others' orders and the score are what they'd be if it weren't listed.
 - Changing smallest loads from 0 to 1, or back, changes no plan.
 - A plan's score is exactly the formula above, applied to its orders.
-- Those rules allow only one plan for a combination, so its score doesn't depend on how the code works it out.
-- The chosen combination is an allowed one, none of those beats it by the three steps, and ties go as above. So unless timing decides, none scores higher. There's no plan only if nothing is allowed. This compares combinations: a split of one combination that isn't by gain can score more (see NOTES.md).
-- While an empty combination with no costs or changeover is allowed, the chosen score is never negative, except to finish a shortest run or to serve an overdue queue.
+- These rules allow only one plan for a combination. It needn't be the best one: sharing out the items and room in another way can score more (see NOTES.md).
+
+**Choices**
+- The chosen combination is the allowed one that wins by the three steps, with ties as above. So unless timing decides, no allowed one scores higher.
+- A choice returns none only if nothing is allowed.
+- While idleness is allowed, the chosen score is never negative, except to finish a shortest run or to serve an overdue queue.
 
 **Timing**
 - The run length and the waits follow the rules above exactly, from what was reported or restored.
-- You're never told to leave an allowed combination before its shortest run is over, unless its score is below the smallest i128.
-- On the conditions above, a wait never passes `longest wait + N × S − 1`. That holds for any network, any smallest loads, any arrivals, any jams and any length of run, from a new scheduler or any state in which that wait isn't yet past its longest wait.
+- You're never told to leave an allowed combination before its shortest run is over, unless its score is too low to fit.
+- On the conditions in "Shortest runs and longest waits", a queue's wait never passes `longest wait + N × S − 1`. That holds for any network, smallest loads, arrivals and length of run, if the wait starts at or below the longest wait.
+  - It bounds the count in `waits`, and not how long an item stays. Moving one item to another queue ends a wait, and so does an overdue queue's order that jams.
+  - A wait can pass it if you disallow every way out of the queue, as a cutoff does while the debt is above it.
 
 **Debts and limits**
-- Each debt follows the formula exactly, from what was reported. Over any run of reports, spending exceeds the limits by no more than the debt has grown.
-- No budget of any network pays for both starts and work. So a tick in which nothing starts never raises the price of any combination's start costs.
-- If you keep to a plan whose score isn't negative, then debt × what the tick spends is at most pressure_weight × the sum of load × source's capacity, while backlogs are within their capacities.
-- On the conditions in "Making the limit win", a debt stays within its bound, and all that's spent exceeds all the ticks' limits by no more than that. That holds for any network, any arrivals and any length of run, provided that the bound fits in an Int.
-- These count only the reports that were accepted, and take your word for the backlogs and for what moved.
+- Each debt follows the formula exactly. Over any run of reports, spending exceeds the limits by no more than the debt has grown.
+- No budget pays for both starts and work. So a tick in which nothing starts never raises the price of any combination's start costs.
+- The higher a debt, the less a tick can spend of that budget, if you keep to a plan whose score isn't negative and every queue is within a capacity. Debt × spending is then at most pressure_weight × the sum of load × source's capacity, with load as in "Making the limit win".
+- On the conditions in that section, a debt stays within its bound, and total spending exceeds the ticks' total limit by no more than that bound. That holds for any network, arrivals and length of run, if the bound fits in an Int.
 
 **Refusals**
-- A transfer, a combination, a report or a restored state is refused just when it doesn't fit the network, a smallest load is above its rate, a budget would pay for both starts and work, a debt would pass the largest Int, a report lacks backlogs though a queue has a longest wait, or a restored run length isn't 0 just when nothing is running. A refusal changes nothing.
-- A well-formed request for a plan is refused just when the orders' total gain is above the largest i128, or the score is below the smallest. It then fails as `:score_too_large`.
-- A well-formed choice is refused just when an allowed combination's total gain is that high, or something is allowed and every allowed score is that low. So while idleness is free and allowed, no debt or cost gets a choice refused.
-- With no queue overdue, no debt gets even a plan refused while each of these fits in an Int: pressure_weight × each backlog, and for each combination, the sum of its rates, the sum of its running costs and the sum of its start costs.
-- No arithmetic overflows, and no index is out of range, in a network with fewer than 2^32 parts of each kind. A total that passes an i128 on the way is worked out by Stet's `big` package, whose own claims are relied on.
+- A refusal changes nothing.
+- A call is refused if it names a part that the network lacks, or gives the wrong number of backlogs, debts or waits. Apart from that, it's refused just in these cases:
+  - A transfer leads from a queue to itself, or has a smallest load above its rate.
+  - A combination lists a transfer twice.
+  - A transfer or a combination would make a budget pay for both starts and work.
+  - A report would take a debt past the largest Int, or lacks backlogs though a queue has a longest wait.
+  - A restore gives a run length of 0 with something running, or above 0 with nothing running.
+  - For `plan`, the orders' total gain is too high to fit, or the score is too low. This fails as `:score_too_large`.
+  - For a choice, an allowed combination's total gain is too high to fit, or something is allowed and every allowed score is too low. This fails in the same way. So while idleness is allowed, a choice is never refused because some combination costs too much.
+- With no queue overdue, no debt is large enough to cause `:score_too_large`, so long as each of these fits in an Int: pressure_weight × each backlog, and for each combination, the sum of its rates, the sum of its running costs and the sum of its start costs.
+
+**Arithmetic**
+- Nothing in the package overflows, and no index is out of range, in a network with fewer than 2^32 parts of each kind. This relies on the claims of Stet's `big` package, which works out a total that passes an i128 on the way.
 
 ## What's only tested
 
-- That a load which the limits can carry is carried, and that under overload about as much is delivered as they pay for. These are tested on a relay, a pump with three budgets, and the demo. Neither is true of every network, and NOTES.md has cases where they fail.
+- That a load which the limits can carry is carried, and that under overload about as much is delivered as they pay for. These are tested on a relay, a pump with three budgets, and the demo, none of which has a smallest load or a loop. Neither is true of every network, and NOTES.md and REVIEWS.md have cases where they fail.
 - That with no capacities and no cutoff, spending stays near the limit under a load that it can carry. That's tested on the relay. It depends on the arrivals.
 - That a costly combination is left in the end. That's tested on the belt, and on a tank with two pumps. A large changeover, or too small a share for starts, can still keep a cheaper one out.
 - The time that it takes to describe a network, and to run a tick with many overdue queues or short loads.
