@@ -1,7 +1,8 @@
 // Worked examples of shortest runs and longest waits.
 import backpressure {
-  Amount, Combination, CombinationId, Cost, Move, Network, Plan, Scheduler, Transfer, TransferId,
+  Amount, Combination, CombinationId, Cost, Network, Scheduler, Transfer, TransferId,
 }
+import ./helpers { plan_of, tick }
 
 const main_road = CombinationId(0)
 const side_road = CombinationId(1)
@@ -18,25 +19,6 @@ fn junction(main: Road = Road {}, side: Road = Road {}, changeover: Amount = 0) 
   }
 
   Scheduler.new(network)
-}
-
-// Carries out the best plan, and reports it with its backlogs.
-fn tick(edit scheduler: Scheduler, edit backlogs: [Amount]) -> Plan {
-  plan = scheduler.choose(backlogs) else panic("there are combinations")
-  scheduler.record(plan.combination, plan.orders, backlogs)
-  for order in plan.orders {
-    transfer = scheduler.network.transfers[order.transfer]
-    backlogs[Int(transfer.from)] -= order.amount
-    if transfer.to is some(to) { backlogs[Int(to)] += order.amount }
-  }
-
-  plan
-}
-
-// Each order is a transfer's number and an amount.
-fn plan_of(combination: CombinationId, orders: [(Int, Amount)], score: i128) -> Plan {
-  moves = orders.map(((transfer, amount)) => Move { transfer: TransferId(transfer), amount })
-  Plan { combination, orders: moves, score }
 }
 
 test "a combination is kept until its shortest run is over, even with nothing to move" {
