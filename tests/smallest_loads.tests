@@ -3,6 +3,7 @@ import backpressure {
   Amount, BudgetId, Combination, CombinationId, Cost, Move, Network, Queue, QueueId, Scheduler,
   Transfer, TransferId,
 }
+import ./helpers { tick }
 
 const a = QueueId(0)
 const b = QueueId(1)
@@ -10,6 +11,7 @@ const c = QueueId(2)
 const roomy = Queue { capacity: none }
 const bin = Queue { capacity: 10 }
 const overdue = Queue { capacity: none, longest_wait: 0 }
+const timed = Queue { capacity: none, longest_wait: 3 }
 
 fn cart(from: QueueId, to: QueueId? = none) -> Transfer {
   Transfer { from, to, rate: 10, smallest_load: 6 }
@@ -152,4 +154,37 @@ test "a queue between two carts can get stuck, unless it holds both loads less o
   scheduler = scheduler_of([roomy, Queue { capacity }], [cart(a, b), cart(b)], [[0, 1]])
   held = each(0..=11)
   expect chosen(scheduler, [99, held]).1.is_empty() == (stuck_at == held)
+}
+
+fn at_a_cost(transfer: Transfer, amount: Amount) -> Transfer {
+  Transfer { ..transfer, unit_costs: [Cost { budget: BudgetId(0), amount }] }
+}
+
+// A dock's exits are a cart, and then a courier that takes any load at 100 a parcel.
+fn dock_with_courier(cart_cost: Amount = 0) -> Scheduler {
+  courier = Transfer { from: a, to: none, rate: 10 }
+  scheduler_of([timed], [at_a_cost(cart(a), cart_cost), at_a_cost(courier, 100)], [[], [0, 1]])
+}
+
+test "an overdue queue prefers a full load only at a positive gain, or in a tie" {
+  (debt, cart_cost, way, score) =
+    each((0, 0, 1, 16), (1, 0, 0, 16), (1, 99, 0, -380), (1, 100, 1, -384), (1, 101, 1, -384))
+  var scheduler = dock_with_courier(cart_cost)
+  scheduler.restore([debt], none, waits: [3])
+  expect chosen(scheduler, [4]) == (1, [(way, 4)], score)
+}
+
+test "debt deters a dear courier, though the free cart is short of its load" {
+  var scheduler = dock_with_courier(), backlogs: List<Amount> = [0], taken = [0, 0]
+  var highest_debt = 0
+  for _ in 0..1000 {
+    backlogs[0] += 1
+    for order in tick(edit scheduler, edit backlogs).orders {
+      taken[Int(order.transfer)] += order.amount
+    }
+
+    highest_debt = max(highest_debt, scheduler.debts[0])
+  }
+
+  expect taken == [984, 13] and highest_debt == 399
 }
