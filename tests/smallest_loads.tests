@@ -188,3 +188,15 @@ test "debt deters a dear courier, though the free cart is short of its load" {
 
   expect taken == [984, 13] and highest_debt == 399
 }
+
+// Two docks each have a cart as an exit, and a belt to the other.
+fn docks_in_a_loop() -> Scheduler {
+  belts = [belt(a, b), belt(b, a)].map(way => Transfer { ..way, rate: 1 })
+  scheduler_of([timed, timed], [cart(a), cart(b)] + belts, [[0, 1, 2, 3]])
+}
+
+test "overdue docks send their short carts, and don't swap parcels for no gain" {
+  var scheduler = docks_in_a_loop(), backlogs: List<Amount> = [5, 5]
+  for _ in 0..3 { expect tick(edit scheduler, edit backlogs).orders.is_empty() }
+  expect chosen(scheduler, backlogs) == (0, [(0, 5), (1, 5)], 50)
+}
