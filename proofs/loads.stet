@@ -31,6 +31,28 @@ pub proof fn short_loads_are_a_last_resort(
   prove is_short(network, backlogs, earlier, order.transfer)
 }
 
+// No smallest load makes an overdue queue lose more than it has to. If an order gains nothing, then
+// no listed transfer that could move an item from its queue would have gained more.
+pub proof fn no_loss_is_needless(
+  scheduler: Scheduler,
+  backlogs: [Amount],
+  listed: [TransferId],
+  orders: [Move],
+  at: Size,
+  way: TransferId,
+) {
+  require are_right_orders(scheduler, backlogs, listed, orders), at < orders.size
+
+  spec network = scheduler.network
+  spec id = orders[at].transfer
+
+  require listed.has(way), source_of(network, way) == source_of(network, id)
+  require not is_saturated(network, backlogs, orders[..at], way)
+
+  claim gain_of(scheduler, backlogs, id) > 0
+    or gain_of(scheduler, backlogs, id) >= gain_of(scheduler, backlogs, way)
+}
+
 // A transfer that gets no order takes nothing from the others, whose orders are just what they'd be
 // if it weren't listed. A score only counts orders, so it adds nothing to that either.
 pub proof fn left_out_is_as_if_unlisted(

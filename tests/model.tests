@@ -317,6 +317,44 @@ test "the random networks reach plans that larger loads change" {
     >= 25
 }
 
+// This goes by the package's orders, and uses the model only for gains and for what could move.
+// Returns how many orders gained nothing though their queue had another way out.
+fn expect_no_needless_loss(seed: u32) -> Int {
+  var rng = random.new(seed), contested = 0, network = random_network(edit rng)
+  network = with_random_timing(edit rng, network)
+  network = with_random_loads(edit rng, network)
+  var scheduler = Scheduler.new(network)
+  for _ in 0..12 {
+    [backlogs, debts, waits] = [10, 4, 6].map(n => List.filled_by(4, _ => Amount(rng.below(n))))
+      else panic("there are three")
+    scheduler.restore(debts, none, waits: waits)
+    model = Model { network, weight: 1, debts: debts.map(debt => Int(debt)) }
+    for n, combination in network.combinations {
+      var items = List<TransferId>()
+      for Move { transfer, amount } in scheduler.plan(backlogs, CombinationId(n)).orders {
+        gain = model.gain(backlogs, transfer)
+        ways = combination.transfers.filter(way => {
+          model.source(way) == model.source(transfer) and model.can_move(backlogs, items, way)
+        })
+
+        expect gain > 0 or ways.all(way => model.gain(backlogs, way) <= gain)
+        if gain <= 0 and ways.size > 1 { contested += 1 }
+        items.grow_by(amount, transfer)
+      }
+    }
+  }
+
+  contested
+}
+
+test "no order gains nothing while another way out of its queue would gain more" (seed: u32) {
+  _ = expect_no_needless_loss(seed)
+}
+
+test "the random networks reach losing orders that had another way out" {
+  expect List.filled_by(100, seed => expect_no_needless_loss(u32(seed))).sum() >= 100
+}
+
 fn scaled_costs(costs: [Cost], factor: Amount, copies: Size = 1) -> List<Cost> {
   costs.flat_map(cost => List.filled(copies, Cost { ..cost, amount: cost.amount * factor }))
 }
