@@ -1,7 +1,7 @@
 # Notes
 
 ## Open questions
-- **Should a longest wait send off less than a smallest load?** The ticket gives a short load no order, and doesn't mention longest waits. But 5 parcels whose only way out is a cart that needs 6 would then wait for ever, against rule 13. So that rule wins: an overdue queue's one order may be short, if none of the combination's transfers from it can make up its load. If the load should win, rule 13 has to be weakened to "could move a smallest load".
+None.
 
 ## Rules that must always hold
 1. The combination that I'm given is one that I allowed, and no allowed one scores higher, unless a shortest run or an overdue queue decides.
@@ -18,16 +18,18 @@
 12. I'm never told to leave an allowed combination before its shortest run is over, unless its score is too low to hold.
 13. If I run what's chosen and report those backlogs, a queue's wait never passes its longest wait + N × S − 1, so long as some allowed combination could move an item from it in every tick, at a score that fits. N counts the queues with a longest wait, and S is the largest shortest run, or 1 if that's greater. Smallest loads don't change this.
 14. No timing makes orders overdraw a queue, overfill one, or pass a rate.
-15. No order is for less than its transfer's smallest load, unless it's an overdue queue's one order, and none of the combination's transfers from that queue can make up its load.
+15. No order is for less than its transfer's smallest load, unless it's an overdue queue's one order. Even then, none of the combination's transfers from that queue can make up its load at a positive gain, or at one that's as great as that order's.
 16. A transfer that's left out for its load takes no items or room from any other, and adds nothing to the score.
 17. A smallest load of 0 or 1 changes no plan.
+18. An overdue queue's order never has a gain of 0 or less while another of the combination's transfers could move an item from it at a greater gain.
 
 ## Other rules that a user would notice
-The owner has decided these four:
+The owner has decided these five:
 - **Within a combination, transfers are served by gain,** after any overdue queues. If they compete both for a short source and for a nearly full destination, another split could score more (36 against 25, in tests/choice.tests), and a queue can starve (5 delivered a tick against 7, in tests/limits.tests). Listing the other splits as separate combinations lets the scheduler compare them.
 - **A full queue counts for no more than its backlog.** So with no longest wait, it's never served if a tick's gain can't beat the changeover, and a line of ten queues that hold 5 each runs at half its rate (both in tests/limits.tests).
 - **The network stops only if I list an empty combination.** Without one, the best combination runs even at a negative score, and its running costs can outrun a budget.
 - **Debt deters, and doesn't ban.** If arrivals need more than a limit pays for, queues with no capacity grow until they outweigh any debt, and spending stays over the limit. README.md gives two ways to make the limit win.
+- **A longest wait outranks a smallest load.** So an overdue queue's one order may be short.
 
 The rest:
 - The first combination to run pays its changeover and start costs, and so does one that follows a tick in which nothing ran.
@@ -46,5 +48,4 @@ The rest:
 - A report is never refused for a score. An order from an overdue queue ends its wait even if that plan's score wouldn't fit.
 - An allowed combination that gains more than an i128 holds gets a choice refused, even during another's shortest run.
 - A restore may give the run length without the waits, or the waits without it. Its older reasons for refusal come first, then the count of waits, and then the run length.
-- An overdue queue uses a transfer that can make up its smallest load, even at a loss, before one that can't. A transfer whose gain is below the smallest i128 doesn't count.
 - Each combination's plan serves an overdue queue by its own transfers. So a short load can win on score against another combination's full one.

@@ -115,7 +115,7 @@ run length 6, waits [0, 5]
 
 **Counting.** `run_length` is how many reports in a row have named the running combination, or 0 if nothing ran. `waits` has one count for each queue, and a report with backlogs adds 1 to each. A wait becomes 0 instead if its queue began the tick empty, if any item left it, or if it was overdue and the plan of the combination that ran had an order from it. So a jam can't hold up other queues. The counts stop at the largest Int. A queue is *overdue* when it has items and its wait has reached its longest wait, and its *lateness* is its wait less its longest wait.
 
-**Plans** serve overdue queues first, by the greatest lateness and then as they were added. Each gets one order for as much as can move, even at a loss. It uses the transfer with the greatest gain among those that can still move anything, or the first listed of equals, but prefers any that can make up its smallest load. The other transfers follow by gain.
+**Plans** serve overdue queues first, by the greatest lateness and then as they were added. Each gets one order for as much as can move, even at a loss. It uses the transfer with the greatest gain among those that can make up their smallest loads at a positive gain. If there are none, it uses the greatest gain among those that can still move anything. A tie goes to one that makes up its load, and then to the first listed. The other transfers follow by gain.
 
 **Choices** go in three steps, among the allowed combinations:
 1. The running one is chosen while its run length is below its shortest run, even at a loss or with another queue overdue.
@@ -162,7 +162,7 @@ If the items or the room that are left in a transfer's turn come to less than it
 
 - **Items can be left behind when too few arrive.** The last 5 parcels stay at that dock until a sixth comes, however long that takes.
 - **They can also be left behind when a capacity is too small for the load.** That cart can never deliver to a queue that holds 5, or fill up from one. Even a queue that holds 10 is stuck between two such carts once it has 5, with too little room for one and too few items for the other. A capacity of at least the two loads together, less 1, prevents that.
-- **A longest wait outranks a smallest load,** so give a queue one if nothing may be left behind. An overdue queue is served by a transfer that can make up its load, if the combination has one. If not, its one order is for as much as can move, though that's less than the smallest load. This keeps the bound on waits.
+- **A longest wait outranks a smallest load,** so give a queue one if nothing may be left behind. An overdue queue prefers a transfer that can make up its load, but only at a positive gain. Otherwise its one order goes by gain, and may be for less than the smallest load. So debt can turn it from a dear courier to a free cart that's half empty.
 
 ## Starts need a budget of their own
 
@@ -221,7 +221,8 @@ All of this takes your word for the backlogs and for what moved, and counts only
 - Each order is for a transfer of the combination, and is within its rate. It has a positive gain, unless it's an overdue queue's first order.
 - Overdue queues are served first, as above. None is left out while one of the combination's transfers could still move an item from it, at a gain that fits.
 - The other transfers with a positive gain follow, by gain and then as listed. Each gets as much as it can move after the earlier orders, or nothing if that's less than its smallest load.
-- Only an overdue queue's first order can be for less than a smallest load. Even then, it's only if none of the combination's transfers from that queue could make up its load, at a gain that fits.
+- Only an overdue queue's first order can be for less than a smallest load. Even then, it's only if none of the combination's transfers from that queue could make up its load at a positive gain, or at one that's as great as that order's.
+- No order has a gain of 0 or less while another of the combination's transfers could move an item from the same queue, after the earlier orders, at a greater gain.
 - If a transfer gets no order, the others' orders and the score are what they'd be if it weren't listed.
 - Changing smallest loads from 0 to 1, or back, changes no plan.
 - A plan's score is exactly the formula above, applied to its orders.

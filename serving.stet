@@ -86,11 +86,16 @@ fn Scheduler.serve_overdue(self, backlogs: [Amount], listed: [TransferId]) -> Dr
 // A transfer's chance to serve an overdue queue.
 type Turn { id: TransferId, from: QueueId, lateness: Amount, gain: i128, may_be_short: Bool }
 
-// Returns a turn for each transfer from an overdue queue, even one that loses. They're in order of
-// lateness, of their sources, of gain, and then as they were listed.
+// A full load only goes before a greater gain if it gains something itself. Otherwise no debt could
+// deter it, and it could move items round a loop in place of letting them out.
+fn Turn.is_preferred(self) -> Bool { @gain > 0 and not @may_be_short }
+
+// Returns a turn for each transfer from an overdue queue, even one that loses. A queue mustn't wait
+// for ever to make up a load, so each transfer that needs more than one item has a second turn, in
+// which its load may be short.
 //
-// A queue mustn't wait for ever to make up a load. So after all its first turns, each of its
-// transfers that needs more than one item has a second, in which its load may be short.
+// They're in order of lateness and of their sources. A queue's preferred turns come first, and then
+// the greatest gain, a full load, and the first listed.
 fn Scheduler.overdue_turns(self, backlogs: [Amount], ids: [TransferId]) -> List<Turn> {
   proved require backlogs.size == @network.queues.size
   proved require are_sound_ids(ids, @network.transfers.size)
@@ -118,7 +123,8 @@ fn Scheduler.overdue_turns(self, backlogs: [Amount], ids: [TransferId]) -> List<
   turns.sort_with((a, b) => {
     if a.lateness != b.lateness { return a.lateness > b.lateness }
     if a.from != b.from { return a.from < b.from }
-    if a.may_be_short != b.may_be_short { b.may_be_short } else { a.gain > b.gain }
+    if a.is_preferred() != b.is_preferred() { return a.is_preferred() }
+    if a.gain != b.gain { a.gain > b.gain } else { b.may_be_short and not a.may_be_short }
   })
 
   turns
@@ -279,7 +285,7 @@ spec fn comes_before(
 }
 
 // Transfer `a` is from a later queue than `b`, or from one that's as late and was added first. Or
-// they're from the same one, where a load that isn't short comes first, and then rank decides.
+// they're from the same one, and `a` is its better way out.
 spec fn is_more_urgent(
   scheduler: Scheduler,
   backlogs: [Amount],
@@ -291,13 +297,29 @@ spec fn is_more_urgent(
   from_a = source_of(scheduler.network, a) else return false
   from_b = source_of(scheduler.network, b) else return false
   if from_a == from_b {
-    is_b_short = is_short(scheduler.network, backlogs, earlier, b)
-    if is_short(scheduler.network, backlogs, earlier, a) != is_b_short { return is_b_short }
-    return outranks(scheduler, backlogs, listed, a, b)
+    return is_better_way_out(scheduler, backlogs, listed, earlier, a, b)
   }
 
   lead = lateness_of(scheduler, from_a) - lateness_of(scheduler, from_b)
   lead > 0 or (lead == 0 and from_a < from_b)
+}
+
+// A full load at a positive gain comes first. Otherwise the greater gain does, and a tie goes to a
+// full load, and then to the first listed.
+spec fn is_better_way_out(
+  scheduler: Scheduler,
+  backlogs: [Amount],
+  listed: [TransferId],
+  earlier: [Move],
+  a: TransferId,
+  b: TransferId,
+) -> Bool {
+  (gain_a, gain_b) = (gain_of(scheduler, backlogs, a), gain_of(scheduler, backlogs, b))
+  is_a_full = not is_short(scheduler.network, backlogs, earlier, a)
+  is_b_full = not is_short(scheduler.network, backlogs, earlier, b)
+  if is_a_full and not is_b_full { return gain_a > 0 or gain_a >= gain_b }
+  if is_b_full and not is_a_full { return gain_b <= 0 and gain_a > gain_b }
+  outranks(scheduler, backlogs, listed, a, b)
 }
 
 // Transfer `a` gains more than `b`, or gains the same and is listed first.

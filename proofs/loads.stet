@@ -2,8 +2,8 @@
 
 part of backpressure
 
-// An order is only for less than a smallest load if it's an overdue queue's first, and no listed
-// transfer from that queue, at a gain that fits, could have made up its own.
+// An order is only for less than a smallest load if it's an overdue queue's first. Any listed
+// transfer from that queue that could have made up its own gains nothing, and less than that order.
 pub proof fn short_loads_are_a_last_resort(
   scheduler: Scheduler,
   backlogs: [Amount],
@@ -23,7 +23,9 @@ pub proof fn short_loads_are_a_last_resort(
 
   claim is_overdue(scheduler, backlogs, queue) and taken_from(network, earlier, queue) == 0
   claim every way in listed {
-    if source_of(network, way) == queue and gain_of(scheduler, backlogs, way) >= i128.min_value() {
+    if source_of(network, way) == queue
+        and gain_of(scheduler, backlogs, way)
+          >= min(gain_of(scheduler, backlogs, order.transfer), 1) {
       is_short(network, backlogs, earlier, way) or is_saturated(network, backlogs, earlier, way)
     }
   }

@@ -71,8 +71,10 @@ spec fn are_in_turn(listed: [TransferId], turns: [Turn]) -> Bool {
 spec fn is_earlier_turn(listed: [TransferId], a: Turn, b: Turn) -> Bool {
   if a.lateness != b.lateness { return a.lateness > b.lateness }
   if a.from != b.from { return a.from < b.from }
+  if a.is_preferred() != b.is_preferred() { return a.is_preferred() }
+  if a.gain != b.gain { return a.gain > b.gain }
   if a.may_be_short != b.may_be_short { return b.may_be_short }
-  a.gain > b.gain or (a.gain == b.gain and position_in(listed, a.id) < position_in(listed, b.id))
+  position_in(listed, a.id) < position_in(listed, b.id)
 }
 
 // After these orders, the turn would give no other.

@@ -127,8 +127,11 @@ fn Model.plan(self, backlogs: [Amount], id: CombinationId) -> Plan {
   var items = List<TransferId>()  // The transfer that moves each item.
   for (_, q) in overdue.sorted() {
     ways = listed.filter(way => @source(way) == q)
-    loaded = @best_of(backlogs, items, @worth_sending(backlogs, items, ways))
-    way_out = (loaded else @best_of(backlogs, items, ways)) else continue
+    loaded = @worth_sending(backlogs, items, ways)
+    preferred = @best_of(backlogs, items, loaded.filter(way => @gain(backlogs, way) > 0))
+
+    // The loaded ones are put first, so that they win a tie.
+    way_out = (preferred else @best_of(backlogs, items, loaded + ways)) else continue
     while @can_move(backlogs, items, way_out) { items.push(way_out) }
   }
 

@@ -124,11 +124,12 @@ test "a load above the rate is named after an unknown part, and before a shared 
   expect network.add_transfer(costly) fails :load_above_rate
 }
 
-test "an overdue queue sends no short load if another transfer can serve it, even at a loss" {
+test "an overdue queue sends no short load if another transfer can serve it at a positive gain" {
   scheduler = scheduler_of([overdue, bin], [cart(a), belt(a, b)], [[0, 1]])
   expect chosen(scheduler, [6, 1]) == (0, [(0, 6)], 36)
   expect chosen(scheduler, [5, 1]) == (0, [(1, 3)], 12)
-  expect chosen(scheduler, [5, 9]) == (0, [(1, 1)], -4)
+  expect chosen(scheduler, [5, 4]) == (0, [(1, 3)], 3)
+  expect chosen(scheduler, [5, each(5, 9)]) == (0, [(0, 5)], 25)
   expect chosen(scheduler, [5, 10]) == (0, [(0, 5)], 25)
 }
 
