@@ -7,7 +7,7 @@ must only panic explicitly
 
 import big
 
-part network, purposes, debts, timing, orders, serving, plans, choice, bounds
+part network, purposes, debts, timing, jams, orders, serving, plans, choice, bounds
 part proofs/loads, proofs/one_plan, proofs/ranks, proofs/sums, proofs/turns
 
 // A count of items, or of whole units of a budget.
@@ -27,25 +27,27 @@ pub type Scheduler {
   pub readonly run_length: Amount,       // How many reports in a row have named it.
   // The ticks that each queue has gone unserved with items in it.
   pub readonly waits: List<Amount>,
+  pub readonly jammed: Set<TransferId>,  // The transfers that are marked as jammed.
 }
   claim @waits.size == @network.queues.size
   claim @debts.size == @network.budgets.size
   claim (@run_length == 0) == (@running is none)
 
-// Starts with no debts, and with nothing running.
+// Starts with no debts or marks, and with nothing running.
 pub fn Scheduler.new(take network: Network, pressure_weight: Weight = 1) -> Scheduler {
   claim identical(result.network, old network) and result.pressure_weight == pressure_weight
   claim result.running is none and every debt in result.debts { debt == 0 }
   claim result.run_length == 0 and every wait in result.waits { wait == 0 }
+  claim result.jammed.is_empty()
 
   debts = List<Amount>.filled(network.budgets.size, 0)
   waits = List<Amount>.filled(network.queues.size, 0)
-  Scheduler { network, pressure_weight, debts, running: none, run_length: 0, waits }
+  Scheduler { network, pressure_weight, debts, running: none, run_length: 0, waits, jammed: Set() }
 }
 
 // Takes up the `debts` and `running` of an earlier scheduler, so that a restart or a change to the
 // network doesn't forgive what was overspent. With no `run_length`, a running combination has run
-// for one tick, and with no `waits`, they're all 0.
+// for one tick, and with no `waits`, they're all 0. The marks on jams stay as they are.
 pub fn Scheduler.restore(
   edit self,
   debts: [Amount],
@@ -73,6 +75,7 @@ pub fn Scheduler.restore(
 
   claim if succeeds { @debts == debts and @running == running } else { identical(self, old self) }
   claim identical(@network, old @network) and @pressure_weight == old @pressure_weight
+  claim identical(@jammed, old @jammed)
 
   if debts.size != @debts.size { fail :wrong_debt_count(@debts.size) }
   if running is some(id) and Int(id) >= @network.combinations.size { fail :unknown_combination(id) }

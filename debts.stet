@@ -47,6 +47,7 @@ pub fn Scheduler.record(edit self, ran: CombinationId?, moved: [Move], backlogs:
   }
 
   claim identical(@network, before.network) and @pressure_weight == before.pressure_weight
+  claim identical(@jammed, before.jammed)
 
   // Staying never makes it dearer to leave: only a tick with a start can raise the price of one.
   claim if has_no_start {

@@ -63,7 +63,7 @@ test "a refused combination names its fault" {
   expect refusal(() => network.add_combination(combination)) == message
 }
 
-test "a refused request, report or restored state names its fault" {
+test "a refused request, report, mark or restored state names its fault" {
   var scheduler = Scheduler.new(station())
   stray = CombinationId(7)
   expect refusal(() => scheduler.choose([0]))
@@ -78,6 +78,8 @@ test "a refused request, report or restored state names its fault" {
   expect refusal(() => scheduler.restore([0, 0, 0], idle, waits: [0]))
     == "there must be one wait for each queue, 2 in all"
   expect refusal(() => scheduler.record(stray, [])) == "the network has no combination 7"
+  expect refusal(() => scheduler.mark_jam(TransferId(7))) == "the network has no transfer 7"
+  expect refusal(() => scheduler.clear_jam(TransferId(7))) == "the network has no transfer 7"
 
   drained = Move { transfer: drain, amount: 1 }
   expect refusal(() => scheduler.record(idle, [
