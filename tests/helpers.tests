@@ -1,11 +1,12 @@
 // What the worked examples share.
 import backpressure { Amount, CombinationId, Move, Plan, Scheduler, TransferId }
 
-// Carries out the best plan, and reports it with its backlogs.
-pub fn tick(edit scheduler: Scheduler, edit backlogs: [Amount]) -> Plan {
+// Carries out the best plan, and reports it with its backlogs. A stuck transfer moves nothing.
+pub fn tick(edit scheduler: Scheduler, edit backlogs: [Amount], stuck: [TransferId] = []) -> Plan {
   plan = scheduler.choose(backlogs) else panic("there are combinations")
-  scheduler.record(plan.combination, plan.orders, backlogs)
-  for order in plan.orders {
+  moved = plan.orders.filter(order => not stuck.has(order.transfer))
+  scheduler.record(plan.combination, moved, backlogs)
+  for order in moved {
     transfer = scheduler.network.transfers[order.transfer]
     backlogs[Int(transfer.from)] -= order.amount
     if transfer.to is some(to) { backlogs[Int(to)] += order.amount }

@@ -2,6 +2,7 @@
 import backpressure {
   Amount, Combination, CombinationId, Cost, Move, Network, Scheduler, Transfer, TransferId,
 }
+import ./helpers { plan_of, tick }
 
 const both = CombinationId(0)
 const first_exit = TransferId(0)
@@ -49,4 +50,82 @@ test "a report of a marked transfer counts, and neither it nor a restore clears 
   expect scheduler.debts == [3] and scheduler.waits == [0]
   scheduler.restore([0], none)
   expect scheduler.jammed.keys() == [first_exit]
+}
+
+test "a spare exit is used while the first is marked" {
+  var scheduler = two_exits()
+  expect scheduler.choose([5]) == plan_of(both, [(0, 5)], 25)
+  scheduler.mark_jam(first_exit)
+  expect scheduler.choose([5]) == plan_of(both, [(1, 5)], 25)
+  scheduler.record(both, [Move { transfer: first_exit, amount: 2 }], [5])
+  scheduler.restore([0], none)
+  expect scheduler.choose([5]) == plan_of(both, [(1, 5)], 25)
+  scheduler.mark_jam(second_exit)
+  expect scheduler.choose([5]) == plan_of(both, [], 0)
+  scheduler.clear_jam(first_exit)
+  expect scheduler.choose([5]) == plan_of(both, [(0, 5)], 25)
+}
+
+const main_road = CombinationId(0)
+const side_road = CombinationId(1)
+const side_exit = TransferId(1)
+
+// Each road has an exit at rate 2, and a combination of just that exit.
+fn roads(longest_waits: [Amount?], changeover: Amount = 0, shortest_run: Amount = 0) -> Scheduler {
+  var network = Network.new()
+  for longest_wait in longest_waits {
+    from = network.add_queue(longest_wait: longest_wait)
+    exit = network.add_transfer(Transfer { from, to: none, rate: 2 })
+    _ = network.add_combination(Combination { transfers: [exit], changeover, shortest_run })
+  }
+
+  Scheduler.new(network)
+}
+
+test "once its exit is marked, a jammed side road leaves the main road its ticks" {
+  var scheduler = roads([none, 0]), backlogs: List<Amount> = [40, 1]
+  expect tick(edit scheduler, edit backlogs, [side_exit]) == plan_of(side_road, [(1, 1)], 1)
+  scheduler.mark_jam(side_exit)
+  for number in 0..20 {
+    expect tick(edit scheduler, edit backlogs, [side_exit])
+      == plan_of(main_road, [(0, 2)], 80 - 4 * number)
+  }
+
+  expect backlogs == [0, 1] and scheduler.waits == [0, 20]
+  expect scheduler.plan(backlogs, side_road) == plan_of(side_road, [], 0)
+  scheduler.clear_jam(side_exit)
+  expect scheduler.choose([40, 1]) == plan_of(side_road, [(1, 1)], 1)
+}
+
+// The main road has 40 cars. Each side road has one, and a jammed exit that's marked after its
+// first order. Returns the road that got each tick until the main road was empty, for 100 at most.
+fn greens_with_jams(take scheduler: Scheduler) -> Text {
+  stuck = List.filled_by(scheduler.network.queues.size - 1, n => TransferId(n + 1))
+  var backlogs: List<Amount> = [40], greens = ""
+  backlogs.grow_by(stuck.size, 1)
+  while backlogs[0] > 0 and greens.size < 100 {
+    plan = tick(edit scheduler, edit backlogs, stuck)
+    greens.add(["M", "a", "b"][Int(plan.combination)])
+    for order in plan.orders {
+      if stuck.has(order.transfer) { scheduler.mark_jam(order.transfer) }
+    }
+  }
+
+  greens
+}
+
+test "a marked jam doesn't keep its turn by the changeover" {
+  expect greens_with_jams(roads([none, 3], changeover: 20)) == "MMMa" + "M".repeat(17)
+}
+
+test "two marked jams finish their shortest runs, and get no more" {
+  expect greens_with_jams(roads([none, 6, 6], shortest_run: 4)) == "MMMMMMaaaabbbb" + "M".repeat(14)
+}
+
+test "an order from an overdue queue doesn't end its wait if it's marked before the report" {
+  var scheduler = roads([none, 0])
+  expect scheduler.choose([40, 1]) == plan_of(side_road, [(1, 1)], 1)
+  scheduler.mark_jam(side_exit)
+  scheduler.record(side_road, [], [40, 1])
+  expect scheduler.waits == [1, 1]
 }
