@@ -22,6 +22,8 @@ pub fn Scheduler.plan(self, backlogs: [Amount], id: CombinationId) -> Plan fails
     result.combination == id and is_right_plan(self, backlogs, result)
   }
 
+  claim if succeeds { every order in result.orders { not @jammed.has(order.transfer) } }
+
   @plan_unless_hopeless(backlogs, id) else fail :score_too_large
 }
 

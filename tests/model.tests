@@ -15,6 +15,7 @@ type Model {
   debts: List<Int>,
   history: List<CombinationId?> = [],  // What ran in each tick so far.
   waits: List<Int> = [0, 0, 0, 0],
+  jammed: List<TransferId> = [],
 }
 
 fn Model.running(self) -> CombinationId? { try @history.last() }
@@ -121,7 +122,7 @@ fn Model.best_of(self, backlogs: [Amount], items: [TransferId], ids: [TransferId
 }
 
 fn Model.plan(self, backlogs: [Amount], id: CombinationId) -> Plan {
-  listed = @network.combinations[id].transfers
+  listed = @network.combinations[id].transfers.filter(way => not @jammed.has(way))
   overdue = [0, 1, 2, 3].filter_map(q => @lateness(backlogs, q).map(lateness => (-lateness, q)))
 
   var items = List<TransferId>()  // The transfer that moves each item.
@@ -242,8 +243,25 @@ fn with_random_loads(edit rng: Rng, network: Network, most: Amount = 5) -> Netwo
   loaded
 }
 
+// Marks or clears a transfer, which may be marked or clear already.
+fn change_a_mark(edit rng: Rng, edit scheduler: Scheduler, edit model: Model) {
+  id = TransferId(rng.below(7))
+  if rng.below(2) == 0 {
+    scheduler.mark_jam(id)
+    model.jammed.push_unique(id)
+  } else {
+    scheduler.clear_jam(id)
+    model.jammed.retain(other => other != id)
+  }
+}
+
 // Returns how many choices the price of a start decided.
-fn compare_with_model(seed: u32, is_timed: Bool = false, has_loads: Bool = false) -> Int {
+fn compare_with_model(
+  seed: u32,
+  is_timed: Bool = false,
+  has_loads: Bool = false,
+  has_jams: Bool = false,
+) -> Int {
   var rng = random.new(seed), decided_by_starts = 0, network = random_network(edit rng)
   if is_timed { network = with_random_timing(edit rng, network) }
   if has_loads { network = with_random_loads(edit rng, network) }
@@ -255,6 +273,7 @@ fn compare_with_model(seed: u32, is_timed: Bool = false, has_loads: Bool = false
   for _ in 0..12 {
     backlogs = List.filled_by(4, _ => Amount(rng.below(10)))
     allowed = some_of(edit rng, 4, 4).map(n => CombinationId(n))
+    if has_jams { change_a_mark(edit rng, edit scheduler, edit model) }
     for id in all {
       expect scheduler.plan(backlogs, id) == model.plan(backlogs, id)
     }
@@ -270,6 +289,7 @@ fn compare_with_model(seed: u32, is_timed: Bool = false, has_loads: Bool = false
     ran = if rng.below(4) == 0 { CombinationId(rng.below(4)) } else { best?.combination }
     moved =
       (best?.orders else []).map(order => Move { ..order, amount: rng.below(order.amount + 2) })
+    if has_jams { change_a_mark(edit rng, edit scheduler, edit model) }
     if is_timed {
       scheduler.record(ran, moved, backlogs)
       model.count_waits(backlogs, ran, moved)
@@ -281,6 +301,7 @@ fn compare_with_model(seed: u32, is_timed: Bool = false, has_loads: Bool = false
     expect scheduler.debts.map(debt => Int(debt)) == model.debts and scheduler.running == ran
     expect scheduler.run_length == model.run_length()
     expect scheduler.waits.map(wait => Int(wait)) == model.waits
+    expect scheduler.jammed == Set.of(model.jammed)
   }
 
   decided_by_starts
@@ -298,6 +319,14 @@ test "the comparison reaches choices that the price of a start decides" {
 
 test "with smallest loads, they agree with the model too" (seed: u32, is_timed: Bool) {
   _ = compare_with_model(seed, is_timed, has_loads: true)
+}
+
+test "as marks come and go, plans, choices and waits are as if those transfers weren't listed" (
+  seed: u32,
+  is_timed: Bool,
+  has_loads: Bool,
+) {
+  _ = compare_with_model(seed, is_timed, has_loads, has_jams: true)
 }
 
 fn loads_change_a_plan(seed: u32, most: Amount) -> Bool {
