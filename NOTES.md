@@ -16,12 +16,13 @@ None.
 10. In any network that I can describe, no budget pays for both starts and work. So staying in a combination never makes it dearer to start another.
 11. A transfer or a combination is refused only if it would break rule 10, names a part that the network lacks, leads from a queue to itself, has a smallest load above its rate or lists a transfer twice.
 12. I'm never told to leave an allowed combination before its shortest run is over, unless its score is too low to hold.
-13. If I run what's chosen and report those backlogs, a queue's wait never passes its longest wait + N × S − 1, so long as some allowed combination could move an item from it in every tick, at a score that fits. N counts the queues with a longest wait, and S is the largest shortest run, or 1 if that's greater. Smallest loads don't change this.
+13. If I run what's chosen and report those backlogs before I change any mark, a queue's wait never passes its longest wait + N × S − 1, so long as some allowed combination could move an item from it in every tick, at a score that fits. N counts the queues with a longest wait, and S is the largest shortest run, or 1 if that's greater. Smallest loads don't change this.
 14. No timing makes orders overdraw a queue, overfill one, or pass a rate.
 15. No order is for less than its transfer's smallest load, unless it's an overdue queue's one order. Even then, none of the combination's transfers from that queue can make up its load at a positive gain, or at one that's as great as that order's.
 16. A transfer that's left out for its load takes no items or room from any other, and adds nothing to the score.
 17. A smallest load of 0 or 1 changes no plan.
 18. An overdue queue's order never has a gain of 0 or less while another of the combination's transfers could move an item from it at a greater gain.
+19. A marked transfer gets no order, and the other orders and the score are as if it weren't listed. So in the rules above, it can't move anything. Only I set or clear a mark.
 
 ## Other rules that a user would notice
 The owner has decided these five:
@@ -48,4 +49,6 @@ The rest:
 - A report is never refused for a score. An order from an overdue queue ends its wait even if that plan's score wouldn't fit.
 - An allowed combination that gains more than an i128 holds gets a choice refused, even during another's shortest run.
 - A restore may give the run length without the waits, or the waits without it. Its older reasons for refusal come first, then the count of waits, and then the run length.
+- A combination whose transfers are all marked is still allowed. It keeps its costs, its shortest run and its ties.
+- Clearing the mark of an unknown transfer is refused, as marking one is.
 - Each combination's plan serves an overdue queue by its own transfers. So a short load can win on score against another combination's full one.

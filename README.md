@@ -50,6 +50,7 @@ demo/main.stet is a longer program, which runs a parcel depot through a rush.
 | `plan(backlogs, combination)` | Returns one combination's Plan, to show why it won or lost. |
 | `record(ran, moved, backlogs)` | Ends a tick. Call it for every tick, with none if nothing ran, since that's what pays debts off. The backlogs are those that the tick began with, and may be left out if no queue has a longest wait. |
 | `restore(debts, running, run_length, waits)` | Takes up those fields of an earlier scheduler, after a restart. The last two may be left out. |
+| `mark_jam(transfer)`, `clear_jam(transfer)` | Leaves a jammed transfer out of every plan, or lets it back in. The field `jammed` is the set of those that are marked. |
 
 A call that's refused fails with a `Problem`. Amounts are whole numbers from 0 up, so count fractional costs in a smaller unit.
 
@@ -113,7 +114,7 @@ MMMMMMssMMMMMMMMssMMMMMM
 run length 6, waits [0, 5]
 ```
 
-**Counting.** `run_length` is how many reports in a row have named the running combination, or 0 if nothing ran. `waits` has one count for each queue, and a report with backlogs adds 1 to each. A wait becomes 0 instead if its queue began the tick empty, if any item left it, or if it was overdue and the plan of the combination that ran had an order from it. So a jam can't hold up other queues. The counts stop at the largest Int. A queue is *overdue* when it has items and its wait has reached its longest wait, and its *lateness* is its wait less its longest wait.
+**Counting.** `run_length` is how many reports in a row have named the running combination, or 0 if nothing ran. `waits` has one count for each queue, and a report with backlogs adds 1 to each. A wait becomes 0 instead if its queue began the tick empty, if any item left it, or if it was overdue and the plan of the combination that ran had an order from it. The counts stop at the largest Int. A queue is *overdue* when it has items and its wait has reached its longest wait, and its *lateness* is its wait less its longest wait.
 
 **Plans** serve overdue queues first, by the greatest lateness and then as they were added. Each gets one order for as much as can move, even at a loss. It uses the transfer with the greatest gain among those that can make up their smallest loads at a positive gain. If there are none, it uses the greatest gain among those that can still move anything. A tie goes to one that makes up its load, and then to the first listed. The other transfers follow by gain.
 
@@ -124,12 +125,23 @@ run length 6, waits [0, 5]
 
 A transfer whose gain, or a plan whose score, is below the smallest i128 is passed over at every step.
 
-- **A queue can wait past its longest wait,** while a run ends and other overdue queues have their turns. If you run what's chosen and report the same backlogs, its wait never passes `longest wait + N × S − 1`. N counts the queues with a longest wait, and S is the largest shortest run, or 1 if that's greater. This needs some allowed combination to be able to move an item from it in every tick, at a score that fits. A queue whose destinations are full just goes on waiting.
+- **A queue can wait past its longest wait,** while a run ends and other overdue queues have their turns. If you run what's chosen, and report the same backlogs before you change any mark, its wait never passes `longest wait + N × S − 1`. N counts the queues with a longest wait, and S is the largest shortest run, or 1 if that's greater. This needs some allowed combination to be able to move an item from it in every tick, at a score that fits. A queue whose destinations are full, or whose transfers are marked as jammed, just goes on waiting.
 - **A wait is a queue's, and not each item's.** One item leaving ends it, and so does an order that jams. An item at the back of a long queue can wait through many turns.
 - **Longest waits need a cutoff if the limit has to win.** Timing outranks debt, though all that's spent is still charged. An overdue queue is served at any price, so capacities no longer bound your overspending.
 - **Save `run_length` and `waits` with the debts.** A restore without them makes every wait 0, and counts a running combination as having run for one tick. If you do that often, a queue may never become overdue, and a shortest run may never end.
 
 With longest waits, a choice sorts each combination's overdue transfers too. A report with backlogs takes time in proportion to the queues, and to one plan. A choice and a report took 0.8 s with a million overdue queues.
+
+## Jams
+
+A report can't tell a jam from a pause, so the scheduler never guesses. Call `mark_jam(transfer)` when one jams, and `clear_jam(transfer)` when it's free again. Every plan treats a marked transfer as if no combination listed it, so the other lanes keep running, and a spare exit takes over.
+
+None is marked at first, and reports and restores leave the marks alone. Repeating a mark or a clearing changes nothing, and either fails with `:unknown_transfer` if the network lacks the transfer. A report may still name a marked transfer, and it counts as usual.
+
+- **An unmarked jam can hold up other queues, for ever.** It goes on getting orders, and can win every tick by its longest wait or by its score. One jammed car with a longest wait of 0 stops a main road of 40.
+- **Mark jams again after a restart.** A new scheduler has no marks, and `restore` doesn't bring them back. Save `jammed` with the debts, and call `mark_jam` for each.
+- **Change marks after a tick's `record`, and before the next choice.** A report ends waits by a plan that has the marks of that moment. If you mark a transfer between its order and the report, its queue stays overdue and may get a second turn, so another queue can pass the bound on waits.
+- **A mark doesn't end a shortest run.** To leave a jammed combination at once, disallow it with `choose_among`.
 
 ## Smallest loads
 

@@ -28,11 +28,11 @@ pub proof fn debts_alone_are_never_too_large(
   price_is_bounded(scheduler, combination.running_costs)
   price_is_bounded(scheduler, combination.start_costs)  // Even both prices together fit.
   prove every orders: List<Move> {
-    if are_right_orders(scheduler, backlogs, combination.transfers, orders) {
+    if are_right_orders(scheduler, backlogs, unjammed(scheduler, combination), orders) {
       0 <= benefit_of(scheduler, backlogs, orders) <= i128.max_value()
     }
   } by {
-    benefit_is_bounded(scheduler, backlogs, backlogs, combination.transfers, orders, 0)
+    benefit_is_bounded(scheduler, backlogs, backlogs, combination, orders, 0)
     relief_is_bounded(network, scheduler.pressure_weight, backlogs, combination.transfers)
   }
 }
@@ -64,13 +64,13 @@ pub proof fn debt_curbs_spending(
 
   fixed = fixed_spending(scheduler, plan.combination, b)
   fewer_moves_spend_less(network, moved, plan.orders, b)
-  spending_is_bounded(scheduler, backlogs, ceilings, combination.transfers, plan.orders, b)
+  spending_is_bounded(scheduler, backlogs, ceilings, combination, plan.orders, b)
   price_covers_budget(scheduler, combination.running_costs, b)
   price_covers_budget(scheduler, combination.start_costs, b)
 
   // The score has paid for all that the plan spends, at the price of the debt.
   prove debt * fixed <= charges_of(scheduler, plan.combination)
-  benefit_is_bounded(scheduler, backlogs, ceilings, combination.transfers, plan.orders, b)
+  benefit_is_bounded(scheduler, backlogs, ceilings, combination, plan.orders, b)
 }
 
 // With no queue overdue, only a combination's running costs can go on being spent at a loss.
@@ -97,7 +97,7 @@ pub proof fn debt_curbs_a_shortest_run(
 
   prove every order in plan.orders { gain_of(scheduler, backlogs, order.transfer) > 0 }
   fewer_moves_spend_less(network, moved, plan.orders, b)
-  benefit_is_bounded(scheduler, backlogs, ceilings, combination.transfers, plan.orders, b)
+  benefit_is_bounded(scheduler, backlogs, ceilings, combination, plan.orders, b)
 }
 
 // Even a plan that runs at a loss spends no more than its combination's dearest tick.
@@ -121,7 +121,7 @@ pub proof fn no_tick_is_dearer(
   claim if ran is not none and has_running_cost(combination, b) { spent > 0 }
 
   fewer_moves_spend_less(network, moved, plan.orders, b)
-  spending_is_bounded(scheduler, backlogs, ceilings, combination.transfers, plan.orders, b)
+  spending_is_bounded(scheduler, backlogs, ceilings, combination, plan.orders, b)
 }
 
 pub spec fn has_running_cost(combination: Combination, b: Int) -> Bool {

@@ -156,7 +156,7 @@ fn Scheduler.lateness_served(self, backlogs: [Amount], plan: Plan) -> Int {
     first_order_is_latest(
       self,
       backlogs,
-      @network.combinations[plan.combination].transfers,
+      unjammed(self, @network.combinations[plan.combination]),
       plan.orders,
       at,
     )

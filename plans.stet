@@ -22,7 +22,9 @@ pub fn Scheduler.plan(self, backlogs: [Amount], id: CombinationId) -> Plan fails
     result.combination == id and is_right_plan(self, backlogs, result)
   }
 
-  claim if succeeds { every order in result.orders { not @jammed.has(order.transfer) } }
+  claim if succeeds {
+    every order in result.orders { not @jammed.has(order.transfer) }
+  }
 
   @plan_unless_hopeless(backlogs, id) else fail :score_too_large
 }
@@ -42,13 +44,13 @@ fn Scheduler.plan_unless_hopeless(self, backlogs: [Amount], id: CombinationId) -
 
   @check_backlogs(backlogs)
   combination = @network.combinations.get(Int(id)) else fail :unknown_combination(id)
-  orders = @orders_for(backlogs, combination.transfers)
+  orders = @unjammed_orders(backlogs, combination)
 
   // These are the only right orders, so they settle whether the score is too large.
   prove every other: List<Move> {
-    if are_right_orders(self, backlogs, combination.transfers, other) { other == orders }
+    if are_right_orders(self, backlogs, unjammed(self, combination), other) { other == orders }
   } by {
-    right_orders_agree(self, backlogs, combination.transfers, other, orders)
+    right_orders_agree(self, backlogs, unjammed(self, combination), other, orders)
   }
 
   // With the gains counted first, a score only falls, so it overflows only if it would in the end.
@@ -142,10 +144,10 @@ pub spec fn is_sound_request(network: Network, backlogs: [Amount], ids: [Combina
   backlogs.size == network.queues.size and every id in ids { Int(id) < network.combinations.size }
 }
 
-// The orders are the right ones for the combination, and the score is theirs.
+// The orders are the right ones for the combination's unmarked transfers, and the score is theirs.
 pub spec fn is_right_plan(scheduler: Scheduler, backlogs: [Amount], plan: Plan) -> Bool {
   combination = scheduler.network.combinations.get(Int(plan.combination)) else return false
-  are_right_orders(scheduler, backlogs, combination.transfers, plan.orders)
+  are_right_orders(scheduler, backlogs, unjammed(scheduler, combination), plan.orders)
     and plan.score
       == benefit_of(scheduler, backlogs, plan.orders) - charges_of(scheduler, plan.combination)
 }
@@ -158,7 +160,7 @@ pub spec fn is_too_large(scheduler: Scheduler, backlogs: [Amount], id: Combinati
 pub spec fn gains_too_much(scheduler: Scheduler, backlogs: [Amount], id: CombinationId) -> Bool {
   combination = scheduler.network.combinations.get(Int(id)) else return false
   any orders: List<Move> {
-    are_right_orders(scheduler, backlogs, combination.transfers, orders)
+    are_right_orders(scheduler, backlogs, unjammed(scheduler, combination), orders)
       and benefit_of(scheduler, backlogs, orders) > i128.max_value()
   }
 }
@@ -167,7 +169,7 @@ pub spec fn gains_too_much(scheduler: Scheduler, backlogs: [Amount], id: Combina
 pub spec fn loses_too_much(scheduler: Scheduler, backlogs: [Amount], id: CombinationId) -> Bool {
   combination = scheduler.network.combinations.get(Int(id)) else return false
   any orders: List<Move> {
-    are_right_orders(scheduler, backlogs, combination.transfers, orders)
+    are_right_orders(scheduler, backlogs, unjammed(scheduler, combination), orders)
       and benefit_of(scheduler, backlogs, orders) - charges_of(scheduler, id) < i128.min_value()
   }
 }

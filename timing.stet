@@ -41,11 +41,12 @@ fn Scheduler.waits_after(
     if move.amount > 0 { waits[Int(@network.transfers[move.transfer].from)] = 0 }
   }
 
-  // An overdue queue has had its turn even if nothing left it, so that a jam can't hold up the
-  // others.
+  // An overdue queue has had its turn even if nothing left it, so that a jam doesn't keep it ahead
+  // of the other overdue queues.
   if ran is some(id) and @network.has_longest_waits {
-    listed = @network.combinations[id].transfers
-    orders = @orders_for(backlogs, listed)
+    combination = @network.combinations[id]
+    orders = @unjammed_orders(backlogs, combination)
+    spec listed = unjammed(self, combination)
     prove every other: List<Move> {
       if are_right_orders(self, backlogs, listed, other) { other == orders }
     } by {
@@ -141,7 +142,7 @@ pub spec fn was_ordered_from(
   id = ran else return false
   combination = before.network.combinations.get(Int(id)) else return false
   any orders: List<Move> {
-    are_right_orders(before, backlogs, combination.transfers, orders)
+    are_right_orders(before, backlogs, unjammed(before, combination), orders)
       and draws_on(before.network, orders, queue)
   }
 }

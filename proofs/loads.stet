@@ -89,7 +89,7 @@ pub proof fn a_load_of_one_changes_no_plan(
 
   claim is_right_plan(b, backlogs, plan)
 
-  listed = a.network.combinations[plan.combination].transfers
+  listed = unjammed(a, a.network.combinations[plan.combination])
   loads_change_no_total(a, b, backlogs, plan.orders)
   prove every i, order in plan.orders {
     has_its_turn(b, backlogs, listed, plan.orders[..i], order.transfer)
@@ -107,6 +107,7 @@ pub spec fn differ_only_in_loads_of_one(a: Scheduler, b: Scheduler) -> Bool {
     and a.debts == b.debts
     and a.running == b.running
     and a.waits == b.waits
+    and identical(a.jammed, b.jammed)
     and a.network.queues == b.network.queues
     and a.network.combinations == b.network.combinations
     and a.network.transfers.size == b.network.transfers.size

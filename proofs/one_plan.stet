@@ -10,7 +10,7 @@ pub proof fn right_plans_agree(scheduler: Scheduler, backlogs: [Amount], a: Plan
 
   claim a == b
 
-  listed = scheduler.network.combinations[a.combination].transfers
+  listed = unjammed(scheduler, scheduler.network.combinations[a.combination])
   right_orders_agree(scheduler, backlogs, listed, a.orders, b.orders)
 }
 
@@ -20,7 +20,7 @@ proof fn right_plan_is_not_hopeless(scheduler: Scheduler, backlogs: [Amount], pl
 
   claim not loses_too_much(scheduler, backlogs, plan.combination)
 
-  listed = scheduler.network.combinations[plan.combination].transfers
+  listed = unjammed(scheduler, scheduler.network.combinations[plan.combination])
   prove every other: List<Move> {
     if are_right_orders(scheduler, backlogs, listed, other) { other == plan.orders }
   } by {

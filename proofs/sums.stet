@@ -32,13 +32,15 @@ proof fn benefit_is_bounded(
   scheduler: Scheduler,
   backlogs: [Amount],
   ceilings: [Amount],
-  listed: [TransferId],
+  combination: Combination,
   orders: [Move],
   b: Int,
 ) {
-  require are_right_orders(scheduler, backlogs, listed, orders), stays_within(backlogs, ceilings)
+  require are_right_orders(scheduler, backlogs, unjammed(scheduler, combination), orders)
+  require stays_within(backlogs, ceilings)
 
   spec network = scheduler.network
+  spec listed = combination.transfers
   spec weight = scheduler.pressure_weight
   spec debt = scheduler.debts.get(b) else 0
 
@@ -88,13 +90,15 @@ proof fn spending_is_bounded(
   scheduler: Scheduler,
   backlogs: [Amount],
   ceilings: [Amount],
-  listed: [TransferId],
+  combination: Combination,
   orders: [Move],
   b: Int,
 ) {
-  require are_right_orders(scheduler, backlogs, listed, orders), stays_within(backlogs, ceilings)
+  require are_right_orders(scheduler, backlogs, unjammed(scheduler, combination), orders)
+  require stays_within(backlogs, ceilings)
 
   spec network = scheduler.network
+  spec listed = combination.transfers
 
   claim orders.sum(move => move_spending(network, move, b))
     <= listed.sum(id => most_moved(network, ceilings, id) * unit_cost(network, id, b))

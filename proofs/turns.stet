@@ -13,8 +13,8 @@ pub spec fn runs_fit_in(network: Network, slot: Int) -> Bool {
   slot >= 1 and every combination in network.combinations { combination.shortest_run <= slot }
 }
 
-// The combination lists a transfer that has an item to take from the queue, room to put it in, and
-// a gain that fits in a score. It needn't be able to make up its smallest load.
+// The combination lists an unmarked transfer that has an item to take from the queue, room to put
+// it in, and a gain that fits in a score. It needn't be able to make up its smallest load.
 pub spec fn could_move_from(
   scheduler: Scheduler,
   backlogs: [Amount],
@@ -22,7 +22,7 @@ pub spec fn could_move_from(
   queue: QueueId,
 ) -> Bool {
   combination = scheduler.network.combinations.get(Int(id)) else return false
-  any way in combination.transfers { is_way_out(scheduler, backlogs, way, queue) }
+  any way in unjammed(scheduler, combination) { is_way_out(scheduler, backlogs, way, queue) }
 }
 
 spec fn is_way_out(
@@ -143,7 +143,7 @@ proof fn a_way_out_is_served(scheduler: Scheduler, backlogs: [Amount], plan: Pla
 
   claim greatest_lateness(scheduler, backlogs, plan.orders) >= lateness_of(scheduler, queue)
 
-  listed = scheduler.network.combinations[plan.combination].transfers
+  listed = unjammed(scheduler, scheduler.network.combinations[plan.combination])
   if listed.first_where(way => is_way_out(scheduler, backlogs, way, queue)) is some(way) {
     prove has_its_turn(scheduler, backlogs, listed, plan.orders[..0], plan.orders[0].transfer)
     prove lateness_behind(scheduler, backlogs, plan.orders[0]) >= lateness_of(scheduler, queue)

@@ -129,3 +129,31 @@ test "an order from an overdue queue doesn't end its wait if it's marked before 
   scheduler.record(side_road, [], [40, 1])
   expect scheduler.waits == [1, 1]
 }
+
+// The tests from here on show the limits that README.md warns of.
+
+test "an unmarked jam can hold up another queue for good" {
+  var scheduler = roads([none, 0]), backlogs: List<Amount> = [40, 1]
+  for _ in 0..1000 { _ = tick(edit scheduler, edit backlogs, [side_exit]) }
+  expect backlogs == [40, 1]
+}
+
+test "a mark that comes before its tick's report can take another queue past the bound on waits" {
+  var network = Network.new()
+  (busy, quiet) = (network.add_queue(longest_wait: 0), network.add_queue(longest_wait: 0))
+  exits =
+    [busy, busy, quiet].map(from => network.add_transfer(Transfer { from, to: none, rate: 1 }))
+  for exit in exits {
+    _ = network.add_combination(Combination { transfers: [exit] })
+  }
+
+  // The bound is 0 + 2 × 1 − 1.
+  (is_marked_early, wait) = each((false, 0), (true, 2))
+  var scheduler = Scheduler.new(network), backlogs: List<Amount> = [9, 1]
+  expect scheduler.choose(backlogs) == plan_of(CombinationId(0), [(0, 1)], 9)
+  if is_marked_early { scheduler.mark_jam(first_exit) }
+  scheduler.record(CombinationId(0), [], backlogs)
+  scheduler.mark_jam(first_exit)
+  _ = tick(edit scheduler, edit backlogs)
+  expect scheduler.waits[1] == wait
+}

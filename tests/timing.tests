@@ -93,7 +93,7 @@ test "an overdue queue waits for a shortest run to end" {
   expect tick(edit scheduler, edit backlogs) == plan_of(side_road, [(1, 1)], -19)
 }
 
-test "a jammed queue gets its turns, and doesn't hold up the other" {
+test "an unmarked jam's order ends its wait, so the other queue runs until it's overdue again" {
   var scheduler = slow_junction(), backlogs: List<Amount> = [40, 1]
   for number in 1..=9 {
     plan = scheduler.choose(backlogs) else panic("there are combinations")
