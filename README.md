@@ -235,6 +235,7 @@ All of this takes your word for the backlogs and for what moved, and counts only
 - The other transfers with a positive gain follow, by gain and then as listed. Each gets as much as it can move after the earlier orders, or nothing if that's less than its smallest load.
 - Only an overdue queue's first order can be for less than a smallest load. Even then, it's only if none of the combination's transfers from that queue could make up its load at a positive gain, or at one that's as great as that order's.
 - No order has a gain of 0 or less while another of the combination's transfers could move an item from the same queue, after the earlier orders, at a greater gain.
+- A marked transfer gets no order. The plan is just what a scheduler with no marks would give, if the combination had never listed it. So the other lines here count only unmarked transfers.
 - If a transfer gets no order, the others' orders and the score are what they'd be if it weren't listed.
 - Changing smallest loads from 0 to 1, or back, changes no plan.
 - A plan's score is exactly the formula above, applied to its orders.
@@ -248,15 +249,18 @@ All of this takes your word for the backlogs and for what moved, and counts only
 **Timing**
 - The run length and the waits follow the rules above exactly, from what was reported or restored.
 - You're never told to leave an allowed combination before its shortest run is over, unless its score is too low to fit.
-- On the conditions in "Shortest runs and longest waits", a queue's wait never passes `longest wait + N × S − 1`. That holds for any network, smallest loads, arrivals and length of run, if the wait starts at or below the longest wait.
+- On the conditions in "Shortest runs and longest waits", a queue's wait never passes `longest wait + N × S − 1`. That holds for any network, smallest loads, arrivals, changes of marks between ticks and length of run, if the wait starts at or below the longest wait.
   - It bounds the count in `waits`, and not how long an item stays. Moving one item to another queue ends a wait, and so does an overdue queue's order that jams.
   - A wait can pass it if you disallow every way out of the queue, as a cutoff does while the debt is above it.
+
+**Marks**
+- A new scheduler has none. Marking or clearing a transfer changes only its own mark, and nothing at all if it's repeated. Reports and restores change none.
 
 **Debts and limits**
 - Each debt follows the formula exactly. Over any run of reports, spending exceeds the limits by no more than the debt has grown.
 - No budget pays for both starts and work. So a tick in which nothing starts never raises the price of any combination's start costs.
 - The higher a debt, the less a tick can spend of that budget, if you keep to a plan whose score isn't negative and every queue is within a capacity. Debt × spending is then at most pressure_weight × the sum of load × source's capacity, with load as in "Making the limit win".
-- On the conditions in that section, a debt stays within its bound, and total spending exceeds the ticks' total limit by no more than that bound. That holds for any network, arrivals and length of run, if the bound fits in an Int.
+- On the conditions in that section, a debt stays within its bound, and total spending exceeds the ticks' total limit by no more than that bound. That holds for any network, arrivals, changes of marks between ticks and length of run, if the bound fits in an Int.
 
 **Refusals**
 - A refusal changes nothing.
@@ -281,6 +285,6 @@ All of this takes your word for the backlogs and for what moved, and counts only
 - The time that it takes to describe a network, and to run a tick with many overdue queues or short loads.
 - Which `Problem` a refusal names, apart from `:score_too_large`, and so which reason comes first. For `:shared_budget`, the budget that's named is compared with a slow model.
 
-As a check on the claims themselves, plans, choices, debts and counts are also compared with a slow model on random networks, and plans and choices again with scores near 2^127. Both bounds on debts are tried in long runs on random networks. All of that is done with timing and without, and the bound on waits is tried in long runs too. The comparisons and the bound on waits are also tried with smallest loads.
+As a check on the claims themselves, plans, choices, debts and counts are also compared with a slow model on random networks, and plans and choices again with scores near 2^127. Both bounds on debts are tried in long runs on random networks. All of that is done with timing and without, and the bound on waits is tried in long runs too. The comparisons and the bound on waits are also tried with smallest loads. The first comparison and the bound on waits are tried as marks come and go, too.
 
 At run time, Stet checks that an amount isn't negative, a weight is at least 1 and an id is from 0 to 2^32 − 1, and panics otherwise. Use `Amount.of(n)` on a number from outside, and check a saved id's range before `CombinationId(n)`.

@@ -1,7 +1,7 @@
 // Laws about several calls. This file is only here for its proofs, and users can't import it.
 import ./backpressure {
-  Amount, Combination, CombinationId, Move, Network, Plan, QueueId, Scheduler, any_longest_wait,
-  balance_after, could_move_from, debt_curbs_a_shortest_run, debt_curbs_spending,
+  Amount, Combination, CombinationId, Move, Network, Plan, QueueId, Scheduler, TransferId,
+  any_longest_wait, balance_after, could_move_from, debt_curbs_a_shortest_run, debt_curbs_spending,
   full_rate_spending, gains_too_much, greatest_lateness, has_counted, has_running_cost,
   is_on_course, is_overdue, is_right_plan, is_sound_request, keeps_to, lateness_of, longest_wait_of,
   most_spending, no_tick_is_dearer, on_course_is_in_time, one_tick_stays_on_course, runs_fit_in,
@@ -69,8 +69,31 @@ pub spec fn is_forced(scheduler: Scheduler, backlogs: [Amount], plan: Plan) -> B
     or greatest_lateness(scheduler, backlogs, plan.orders) >= 0
 }
 
-// With no list of what's allowed, everything is.
-pub data Tick { backlogs: List<Amount>, allowed: List<CombinationId>?, report: Report }
+// A tick begins by marking some transfers, and clearing others. With no list of what's allowed,
+// everything is.
+pub data Tick {
+  marked: List<TransferId>,
+  cleared: List<TransferId>,
+  backlogs: List<Amount>,
+  allowed: List<CombinationId>?,
+  report: Report,
+}
+
+fn change_marks(edit scheduler: Scheduler, tick: Tick) {
+  claim identical(scheduler.network, old scheduler.network)
+  claim scheduler.pressure_weight == old scheduler.pressure_weight
+  claim scheduler.debts == old scheduler.debts and scheduler.waits == old scheduler.waits
+  claim scheduler.running == old scheduler.running
+    and scheduler.run_length == old scheduler.run_length
+
+  for id in tick.marked {
+    scheduler.mark_jam(id) catch _ { continue }
+  }
+
+  for id in tick.cleared {
+    scheduler.clear_jam(id) catch _ { continue }
+  }
+}
 
 // The limit wins, whatever arrives and for however long: the debt never passes `bound`, and so all
 // the spending exceeds all the limits by no more than that.
@@ -99,6 +122,7 @@ pub fn the_limit_wins(
     invariant if applies { is_debt_bound(scheduler, budget, ceilings, cutoff, bound) }
     invariant overspent <= scheduler.debts[budget]
 
+    change_marks(edit scheduler, tick)
     spec before = scheduler
     Report { ran, moved, backlogs } = tick.report
     chosen = choose_with_cutoff(scheduler, tick, budget, idle, cutoff) catch _ { none }
@@ -317,7 +341,7 @@ fn is_free_and_empty(network: Network, idle: CombinationId) -> Bool {
 // No queue starves: its wait never passes its longest wait + N × S − 1, whatever arrives, whatever
 // is reported to move, and for however long. S is `slot`. It starts from any state in which that
 // wait isn't yet past the longest wait. In each tick the chosen combination runs, and is reported
-// with the same backlogs.
+// with the same backlogs and marks.
 pub fn no_wait_passes_its_bound(
   edit scheduler: Scheduler,
   ticks: [Tick],
@@ -338,6 +362,7 @@ pub fn no_wait_passes_its_bound(
     // beyond the largest Int holds anyway, since a wait stops there.
     invariant if applies and bound < Int.max_value() { is_on_course(scheduler, queue, slot) }
 
+    change_marks(edit scheduler, tick)
     spec before = scheduler
     plan = (choose_for(scheduler, tick) catch _ { none }) else continue
     spec applies = applies

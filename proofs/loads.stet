@@ -103,12 +103,8 @@ pub proof fn a_load_of_one_changes_no_plan(
 
 // The two are alike, except that a smallest load may be 0 in one and 1 in the other.
 pub spec fn differ_only_in_loads_of_one(a: Scheduler, b: Scheduler) -> Bool {
-  a.pressure_weight == b.pressure_weight
-    and a.debts == b.debts
-    and a.running == b.running
-    and a.waits == b.waits
+  are_in_the_same_state(a, b)
     and identical(a.jammed, b.jammed)
-    and a.network.queues == b.network.queues
     and a.network.combinations == b.network.combinations
     and a.network.transfers.size == b.network.transfers.size
     and every n, transfer in a.network.transfers {

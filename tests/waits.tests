@@ -44,10 +44,14 @@ fn has_room(network: Network, backlogs: [Amount], to: QueueId?, amount: Int) -> 
   amount == 0 or backlogs[Int(queue)] + amount <= capacity
 }
 
-fn could_move(network: Network, backlogs: [Amount], allowed: [CombinationId], q: Int) -> Bool {
+fn could_move(scheduler: Scheduler, backlogs: [Amount], allowed: [CombinationId], q: Int) -> Bool {
+  network = scheduler.network
   allowed.flat_map(id => network.combinations[id].transfers).any(id => {
     transfer = network.transfers[id]
-    Int(transfer.from) == q and transfer.rate > 0 and has_room(network, backlogs, transfer.to, 1)
+    Int(transfer.from) == q
+      and not scheduler.jammed.has(id)
+      and transfer.rate > 0
+      and has_room(network, backlogs, transfer.to, 1)
   })
 }
 
@@ -67,7 +71,12 @@ fn expect_safe(network: Network, backlogs: [Amount], orders: [Move]) {
 
 // Backlogs jump about, combinations are barred now and then, and orders jam. Returns how many times
 // a queue that was owed the bound had waited past its longest wait.
-fn try_promises(seed: u32, has_loads: Bool = false, most_backlog: Amount = 11) -> Int {
+fn try_promises(
+  seed: u32,
+  has_loads: Bool = false,
+  most_backlog: Amount = 11,
+  has_jams: Bool = false,
+) -> Int {
   var rng = random.new(seed), late_ticks = 0
   network = random_network(edit rng, has_loads)
   timed = network.queues.count(queue => queue.longest_wait is not none)
@@ -77,6 +86,11 @@ fn try_promises(seed: u32, has_loads: Bool = false, most_backlog: Amount = 11) -
   for _ in 0..200 {
     backlogs = List.filled_by(queue_count, _ => Amount(rng.below(most_backlog + 1)))
     allowed = List.filled_by(combination_count, n => CombinationId(n)).filter(_ => rng.below(8) > 0)
+    if has_jams {
+      id = TransferId(rng.below(network.transfers.size))
+      if rng.below(4) == 0 { scheduler.mark_jam(id) } else { scheduler.clear_jam(id) }
+    }
+
     plan = scheduler.choose_among(backlogs, allowed) else continue
     expect_safe(network, backlogs, plan.orders)
     if last is some(id) and allowed.has(id) and streak < network.combinations[id].shortest_run {
@@ -91,7 +105,7 @@ fn try_promises(seed: u32, has_loads: Bool = false, most_backlog: Amount = 11) -
 
       // A queue that was blocked is owed the bound again once it's no longer late.
       is_owed[q] =
-        wait <= longest_wait or (is_owed[q] and could_move(network, backlogs, allowed, q))
+        wait <= longest_wait or (is_owed[q] and could_move(scheduler, backlogs, allowed, q))
       if not is_owed[q] { continue }
       expect wait <= longest_wait + timed * slot - 1
       if wait > longest_wait { late_ticks += 1 }
@@ -110,6 +124,10 @@ test "those promises hold with smallest loads, even if backlogs never reach them
   is_quiet: Bool,
 ) {
   _ = try_promises(seed, has_loads: true, most_backlog: if is_quiet { 2 } else { 11 })
+}
+
+test "those promises hold as marks come and go" (seed: u32, has_loads: Bool) {
+  _ = try_promises(seed, has_loads, has_jams: true)
 }
 
 test "the random networks reach queues that are kept past their longest waits" {
