@@ -23,6 +23,7 @@ None.
 17. A smallest load of 0 or 1 changes no plan.
 18. An overdue queue's order never has a gain of 0 or less while another of the combination's transfers could move an item from it at a greater gain.
 19. A marked transfer gets no order, and the other orders and the score are as if it weren't listed. So in the rules above, it can't move anything. Only I set or clear a mark.
+20. A network with no loop empties, if every queue has a longest wait and a listed transfer from it, no rate or capacity is 0, gains and scores fit, everything is allowed, nothing arrives or is marked, and I carry out and report each plan.
 
 ## Other rules that a user would notice
 The owner has decided these five:

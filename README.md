@@ -174,7 +174,8 @@ If the items or the room that are left in a transfer's turn come to less than it
 
 - **Items can be left behind when too few arrive.** The last 5 parcels stay at that dock until a sixth comes, however long that takes.
 - **They can also be left behind when a capacity is too small for the load.** That cart can never deliver to a queue that holds 5, or fill up from one. Even a queue that holds 10 is stuck between two such carts once it has 5, with too little room for one and too few items for the other. A capacity of at least the two loads together, less 1, prevents that.
-- **A longest wait outranks a smallest load,** so give a queue one if nothing may be left behind. An overdue queue prefers a transfer that can make up its load, but only at a positive gain. Otherwise its one order goes by gain, and may be for less than the smallest load. So debt can turn it from a dear courier to a free cart that's half empty.
+- **A longest wait outranks a smallest load.** An overdue queue prefers a transfer that can make up its load, but only at a positive gain. Otherwise its one order goes by gain, and may be for less than the smallest load. So debt can turn it from a dear courier to a free cart that's half empty.
+- **If nothing may be left behind, give every queue a longest wait, and have no loop.** A loop is a way for an item to come back to a queue that it has left. Backlogs can't show that an item is circling, so in a loop it can go round for ever while every wait stays low. Two docks with those carts, and a belt each way at a rate of 1, never send off 5 parcels that all begin at one of them.
 
 ## Starts need a budget of their own
 
@@ -226,8 +227,6 @@ The debt never passes the largest of those bounds, or the debt that you started 
 
 All of this takes your word for the backlogs and for what moved, and counts only the reports that were accepted. A gain or a score *fits* if an i128 can hold it. *Idleness* is an empty combination with no costs and no changeover.
 
-**None of it says that an item ever leaves the network,** even if every queue has a longest wait. Where transfers form a loop, items can go round it for ever while every wait stays low. REVIEWS.md has cases.
-
 **Plans**
 - With any timing, a plan's orders together never take more than a queue holds, or send more than a queue can fit.
 - Each order is for a transfer of the combination, and is within its rate. It has a positive gain, unless it's an overdue queue's first order.
@@ -252,6 +251,15 @@ All of this takes your word for the backlogs and for what moved, and counts only
 - On the conditions in "Shortest runs and longest waits", a queue's wait never passes `longest wait + N × S − 1`. That holds for any network, smallest loads, arrivals, changes of marks between ticks and length of run, if the wait starts at or below the longest wait.
   - It bounds the count in `waits`, and not how long an item stays. Moving one item to another queue ends a wait, and so does an overdue queue's order that jams.
   - A wait can pass it if you disallow every way out of the queue, as a cutoff does while the debt is above it.
+
+**Emptying**
+- A network with no loop empties, from any state, if all of these hold:
+  - Every queue has a longest wait, and some combination lists a transfer from it.
+  - No rate or capacity is 0, and every gain and score fits.
+  - Everything is allowed, and nothing arrives or is marked.
+  - You carry out each plan and report it with its backlogs, and no call is refused.
+- That takes at most `items × H × (W + S)` ticks. H is the most transfers on any way out of the network, W is the largest longest wait, and S is as above.
+- Nothing else here says that an item ever leaves. In a loop, it may not.
 
 **Marks**
 - A new scheduler has none. Marking or clearing a transfer changes only its own mark, and nothing at all if it's repeated. Reports and restores change none.
@@ -285,6 +293,6 @@ All of this takes your word for the backlogs and for what moved, and counts only
 - The time that it takes to describe a network, and to run a tick with many overdue queues or short loads.
 - Which `Problem` a refusal names, apart from `:score_too_large`, and so which reason comes first. For `:shared_budget`, the budget that's named is compared with a slow model.
 
-As a check on the claims themselves, plans, choices, debts and counts are also compared with a slow model on random networks, and plans and choices again with scores near 2^127. Both bounds on debts are tried in long runs on random networks. All of that is done with timing and without, and the bound on waits is tried in long runs too. The comparisons and the bound on waits are also tried with smallest loads. The first comparison and the bound on waits are tried as marks come and go, too.
+As a check on the claims themselves, plans, choices, debts and counts are also compared with a slow model on random networks, and plans and choices again with scores near 2^127. Both bounds on debts are tried in long runs on random networks. All of that is done with timing and without, and the bound on waits is tried in long runs too. The comparisons and the bound on waits are also tried with smallest loads. The first comparison and the bound on waits are tried as marks come and go, too, and random networks with no loop are run until they're empty.
 
 At run time, Stet checks that an amount isn't negative, a weight is at least 1 and an id is from 0 to 2^32 − 1, and panics otherwise. Use `Amount.of(n)` on a number from outside, and check a saved id's range before `CombinationId(n)`.

@@ -8,7 +8,13 @@ must only panic explicitly
 import big
 
 part network, purposes, debts, timing, jams, orders, serving, plans, choice, bounds
-part proofs/loads, proofs/marks, proofs/one_plan, proofs/ranks, proofs/sums, proofs/turns
+part proofs/draining
+part proofs/loads
+part proofs/marks
+part proofs/one_plan
+part proofs/ranks
+part proofs/sums
+part proofs/turns
 
 // A count of items, or of whole units of a budget.
 pub type Amount = Int where it >= 0

@@ -1,11 +1,13 @@
 // Laws about several calls. This file is only here for its proofs, and users can't import it.
 import ./backpressure {
-  Amount, Combination, CombinationId, Move, Network, Plan, QueueId, Scheduler, TransferId,
-  any_longest_wait, balance_after, could_move_from, debt_curbs_a_shortest_run, debt_curbs_spending,
-  full_rate_spending, gains_too_much, greatest_lateness, has_counted, has_running_cost,
-  is_on_course, is_overdue, is_right_plan, is_sound_request, keeps_to, lateness_of, longest_wait_of,
-  most_spending, no_tick_is_dearer, on_course_is_in_time, one_tick_stays_on_course, runs_fit_in,
-  spending, stays_within, stopping_debt, ticks_owed_to, timed_queue_count, wait_of, wins_against,
+  Amount, Combination, CombinationId, Move, Network, Plan, QueueId, Scheduler, Transfer, TransferId,
+  has_no_dead_end, has_stalled_for, one_backlog_changes, only_items_have_height, runs_downhill,
+  scores_fit, a_stall_is_counted, total_height, any_longest_wait, balance_after, could_move_from,
+  debt_curbs_a_shortest_run, debt_curbs_spending, full_rate_spending, gains_too_much,
+  greatest_lateness, has_counted, has_running_cost, is_on_course, is_overdue, is_right_plan,
+  is_sound_request, keeps_to, lateness_of, longest_wait_of, most_spending, no_tick_is_dearer,
+  on_course_is_in_time, one_tick_stays_on_course, runs_fit_in, spending, stays_within,
+  stopping_debt, ticks_owed_to, timed_queue_count, wait_of, wins_against,
 }
 
 pub data Report { ran: CombinationId?, moved: List<Move>, backlogs: List<Amount>? }
@@ -412,4 +414,80 @@ fn choose_for(scheduler: Scheduler, tick: Tick) -> Plan? {
 
   allowed = tick.allowed else return scheduler.choose(tick.backlogs)
   scheduler.choose_among(tick.backlogs, allowed)
+}
+
+// Nothing is left behind in a network with no loop, if every queue has a longest wait. Nothing
+// arrives or is marked, everything is allowed, and each plan is reported and carried out. From any
+// state, it's empty once `patience + slot` ticks have passed for each unit of its items' heights.
+pub fn a_network_with_no_loop_empties(
+  edit scheduler: Scheduler,
+  edit backlogs: [Amount],
+  ticks: Size,
+  heights: [Amount],
+  patience: Amount,
+  slot: Amount,
+) -> ProofOnly<Bool> {
+  proved require runs_downhill(scheduler.network, heights),
+    has_no_dead_end(scheduler.network, patience)
+  proved require runs_fit_in(scheduler.network, slot), scheduler.jammed.is_empty()
+  proved require backlogs.size == heights.size
+
+  claim if succeeds { result }
+
+  spec round = patience + slot
+  spec enough = total_height(heights, backlogs) * round
+  spec var applies = true
+  spec var quiet = 0
+  for elapsed in 0..ticks {
+    invariant quiet >= 0
+    invariant if applies and total_height(heights, backlogs) > 0 {
+      has_stalled_for(scheduler, backlogs, quiet, patience, slot)
+        and elapsed - quiet + total_height(heights, backlogs) * round <= enough
+    }
+
+    spec before = scheduler
+    spec applies = applies and scores_fit(scheduler, backlogs)
+    plan = scheduler.choose(backlogs) else panic("there are combinations")
+    scheduler.record(plan.combination, plan.orders, backlogs)
+    prove if applies and total_height(heights, backlogs) > 0 and plan.orders.is_empty() {
+      has_stalled_for(scheduler, backlogs, quiet + 1, patience, slot)
+    } by {
+      a_stall_is_counted(before, scheduler, backlogs, heights, plan, quiet, patience, slot)
+    }
+
+    carry_out(scheduler.network, edit backlogs, plan.orders, heights)
+    spec quiet = if plan.orders.is_empty() { quiet + 1 } else { 0 }
+  }
+
+  proof only_items_have_height(heights, backlogs)
+  proof_only(
+    if applies and ticks >= enough {
+      every backlog in backlogs { backlog == 0 }
+    }
+  )
+}
+
+fn carry_out(network: Network, edit backlogs: [Amount], orders: [Move], heights: [Amount]) {
+  proved require runs_downhill(network, heights), backlogs.size == heights.size
+  proved require every order in orders {
+    order.amount > 0 and Int(order.transfer) < network.transfers.size
+  }
+
+  claim if orders.is_empty() { backlogs == old backlogs }
+  claim total_height(heights, backlogs) <= total_height(heights, old backlogs) - orders.size
+
+  for at, order in orders {
+    invariant total_height(heights, backlogs) <= total_height(heights, old backlogs) - at
+    invariant if at == 0 { backlogs == old backlogs }
+
+    Transfer { from, to, .. } = network.transfers[order.transfer]
+    spec full = backlogs
+    backlogs[Int(from)] -= order.amount
+    proof one_backlog_changes(heights, full, backlogs, Int(from))
+    if to is some(next) {
+      spec taken = backlogs
+      backlogs[Int(next)] += order.amount
+      proof one_backlog_changes(heights, taken, backlogs, Int(next))
+    }
+  }
 }

@@ -201,3 +201,13 @@ test "overdue docks send their short carts, and don't swap parcels for no gain" 
   for _ in 0..3 { expect tick(edit scheduler, edit backlogs).orders.is_empty() }
   expect chosen(scheduler, backlogs) == (0, [(0, 5), (1, 5)], 50)
 }
+
+test "in a loop, a parcel can still go back and forth for good, and no queue is ever overdue" {
+  var scheduler = docks_in_a_loop(), backlogs: List<Amount> = [5, 0]
+  for _ in 0..1000 {
+    _ = tick(edit scheduler, edit backlogs)
+    expect scheduler.waits.all(wait => wait < 3)
+  }
+
+  expect backlogs.sum() == 5
+}
