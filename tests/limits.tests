@@ -5,6 +5,7 @@ import backpressure {
   Transfer, TransferId,
 }
 import random { Rng }
+import ./helpers { plan_of }
 
 const ticks = 1000
 
@@ -328,6 +329,24 @@ test "with a cutoff alone, a debt keeps to its bound though the backlog is past 
     == Plan { combination, orders: [Move { transfer: exit, amount: 10 }], score }
   plant.tick()
   expect plant.scheduler.debts == [new_debt] and plant.debt_bound(0) == 14
+}
+
+test "a cutoff stops the exit that's in debt, and leaves the free one running" {
+  var network = Network.new()
+  dear: List<Cost> = [Cost { budget: network.add_budget(limit: 0), amount: 10 }]
+  _ = network.add_combination(Combination { transfers: [] })
+  for unit_costs in [dear, []] {
+    from = network.add_queue(capacity: 10)
+    exit = network.add_transfer(Transfer { from, to: none, rate: 2, unit_costs })
+    _ = network.add_combination(Combination { transfers: [exit] })
+  }
+
+  var plant = Plant { ..Plant.new(Scheduler.new(network)), backlogs: [5, 5], cutoff: 5 }
+  for (road, amount, score) in [(0, 2, 10), (1, 2, 10), (1, 2, 6), (1, 1, 1)] {
+    expect plant.best_plan() == plan_of(CombinationId(road + 1), [(road, amount)], score)
+    plant.tick()
+    expect plant.scheduler.debts == [20]
+  }
 }
 
 // A tank has two pumps. The dear one takes 10 of power for an item. The cheap one takes 2, and 20
