@@ -32,11 +32,16 @@ fn Plant.admit(edit self, queue: Size, count: Amount) {
   }
 }
 
+fn Plant.allowed_by(self, cutoff: Amount) -> List<CombinationId> {
+  combinations = @scheduler.network.combinations
+  all = List.filled_by(combinations.size, n => CombinationId(n))
+  if @scheduler.debts.all(debt => debt <= cutoff) { return all }
+  all.filter(id => combinations[Int(id)] == Combination { transfers: [] })
+}
+
 fn Plant.best_plan(self) -> Plan? {
-  is_cut_off = @cutoff is some(cutoff) and @scheduler.debts.any(debt => debt > cutoff)
-  if not is_cut_off { return @scheduler.choose(@backlogs) }
-  idle = try @scheduler.network.combinations.find(Combination { transfers: [] })
-  @scheduler.choose_among(@backlogs, [CombinationId(idle)])
+  cutoff = @cutoff else return @scheduler.choose(@backlogs)
+  @scheduler.choose_among(@backlogs, @allowed_by(cutoff))
 }
 
 // Carries out the best plan, except that each order falls short by `jammed` items.
@@ -184,6 +189,27 @@ test "with shortest runs and longest waits, a cutoff holds each budget to the sa
   cutoff: u8,
 ) {
   _ = overloaded_plant(seed, Int(cutoff), is_timed: true)
+}
+
+test "a cutoff bars just the combinations that could add to a debt that's above it" (seed: u32) {
+  var rng = random.new(seed)
+  network = random_network(edit rng, needs_capacities: false, is_timed: false)
+  var plant = Plant.new(Scheduler.new(network))
+  debts = List.filled_by(network.budgets.size, _ => Amount(rng.below(8)))
+  plant.scheduler.restore(debts, CombinationId(rng.below(4)))
+  for n, combination in network.combinations {
+    // Each debt begins at its limit, so what's left is what a start and an item by each transfer
+    // spend.
+    var trial = Scheduler.new(network)
+    moved = combination.transfers.map(transfer => Move { transfer, amount: 1 })
+    trial.restore(network.budgets.map(budget => budget.limit), none)
+    trial.record(CombinationId(n), moved)
+    for cutoff in 0..8 {
+      adds_to_it =
+        List.filled_by(debts.size, b => b).any(b => debts[b] > cutoff and trial.debts[b] > 0)
+      expect plant.allowed_by(cutoff).has(CombinationId(n)) == not adds_to_it
+    }
+  }
 }
 
 test "the overloaded networks reach starts that debt has made dear" {
