@@ -51,5 +51,6 @@ The rest:
 - An allowed combination that gains more than an i128 holds gets a choice refused, even during another's shortest run.
 - A restore may give the run length without the waits, or the waits without it. Its older reasons for refusal come first, then the count of waits, and then the run length.
 - A combination whose transfers are all marked is still allowed. It keeps its costs, its shortest run and its ties.
+- A cutoff goes by the costs that a combination lists. So it counts the start costs of one that's already running, and the unit costs of a transfer that would get no order.
 - Clearing the mark of an unknown transfer is refused, as marking one is.
 - Each combination's plan serves an overdue queue by its own transfers. So a short load can win on score against another combination's full one.

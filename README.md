@@ -47,6 +47,7 @@ demo/main.stet is a longer program, which runs a parcel depot through a rush.
 |-|-|
 | `choose(backlogs)` | Returns the best Plan, which is a combination, its orders and its score. It changes nothing. |
 | `choose_among(backlogs, allowed)` | The same, among the combinations that are allowed just now. It returns none if none are. |
+| `allowed_by_cutoff(cutoff)` | Returns the combinations that spend no budget whose debt is above the cutoff, for `choose_among`. |
 | `plan(backlogs, combination)` | Returns one combination's Plan, to show why it won or lost. |
 | `record(ran, moved, backlogs)` | Ends a tick. Call it for every tick, with none if nothing ran, since that's what pays debts off. The backlogs are those that the tick began with, and may be left out if no queue has a longest wait. |
 | `restore(debts, running, run_length, waits)` | Takes up those fields of an earlier scheduler, after a restart. The last two may be left out. |
@@ -196,7 +197,9 @@ The reason is that in a shared budget, the debt from work raises the price of le
 List an empty combination with no costs and no changeover, and always allow it. Run the chosen combination or none, and move no more than was ordered. Then do either of these:
 
 - **Give every queue a capacity, and turn away arrivals that don't fit.** This only works if no queue has a longest wait. A capacity only limits what the scheduler sends, so a backlog that you let grow past it can still outweigh any debt.
-- **Set a cutoff.** Use `choose_among` to allow only the empty combination while a debt is above it. This works with any timing.
+- **Set a cutoff,** and choose with `scheduler.choose_among(backlogs, scheduler.allowed_by_cutoff(cutoff))`. That bars each combination that has a running, start or unit cost above 0 in a budget whose debt is above the cutoff, and leaves the rest to run. This works with any timing, and you may bar more so long as you allow the empty combination.
+
+A cutoff bars a whole combination, even in the middle of its shortest run, and even if its only costly transfer is marked as jammed. So if free transfers should carry on, list them in a combination without the costly ones too.
 
 To find how high a budget's debt can then go, work this out for each combination, with just that budget's costs:
 
@@ -250,7 +253,7 @@ All of this takes your word for the backlogs and for what moved, and counts only
 - You're never told to leave an allowed combination before its shortest run is over, unless its score is too low to fit.
 - On the conditions in "Shortest runs and longest waits", a queue's wait never passes `longest wait + N × S − 1`. That holds for any network, smallest loads, arrivals, changes of marks between ticks and length of run, if the wait starts at or below the longest wait.
   - It bounds the count in `waits`, and not how long an item stays. Moving one item to another queue ends a wait, and so does an overdue queue's order that jams.
-  - A wait can pass it if you disallow every way out of the queue, as a cutoff does while the debt is above it.
+  - A wait can pass it if you disallow every way out of the queue, as a cutoff does if each of them spends a budget whose debt is above it.
 
 **Emptying**
 - A network with no loop empties, from any state, if all of these hold:

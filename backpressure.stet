@@ -7,7 +7,7 @@ must only panic explicitly
 
 import big
 
-part network, purposes, debts, timing, jams, orders, serving, plans, choice, bounds
+part network, purposes, debts, timing, jams, orders, serving, plans, choice, cutoffs, bounds
 part proofs/draining
 part proofs/loads
 part proofs/marks

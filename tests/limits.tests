@@ -13,7 +13,8 @@ type Plant {
   scheduler: Scheduler,
   backlogs: List<Amount>,
   spent: List<Int>,
-  cutoff: Amount? = none,  // Only idleness is allowed while a debt is above this.
+  cutoff: Amount? = none,
+  is_strict: Bool = false,  // Only idleness is allowed while any debt is above the cutoff.
   delivered: Int = 0,
   dear_starts: Int = 0,  // Those that spent a budget that was in debt.
 }
@@ -32,16 +33,14 @@ fn Plant.admit(edit self, queue: Size, count: Amount) {
   }
 }
 
-fn Plant.allowed_by(self, cutoff: Amount) -> List<CombinationId> {
-  combinations = @scheduler.network.combinations
-  all = List.filled_by(combinations.size, n => CombinationId(n))
-  if @scheduler.debts.all(debt => debt <= cutoff) { return all }
-  all.filter(id => combinations[Int(id)] == Combination { transfers: [] })
-}
-
 fn Plant.best_plan(self) -> Plan? {
   cutoff = @cutoff else return @scheduler.choose(@backlogs)
-  @scheduler.choose_among(@backlogs, @allowed_by(cutoff))
+  var allowed = @scheduler.allowed_by_cutoff(cutoff)
+  if @is_strict and @scheduler.debts.any(debt => debt > cutoff) {
+    allowed.retain(id => @scheduler.network.combinations[id] == Combination { transfers: [] })
+  }
+
+  @scheduler.choose_among(@backlogs, allowed)
 }
 
 // Carries out the best plan, except that each order falls short by `jammed` items.
@@ -150,10 +149,15 @@ fn random_network(edit rng: Rng, needs_capacities: Bool, is_timed: Bool) -> Netw
 
 // Checks each budget's bound after every tick. With a cutoff, nothing else holds the limits: no
 // arrival is turned away, and some queues have no capacity.
-fn overloaded_plant(seed: u32, cutoff: Amount? = none, is_timed: Bool = false) -> Plant {
+fn overloaded_plant(
+  seed: u32,
+  cutoff: Amount? = none,
+  is_timed: Bool = false,
+  is_strict: Bool = false,
+) -> Plant {
   var rng = random.new(seed)
   network = random_network(edit rng, needs_capacities: cutoff is none, is_timed: is_timed)
-  var plant = Plant { ..Plant.new(Scheduler.new(network, 1 + rng.below(3))), cutoff }
+  var plant = Plant { ..Plant.new(Scheduler.new(network, 1 + rng.below(3))), cutoff, is_strict }
   limits = plant.scheduler.network.budgets.map(budget => budget.limit)
   bounds = List.filled_by(limits.size, b => plant.debt_bound(b))
   for elapsed in 1..=ticks {
@@ -176,8 +180,9 @@ test "on an overloaded network with capacities, no budget is ever overspent by m
 test "on an overloaded network with a cutoff alone, no budget is ever overspent by more than its bound" (
   seed: u32,
   cutoff: u8,
+  is_strict: Bool,
 ) {
-  _ = overloaded_plant(seed, Int(cutoff))
+  _ = overloaded_plant(seed, Int(cutoff), is_strict: is_strict)
 }
 
 test "with shortest runs, capacities still hold each budget to its bound" (seed: u32) {
@@ -187,16 +192,17 @@ test "with shortest runs, capacities still hold each budget to its bound" (seed:
 test "with shortest runs and longest waits, a cutoff holds each budget to the same bound as without" (
   seed: u32,
   cutoff: u8,
+  is_strict: Bool,
 ) {
-  _ = overloaded_plant(seed, Int(cutoff), is_timed: true)
+  _ = overloaded_plant(seed, Int(cutoff), is_timed: true, is_strict: is_strict)
 }
 
 test "a cutoff bars just the combinations that could add to a debt that's above it" (seed: u32) {
   var rng = random.new(seed)
   network = random_network(edit rng, needs_capacities: false, is_timed: false)
-  var plant = Plant.new(Scheduler.new(network))
+  var scheduler = Scheduler.new(network)
   debts = List.filled_by(network.budgets.size, _ => Amount(rng.below(8)))
-  plant.scheduler.restore(debts, CombinationId(rng.below(4)))
+  scheduler.restore(debts, CombinationId(rng.below(4)))
   for n, combination in network.combinations {
     // Each debt begins at its limit, so what's left is what a start and an item by each transfer
     // spend.
@@ -207,7 +213,7 @@ test "a cutoff bars just the combinations that could add to a debt that's above 
     for cutoff in 0..8 {
       adds_to_it =
         List.filled_by(debts.size, b => b).any(b => debts[b] > cutoff and trial.debts[b] > 0)
-      expect plant.allowed_by(cutoff).has(CombinationId(n)) == not adds_to_it
+      expect scheduler.allowed_by_cutoff(cutoff).has(CombinationId(n)) == not adds_to_it
     }
   }
 }

@@ -1,0 +1,46 @@
+// Bars the combinations that could add to a debt that's already too high.
+
+part of backpressure
+
+// Returns the combinations to give `choose_among`, which are all those with no cost above 0 in a
+// budget whose debt is above the cutoff. Running, start and unit costs all count.
+pub fn Scheduler.allowed_by_cutoff(self, cutoff: Amount) -> List<CombinationId> {
+  claim every id: CombinationId {
+    result.has(id)
+      == (Int(id) < @network.combinations.size
+        and every b in 0..@debts.size { not is_cut_off(self, id, b, cutoff) })
+  }
+
+  var allowed = List<CombinationId>()
+  for n, combination in @network.combinations {
+    invariant every id: CombinationId {
+      allowed.has(id)
+        == (Int(id) < n and every b in 0..@debts.size { not is_cut_off(self, id, b, cutoff) })
+    }
+
+    is_barred = @spends_above(combination.running_costs, cutoff)
+      or @spends_above(combination.start_costs, cutoff)
+      or combination.transfers.any(id => @spends_above(@network.transfers[id].unit_costs, cutoff))
+    if not is_barred { allowed.push(CombinationId(n)) }
+  }
+
+  allowed
+}
+
+// Says whether the costs spend any budget whose debt is above the cutoff.
+fn Scheduler.spends_above(self, costs: [Cost], cutoff: Amount) -> Bool {
+  proved require are_sound_costs(costs, @debts.size)
+
+  claim result == any b, debt in @debts { debt > cutoff and cost_to(b, costs) > 0 }
+
+  costs.any(cost => cost.amount > 0 and @debts[Int(cost.budget)] > cutoff)
+}
+
+// The budget's debt is above the cutoff, and the combination has a cost above 0 in it.
+pub spec fn is_cut_off(scheduler: Scheduler, id: CombinationId, b: Int, cutoff: Int) -> Bool {
+  combination = scheduler.network.combinations.get(Int(id)) else return false
+  (scheduler.debts.get(b) else 0) > cutoff
+    and (cost_to(b, combination.running_costs) > 0
+      or cost_to(b, combination.start_costs) > 0
+      or any way in combination.transfers { unit_cost(scheduler.network, way, b) > 0 })
+}
