@@ -12,7 +12,7 @@ None.
 6. A call that's refused changes nothing.
 7. Within a combination, no transfer gets items or room that one with a greater gain could have used, apart from each overdue queue's one order. A transfer has no use for less than its smallest load.
 8. A score is exact, and no combination is so costly that it stops me being given a better one.
-9. If I keep to a cutoff, or my backlogs stay within capacities and no queue has a longest wait, and idleness is free and allowed, and I do no more than I'm told, then my overspending has a bound, however long I run.
+9. If I keep to a cutoff (or bar more than it does), or my backlogs stay within capacities and no queue has a longest wait, and idleness is free and allowed, and I do no more than I'm told, then my overspending has a bound, however long I run.
 10. In any network that I can describe, no budget pays for both starts and work. So staying in a combination never makes it dearer to start another.
 11. A transfer or a combination is refused only if it would break rule 10, names a part that the network lacks, leads from a queue to itself, has a smallest load above its rate or lists a transfer twice.
 12. I'm never told to leave an allowed combination before its shortest run is over, unless its score is too low to hold.
@@ -24,6 +24,7 @@ None.
 18. An overdue queue's order never has a gain of 0 or less while another of the combination's transfers could move an item from it at a greater gain.
 19. A marked transfer gets no order, and the other orders and the score are as if it weren't listed. So in the rules above, it can't move anything. Only I set or clear a mark.
 20. A network with no loop empties, if every queue has a longest wait and a listed transfer from it, no rate or capacity is 0, gains and scores fit, everything is allowed, nothing arrives or is marked, and I carry out and report each plan.
+21. A cutoff bars only the combinations that have a running, start or unit cost above 0 in a budget whose debt is above it.
 
 ## Other rules that a user would notice
 The owner has decided these five:

@@ -272,6 +272,7 @@ All of this takes your word for the backlogs and for what moved, and counts only
 - No budget pays for both starts and work. So a tick in which nothing starts never raises the price of any combination's start costs.
 - The higher a debt, the less a tick can spend of that budget, if you keep to a plan whose score isn't negative and every queue is within a capacity. Debt × spending is then at most pressure_weight × the sum of load × source's capacity, with load as in "Making the limit win".
 - On the conditions in that section, a debt stays within its bound, and total spending exceeds the ticks' total limit by no more than that bound. That holds for any network, arrivals, changes of marks between ticks and length of run, if the bound fits in an Int.
+- `allowed_by_cutoff` bars just the combinations that have a cost above 0 in a budget whose debt is above the cutoff. The bounds hold for that cutoff, and for any that bars more but allows idleness.
 
 **Refusals**
 - A refusal changes nothing.

@@ -4,10 +4,10 @@ import ./backpressure {
   has_no_dead_end, has_stalled_for, one_backlog_changes, only_items_have_height, runs_downhill,
   scores_fit, a_stall_is_counted, total_height, any_longest_wait, balance_after, could_move_from,
   debt_curbs_a_shortest_run, debt_curbs_spending, full_rate_spending, gains_too_much,
-  greatest_lateness, has_counted, has_running_cost, is_on_course, is_overdue, is_right_plan,
-  is_sound_request, keeps_to, lateness_of, longest_wait_of, most_spending, no_tick_is_dearer,
-  on_course_is_in_time, one_tick_stays_on_course, runs_fit_in, spending, stays_within,
-  stopping_debt, ticks_owed_to, timed_queue_count, wait_of, wins_against,
+  greatest_lateness, has_counted, has_running_cost, is_cut_off, is_on_course, is_overdue,
+  is_right_plan, is_sound_request, keeps_to, lateness_of, longest_wait_of, most_spending,
+  no_tick_is_dearer, on_course_is_in_time, one_tick_stays_on_course, runs_fit_in, spending,
+  stays_within, stopping_debt, ticks_owed_to, timed_queue_count, wait_of, wins_against,
 }
 
 pub data Report { ran: CombinationId?, moved: List<Move>, backlogs: List<Amount>? }
@@ -127,12 +127,12 @@ pub fn the_limit_wins(
     change_marks(edit scheduler, tick)
     spec before = scheduler
     Report { ran, moved, backlogs } = tick.report
-    chosen = choose_with_cutoff(scheduler, tick, budget, idle, cutoff) catch _ { none }
+    chosen = choose_for(scheduler, tick) catch _ { none }
 
-    // The backlogs are within the ceilings, idleness is allowed, and no more runs than was ordered.
+    // The backlogs are within the ceilings, the cutoff is kept, and no more runs than was ordered.
     spec applies = applies
       and stays_within(tick.backlogs, ceilings)
-      and (if tick.allowed is some(allowed) { allowed.has(idle) })
+      and keeps_to_cutoff(before, tick, budget, idle, cutoff)
       and if chosen is some(plan) {
         keeps_to(plan, ran, moved)
       } else {
@@ -141,9 +141,10 @@ pub fn the_limit_wins(
 
     spec spent = spending(before, ran, moved, budget)
 
+    prove is_right_plan(before, tick.backlogs, Plan { combination: idle, orders: [], score: 0 })
     prove if applies { before.debts[budget] + spent - limit <= bound } by {
       if chosen is some(plan) {
-        one_tick_keeps_the_bound(before, tick, plan, budget, idle, ceilings, cutoff, bound)
+        one_tick_keeps_the_bound(before, tick, plan, budget, ceilings, cutoff, bound)
       }
     }
 
@@ -250,7 +251,6 @@ proof fn one_tick_keeps_the_bound(
   tick: Tick,
   plan: Plan,
   b: Size,
-  idle: CombinationId,
   ceilings: [Amount],
   cutoff: Amount,
   bound: Amount,
@@ -260,8 +260,7 @@ proof fn one_tick_keeps_the_bound(
   require is_right_plan(scheduler, tick.backlogs, plan)
   require plan.score >= 0 or is_forced(scheduler, tick.backlogs, plan)
   require keeps_to(plan, tick.report.ran, tick.report.moved)
-  require is_free_and_empty(scheduler.network, idle)
-  require scheduler.debts[b] <= cutoff or plan.combination == idle
+  require not is_cut_off(scheduler, plan.combination, b, cutoff)
 
   spec spent = spending(scheduler, tick.report.ran, tick.report.moved, b)
 
@@ -308,28 +307,38 @@ proof fn one_tick_covers_the_run(
   }
 }
 
-// Allows only idleness while the budget's debt is above the cutoff.
-fn choose_with_cutoff(
+// Idleness is allowed, and nothing that the cutoff bars for this budget. More may be barred.
+spec fn keeps_to_cutoff(
   scheduler: Scheduler,
   tick: Tick,
-  budget: Size,
+  b: Int,
+  idle: CombinationId,
+  cutoff: Int,
+) -> Bool {
+  is_allowed(tick, idle) and every id: CombinationId {
+    if is_allowed(tick, id) { not is_cut_off(scheduler, id, b, cutoff) }
+  }
+}
+
+// `allowed_by_cutoff` gives a list that `the_limit_wins` holds for, and so does any part of it that
+// keeps idleness.
+pub fn a_cutoff_is_kept(
+  scheduler: Scheduler,
+  tick: Tick,
+  b: Size,
   idle: CombinationId,
   cutoff: Amount,
-) -> Plan? {
-  require budget < scheduler.debts.size, is_free_and_empty(scheduler.network, idle)
+) -> List<CombinationId> {
+  require b < scheduler.debts.size, is_free_and_empty(scheduler.network, idle)
 
-  claim if succeeds and result is some(best) {
-    is_right_plan(scheduler, tick.backlogs, best)
-      and (if scheduler.debts[budget] > cutoff { best.combination == idle })
-      and if (if tick.allowed is some(allowed) { allowed.has(idle) }) {
-        best.score >= 0 or is_forced(scheduler, tick.backlogs, best)
-      }
+  claim result.has(idle)
+  claim if tick.allowed is some(allowed)
+      and allowed.has(idle)
+      and every id in allowed { result.has(id) } {
+    keeps_to_cutoff(scheduler, tick, b, idle, cutoff)
   }
 
-  prove is_right_plan(scheduler, tick.backlogs, Plan { combination: idle, orders: [], score: 0 })
-  if scheduler.debts[budget] > cutoff { return scheduler.choose_among(tick.backlogs, [idle]) }
-  allowed = tick.allowed else return scheduler.choose(tick.backlogs)
-  scheduler.choose_among(tick.backlogs, allowed)
+  scheduler.allowed_by_cutoff(cutoff)
 }
 
 fn is_free_and_empty(network: Network, idle: CombinationId) -> Bool {
@@ -404,6 +413,7 @@ spec fn is_allowed(tick: Tick, id: CombinationId) -> Bool {
 }
 
 fn choose_for(scheduler: Scheduler, tick: Tick) -> Plan? {
+  claim if succeeds and result is some(best) { is_allowed(tick, best.combination) }
   claim if succeeds and result is some(best) {
     is_right_plan(scheduler, tick.backlogs, best) and every rival: Plan {
       if is_allowed(tick, rival.combination) and is_right_plan(scheduler, tick.backlogs, rival) {
