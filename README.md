@@ -68,7 +68,7 @@ Each `Cost` is an amount of one budget. A transfer has `unit_costs` for each ite
 Items that leave the network count as going to an empty queue. Within a combination, the transfers with a positive gain each get as much as they can move, the greatest gain first, and equal gains as they're listed. One that would get less than its smallest load gets nothing. A tie between combinations goes to the one that's running, and otherwise to the one that was added first. Timing comes before all of this, as the next section explains.
 
 - **Raise the weight if your costs are large.** Spending pauses when debt × cost outweighs pressure, so one dear tick can stall a network of short queues. With `Scheduler.new(network, pressure_weight: 20)`, debts run higher before that happens, and the limit is met over a longer time. Scale changeovers to match.
-- **Leave room for pressure to build.** A capacity caps a queue's pressure too. Keep a changeover below what its combination gains in one tick from full queues, or it may never run. Backlogs have to fall at each hop, so a long line needs capacities that grow with its length to run at its full rate.
+- **Leave room for pressure to build.** A capacity caps a queue's pressure too. Keep a changeover below what its combination gains in one tick from full queues, or it may never run. Backlogs have to fall at each hop, so a long line needs capacities that grow with its length to run at its full rate. With smallest loads, one small queue can stop a line altogether, as "Smallest loads" explains.
 - **Give start costs a budget of their own.** One that would pay for both starts and work is refused, as "Starts need a budget of their own" explains.
 - **List an empty combination if the network may stop.** Otherwise something always runs, whatever it costs.
 - **A limit is an average, and debt only deters.** If arrivals need more than the limit pays for, queues with no capacity grow until they outweigh any debt. "Making the limit win" says how to prevent that.
@@ -175,6 +175,10 @@ If the items or the room that are left in a transfer's turn come to less than it
 
 - **Items can be left behind when too few arrive.** The last 5 parcels stay at that dock until a sixth comes, however long that takes.
 - **They can also be left behind when a capacity is too small for the load.** That cart can never deliver to a queue that holds 5, or fill up from one. Even a queue that holds 10 is stuck between two such carts once it has 5, with too little room for one and too few items for the other. A capacity of at least the two loads together, less 1, prevents that.
+- **A small queue anywhere upstream can stop a cart for good.** Pressure only moves items to a shorter queue, so a dock that holds 5 never fills a bay past 5, though the bay holds 100. If the bay's cart needs 6, nothing is delivered. With a belt at a rate of 1 between them, and a parcel arriving in each of 1,000 ticks, each of these cures it:
+  - Let every queue upstream hold at least the load. A dock that holds 6 delivers 852. Allow more for a long line, or for costs and changeovers.
+  - Give the small queue a longest wait, so that it pushes items on against the pressure. A longest wait of 0 delivers 996, in full loads.
+  - Give the cart's own queue a longest wait, if short loads will do. A longest wait of 3 delivers 993.
 - **A longest wait outranks a smallest load.** An overdue queue prefers a transfer that can make up its load, but only at a positive gain. Otherwise its one order goes by gain, and may be for less than the smallest load. So debt can turn it from a dear courier to a free cart that's half empty.
 - **If nothing may be left behind, give every queue a longest wait, and have no loop.** A loop is a way for an item to come back to a queue that it has left. Backlogs can't show that an item is circling, so in a loop it can go round for ever while every wait stays low. Two docks with those carts, and a belt each way at a rate of 1, never send off 5 parcels that all begin at one of them.
 

@@ -211,3 +211,37 @@ test "in a loop, a parcel can still go back and forth for good, and no queue is 
 
   expect backlogs.sum() == 5
 }
+
+// Belts with a rate of 1 join the queues in a line, and the last one's exit is a cart. A parcel
+// arrives in each of 1,000 ticks, and is turned away if the first queue is full.
+fn delivered_by_line(queues: [Queue]) -> Int {
+  last = queues.size - 1
+  belts = List.filled_by(last, n => Transfer { from: QueueId(n), to: QueueId(n + 1), rate: 1 })
+  listed = List.filled_by(queues.size, n => Int(n))
+  var scheduler = scheduler_of(queues, belts + [cart(QueueId(last))], [listed])
+  var backlogs = List<Amount>.filled(queues.size, 0), delivered = 0
+  for _ in 0..1000 {
+    if backlogs[0] != queues[0].capacity { backlogs[0] += 1 }
+    for order in tick(edit scheduler, edit backlogs).orders {
+      if Int(order.transfer) == last { delivered += order.amount }
+    }
+  }
+
+  delivered
+}
+
+const bay = Queue { capacity: 100 }
+const small = Queue { capacity: 5 }
+
+test "a small dock stops a cart further on, unless it holds a load or either has a longest wait" {
+  expect delivered_by_line([small, bay]) == 0
+  expect delivered_by_line([Queue { capacity: 6 }, bay]) == 852
+  expect delivered_by_line([Queue { ..small, longest_wait: 0 }, bay]) == 996
+  expect delivered_by_line([small, Queue { ..bay, longest_wait: 3 }]) == 993
+}
+
+test "a small queue does that from further upstream too, and has the same cures" {
+  queues = [small, Queue { capacity: 6 }, Queue { ..small, longest_wait: 0 }]
+  expect queues.map(queue => delivered_by_line([queue, bay, bay])) == [0, 738, 990]
+  expect queues.map(queue => delivered_by_line([bay, queue, bay, bay])) == [0, 534, 990]
+}
