@@ -297,8 +297,9 @@ All of this takes your word for the backlogs and for what moved, and counts only
 
 - That a load which the limits can carry is carried, and that under overload about as much is delivered as they pay for. These are tested on a relay, a pump with three budgets, and the demo, none of which has a smallest load or a loop. Neither is true of every network, and NOTES.md and REVIEWS.md have cases where they fail.
 - That with no capacities and no cutoff, spending stays near the limit under a load that it can carry. That's tested on the relay. It depends on the arrivals.
+- That marking a jam frees the other queues in a long run, and that the cures for a small queue upstream work. Those are tested on a few roads and lines.
 - That a costly combination is left in the end. That's tested on the belt, and on a tank with two pumps. A large changeover, or too small a share for starts, can still keep a cheaper one out.
-- The time that it takes to describe a network, and to run a tick with many overdue queues or short loads.
+- The time that it takes to describe a network, and to run a tick with many overdue queues, short loads or marks.
 - Which `Problem` a refusal names, apart from `:score_too_large`, and so which reason comes first. For `:shared_budget`, the budget that's named is compared with a slow model.
 
 As a check on the claims themselves, plans, choices, debts and counts are also compared with a slow model on random networks, and plans and choices again with scores near 2^127. Both bounds on debts are tried in long runs on random networks. All of that is done with timing and without, and the bound on waits is tried in long runs too. The comparisons and the bound on waits are also tried with smallest loads. The first comparison and the bound on waits are tried as marks come and go, too, and random networks with no loop are run until they're empty.
