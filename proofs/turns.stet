@@ -131,9 +131,26 @@ pub proof fn one_tick_stays_on_course(
         prove draws_on(before.network, chosen.orders, served)
         prove was_ordered_from(before, backlogs, chosen.combination, served)
         none_catches_up(before, after, lateness, count, served)
+        a_turn_frees_a_slot(before, after, queue, slot)
       }
     }
   }
+}
+
+// A queue that was as late has dropped behind, and its slot covers this tick and the run it began.
+proof fn a_turn_frees_a_slot(before: Scheduler, after: Scheduler, queue: QueueId, slot: Int) {
+  spec lateness = lateness_of(before, queue)
+  spec as_late = queues_as_late(before, lateness, before.waits.size)
+  spec still_as_late = queues_as_late(after, lateness + 1, after.waits.size)
+
+  require is_on_course(before, queue, slot), runs_fit_in(after.network, slot)
+  require identical(after.network, before.network), lateness_of(after, queue) == lateness + 1
+  require still_as_late < as_late <= timed_queue_count(before.network)
+
+  claim is_on_course(after, queue, slot)
+
+  mul_monotonic(still_as_late, as_late - 1, slot)
+  mul_monotonic(as_late, timed_queue_count(before.network), slot)
 }
 
 // A plan that could move an item from an overdue queue serves it, or one that's at least as late.
