@@ -13,11 +13,6 @@ pub fn Scheduler.allowed_by_cutoff(self, cutoff: Amount) -> List<CombinationId> 
 
   var allowed = List<CombinationId>()
   for n, combination in @network.combinations {
-    invariant every id: CombinationId {
-      allowed.has(id)
-        == (Int(id) < n and every b in 0..@debts.size { not is_cut_off(self, id, b, cutoff) })
-    }
-
     is_barred = @spends_above(combination.running_costs, cutoff)
       or @spends_above(combination.start_costs, cutoff)
       or combination.transfers.any(id => @spends_above(@network.transfers[id].unit_costs, cutoff))

@@ -449,7 +449,6 @@ pub fn a_network_with_no_loop_empties(
   spec var applies = true
   spec var quiet = 0
   for elapsed in 0..ticks {
-    invariant quiet >= 0
     invariant if applies and total_height(heights, backlogs) > 0 {
       has_stalled_for(scheduler, backlogs, quiet, patience, slot)
         and elapsed - quiet + total_height(heights, backlogs) * round <= enough
@@ -488,7 +487,6 @@ fn carry_out(network: Network, edit backlogs: [Amount], orders: [Move], heights:
 
   for at, order in orders {
     invariant total_height(heights, backlogs) <= total_height(heights, old backlogs) - at
-    invariant if at == 0 { backlogs == old backlogs }
 
     Transfer { from, to, .. } = network.transfers[order.transfer]
     spec full = backlogs

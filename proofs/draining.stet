@@ -79,8 +79,6 @@ pub proof fn one_backlog_changes(heights: [Amount], before: [Amount], after: [Am
   last = before.size - 1
   if at < last {
     one_backlog_changes(heights, before[..last], after[..last], at)
-  } else {
-    prove before[..last] == after[..last]
   }
 }
 

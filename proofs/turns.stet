@@ -124,11 +124,15 @@ pub proof fn one_tick_stays_on_course(
       none_catches_up(before, after, lateness, count, none)
     } else {
       a_way_out_is_served(before, backlogs, rival, queue)
+
+      // The chosen plan beat the rival, so it serves a queue that's at least as late.
       prove greatest_lateness(before, backlogs, chosen.orders) >= lateness
       if chosen.orders.first_where(order => lateness_behind(before, backlogs, order) >= lateness)
             is some(order)
           and source_of(before.network, order.transfer) is some(served) {
         prove draws_on(before.network, chosen.orders, served)
+
+        // That ends its wait, whatever moved.
         prove was_ordered_from(before, backlogs, chosen.combination, served)
         none_catches_up(before, after, lateness, count, served)
         a_turn_frees_a_slot(before, after, queue, slot)
@@ -150,6 +154,8 @@ proof fn a_turn_frees_a_slot(before: Scheduler, after: Scheduler, queue: QueueId
   claim is_on_course(after, queue, slot)
 
   mul_monotonic(still_as_late, as_late - 1, slot)
+
+  // A queue that has only just become overdue can have every other one ahead of it.
   mul_monotonic(as_late, timed_queue_count(before.network), slot)
 }
 
