@@ -1,7 +1,7 @@
 # Notes
 
 ## Open questions
-None.
+- **Should a cutoff count the unit costs of a marked transfer?** The ticket has plans treat one as unlisted, but has the cutoff go by a combination's costs, with no word on marks. So it counts them, and a combination with a marked dear exit and a free one is barred. Leaving them out would keep the bounds on debts too.
 
 ## Rules that must always hold
 1. The combination that I'm given is one that I allowed, and no allowed one scores higher, unless a shortest run or an overdue queue decides.

@@ -180,7 +180,7 @@ If the items or the room that are left in a transfer's turn come to less than it
   - Give the small queue a longest wait, so that it pushes items on against the pressure. A longest wait of 0 delivers 996, in full loads.
   - Give the cart's own queue a longest wait, if short loads will do. A longest wait of 3 delivers 993.
 - **A longest wait outranks a smallest load.** An overdue queue prefers a transfer that can make up its load, but only at a positive gain. Otherwise its one order goes by gain, and may be for less than the smallest load. So debt can turn it from a dear courier to a free cart that's half empty.
-- **If nothing may be left behind, give every queue a longest wait, and have no loop.** A loop is a way for an item to come back to a queue that it has left. Backlogs can't show that an item is circling, so in a loop it can go round for ever while every wait stays low. Two docks with those carts, and a belt each way at a rate of 1, never send off 5 parcels that all begin at one of them.
+- **If nothing may be left behind, give every queue a longest wait, and have no loop.** "What's proved" has the full conditions for emptying. A loop is a way for an item to come back to a queue that it has left. Backlogs can't show that an item is circling, so in a loop it can go round for ever while every wait stays low. Two docks with those carts, and a belt each way at a rate of 1, never send off 5 parcels that all begin at one of them.
 
 ## Starts need a budget of their own
 
@@ -264,7 +264,7 @@ All of this takes your word for the backlogs and for what moved, and counts only
   - Every queue has a longest wait, and some combination lists a transfer from it.
   - No rate or capacity is 0, and every gain and score fits.
   - Everything is allowed, and nothing arrives or is marked.
-  - You carry out each plan and report it with its backlogs, and no call is refused.
+  - You carry out each plan and report it with its backlogs, no call is refused, and no backlog passes the largest Int.
 - That takes at most `items × H × (W + S)` ticks. H is the most transfers on any way out of the network, W is the largest longest wait, and S is as above.
 - Nothing else here says that an item ever leaves. In a loop, it may not.
 
