@@ -1,31 +1,23 @@
 import backpressure {
   Amount, Combination, CombinationId, Cost, Move, Network, Plan, Scheduler, Transfer, TransferId,
 }
+import ./networks { Road, junction }
 
 const north = CombinationId(0)
 const east = CombinationId(1)
 const south = CombinationId(2)
 
 // Three roads meet, and one at a time may send a car through.
-fn junction(changeover: Amount = 0) -> Scheduler {
-  var network = Network.new()
-  for _ in 0..3 {
-    road = network.add_queue()
-    exit = network.add_transfer(Transfer { from: road, to: none, rate: 1 })
-    _ = network.add_combination(Combination { transfers: [exit], changeover })
-  }
-
-  Scheduler.new(network)
-}
+const roads = [Road { rate: 1 }; 3]
 
 test "the longest queue is served" {
-  expect junction().choose([3, 8, 5])
+  expect junction(roads).choose([3, 8, 5])
     == Plan { combination: east, orders: [Move { transfer: TransferId(1), amount: 1 }], score: 8 }
 }
 
 test "a tie goes to the running combination, wherever it's listed" {
   running = each(north, east, south)
-  var scheduler = junction()
+  var scheduler = junction(roads)
   scheduler.record(running, [])
   expect scheduler.choose([4, 4, 4])?.combination == running
   expect scheduler.choose([0, 0, 0])?.combination == running
@@ -33,14 +25,14 @@ test "a tie goes to the running combination, wherever it's listed" {
 }
 
 test "any other tie goes to the combination that was added first" {
-  var scheduler = junction()
+  var scheduler = junction(roads)
   expect scheduler.choose_among([4, 4, 4], [south, east])?.combination == east
   scheduler.record(north, [])
   expect scheduler.choose([1, 4, 4])?.combination == east
 }
 
 test "a rival has to lead by more than the changeover" {
-  var scheduler = junction(changeover: 5)
+  var scheduler = junction(roads, changeover: 5)
   scheduler.record(south, [])
   expect scheduler.choose([9, 0, 4])?.combination == south
   best = scheduler.choose([10, 0, 4])
@@ -48,14 +40,14 @@ test "a rival has to lead by more than the changeover" {
 }
 
 test "a running combination that's no longer allowed is left, even at a loss" {
-  var scheduler = junction(changeover: 5)
+  var scheduler = junction(roads, changeover: 5)
   scheduler.record(north, [])
   best = scheduler.choose_among([100, 1, 2], [east, south])
   expect best?.combination == south and best?.score == -3
 }
 
 test "it's what was recorded that counts as running, and not what was chosen" {
-  var scheduler = junction(changeover: 5)
+  var scheduler = junction(roads, changeover: 5)
   expect scheduler.choose([9, 0, 0])?.combination == north
   scheduler.record(east, [])
   expect scheduler.choose([9, 9, 0])?.combination == east
@@ -116,12 +108,13 @@ test "a split that beats serving by gain is found only if it's listed as a combi
 }
 
 test "with nothing allowed there's no plan" {
-  expect junction().choose_among([1, 2, 3], []) is none
+  expect junction(roads).choose_among([1, 2, 3], []) is none
   expect Scheduler.new(Network.new()).choose([]) is none
 }
 
 test "a bad request is refused, whatever else it allows" {
-  expect junction().choose([1, 2]) fails :wrong_backlog_count(3)
-  expect junction().choose_among([1, 2], []) fails :wrong_backlog_count(3)
-  expect junction().choose_among([1, 2, 3], [north, CombinationId(3)]) fails :unknown_combination(_)
+  expect junction(roads).choose([1, 2]) fails :wrong_backlog_count(3)
+  expect junction(roads).choose_among([1, 2], []) fails :wrong_backlog_count(3)
+  expect junction(roads)
+    .choose_among([1, 2, 3], [north, CombinationId(3)]) fails :unknown_combination(_)
 }

@@ -2,24 +2,15 @@
 import backpressure {
   Amount, Combination, CombinationId, Cost, Move, Network, Scheduler, Transfer, TransferId,
 }
+import ./networks { Road, junction }
 
 const most = Int.max_value()
 const first = CombinationId(0)
 const second = CombinationId(1)
-
-// Each of two queues has an exit, and a combination of just that.
-fn two_exits(first_longest_wait: Amount? = none) -> Scheduler {
-  var network = Network.new()
-  for from in [network.add_queue(longest_wait: first_longest_wait), network.add_queue()] {
-    exit = network.add_transfer(Transfer { from, to: none, rate: 2 })
-    _ = network.add_combination(Combination { transfers: [exit] })
-  }
-
-  Scheduler.new(network)
-}
+const roads = [Road {}; 2]
 
 test "the run length counts the reports in a row that name the running combination" {
-  var scheduler = two_exits()
+  var scheduler = junction(roads)
   expect scheduler.run_length == 0
   reports: List<CombinationId?> = [first, first, first, second, none, none, second, second]
   lengths = reports.map(ran => {
@@ -31,14 +22,14 @@ test "the run length counts the reports in a row that name the running combinati
 }
 
 test "the run length stops at the largest Int" {
-  var scheduler = two_exits()
+  var scheduler = junction(roads)
   scheduler.restore([], first, run_length: each(most - 1, most))
   scheduler.record(first, [])
   expect scheduler.run_length == most
 }
 
 test "after a restore with no run length, a running combination has run for one tick" {
-  var scheduler = two_exits()
+  var scheduler = junction(roads)
   scheduler.restore([], first, run_length: 7)
   expect scheduler.run_length == 7
   scheduler.restore([], first)
@@ -48,7 +39,7 @@ test "after a restore with no run length, a running combination has run for one 
 }
 
 test "a restored run length has to be 0 just when nothing is running" {
-  var scheduler = two_exits()
+  var scheduler = junction(roads)
   scheduler.restore([], none, run_length: 0)
   scheduler.restore([], second, run_length: 7)
   expect scheduler.restore([], first, run_length: 0) fails :wrong_run_length
@@ -62,7 +53,7 @@ fn left_by(exit: Int, amount: Amount) -> List<Move> {
 }
 
 test "a wait grows until its queue begins a tick empty, or an item leaves it" {
-  var scheduler = two_exits(first_longest_wait: each(none, 9))
+  var scheduler = junction([Road { longest_wait: each(none, 9) }, Road {}])
   expect scheduler.waits == [0, 0]
   scheduler.record(none, [], [5, 5])
   scheduler.record(first, left_by(0, 0), [5, 5])
@@ -74,21 +65,21 @@ test "a wait grows until its queue begins a tick empty, or an item leaves it" {
 }
 
 test "a report with no backlogs leaves the waits alone" {
-  var scheduler = two_exits()
+  var scheduler = junction(roads)
   scheduler.restore([], none, waits: [3, 4])
   scheduler.record(first, left_by(0, 2))
   expect scheduler.waits == [3, 4]
 }
 
 test "a wait stops at the largest Int" {
-  var scheduler = two_exits()
+  var scheduler = junction(roads)
   scheduler.restore([], none, waits: [most - 1, most])
   scheduler.record(none, [], [1, 1])
   expect scheduler.waits == [most, most]
 }
 
 test "a restore with no waits makes them 0" {
-  var scheduler = two_exits()
+  var scheduler = junction(roads)
   scheduler.restore([], first, run_length: 2, waits: [3, 4])
   expect scheduler.waits == [3, 4]
   scheduler.restore([], first, run_length: 2)
@@ -96,11 +87,12 @@ test "a restore with no waits makes them 0" {
 }
 
 test "a report needs one backlog for each queue, or may have none if no queue has a longest wait" {
-  var timed = two_exits(first_longest_wait: each(0, most)), untimed = two_exits()
+  var timed = junction([Road { longest_wait: each(0, most) }, Road {}])
+  var untimed = junction(roads)
   expect timed.record(first, []) fails :missing_backlogs
   expect timed.record(first, [], []) fails :wrong_backlog_count(2)
   expect untimed.record(first, [], [1, 1, 1]) fails :wrong_backlog_count(2)
-  expect timed.running is none and untimed == two_exits()
+  expect timed.running is none and untimed == junction(roads)
 }
 
 test "a report or a restore with an older fault too is refused for that" {

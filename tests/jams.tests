@@ -1,26 +1,22 @@
 // Marks on jammed transfers.
 import backpressure {
-  Amount, Combination, CombinationId, Cost, Move, Network, Scheduler, Transfer, TransferId,
+  Amount, Combination, CombinationId, Move, Network, Queue, Scheduler, Transfer, TransferId,
 }
 import ./helpers { plan_of, tick }
+import ./networks { Road, a, at_a_cost, belt, junction, scheduler_of }
 
 const both = CombinationId(0)
 const first_exit = TransferId(0)
 const second_exit = TransferId(1)
 
 // The only combination lists a queue's two exits. The first takes 2 an item, against a limit of 1.
-fn two_exits() -> Scheduler {
-  var network = Network.new()
-  exit = Transfer { from: network.add_queue(capacity: 5, longest_wait: 3), to: none, rate: 5 }
-  unit_costs: List<Cost> = [Cost { budget: network.add_budget(limit: 1), amount: 2 }]
-  _ = network.add_transfer(Transfer { ..exit, unit_costs })
-  _ = network.add_transfer(exit)
-  _ = network.add_combination(Combination { transfers: [first_exit, second_exit] })
-  Scheduler.new(network)
+fn dock_with_spare_exit() -> Scheduler {
+  exit = belt(a, rate: 5)
+  scheduler_of([Queue { capacity: 5, longest_wait: 3 }], [at_a_cost(exit, [2]), exit], [[0, 1]])
 }
 
 test "marks are set and cleared one at a time, and repeating either changes nothing" {
-  var scheduler = two_exits()
+  var scheduler = dock_with_spare_exit()
   expect scheduler.jammed.is_empty()
   for id in [first_exit, second_exit, first_exit] { scheduler.mark_jam(id) }
   expect scheduler.jammed.keys() == [first_exit, second_exit]
@@ -30,11 +26,11 @@ test "marks are set and cleared one at a time, and repeating either changes noth
   }
 
   scheduler.clear_jam(second_exit)
-  expect scheduler == two_exits()
+  expect scheduler == dock_with_spare_exit()
 }
 
 test "an unknown transfer can't be marked or cleared" {
-  var scheduler = two_exits()
+  var scheduler = dock_with_spare_exit()
   scheduler.mark_jam(first_exit)
   before = scheduler
   expect scheduler.mark_jam(TransferId(2)) fails :unknown_transfer(_)
@@ -43,7 +39,7 @@ test "an unknown transfer can't be marked or cleared" {
 }
 
 test "a report of a marked transfer counts, and neither it nor a restore clears the mark" {
-  var scheduler = two_exits()
+  var scheduler = dock_with_spare_exit()
   scheduler.restore([0], none, waits: [2])
   scheduler.mark_jam(first_exit)
   scheduler.record(both, [Move { transfer: first_exit, amount: 2 }], [5])
@@ -53,7 +49,7 @@ test "a report of a marked transfer counts, and neither it nor a restore clears 
 }
 
 test "a spare exit is used while the first is marked" {
-  var scheduler = two_exits()
+  var scheduler = dock_with_spare_exit()
   expect scheduler.choose([5]) == plan_of(both, [(0, 5)], 25)
   scheduler.mark_jam(first_exit)
   expect scheduler.choose([5]) == plan_of(both, [(1, 5)], 25)
@@ -69,21 +65,10 @@ test "a spare exit is used while the first is marked" {
 const main_road = CombinationId(0)
 const side_road = CombinationId(1)
 const side_exit = TransferId(1)
-
-// Each road has an exit at rate 2, and a combination of just that exit.
-fn roads(longest_waits: [Amount?], changeover: Amount = 0, shortest_run: Amount = 0) -> Scheduler {
-  var network = Network.new()
-  for longest_wait in longest_waits {
-    from = network.add_queue(longest_wait: longest_wait)
-    exit = network.add_transfer(Transfer { from, to: none, rate: 2 })
-    _ = network.add_combination(Combination { transfers: [exit], changeover, shortest_run })
-  }
-
-  Scheduler.new(network)
-}
+const main_and_side = [Road {}, Road { longest_wait: 0 }]
 
 test "once its exit is marked, a jammed side road leaves the main road its ticks" {
-  var scheduler = roads([none, 0]), backlogs: List<Amount> = [40, 1]
+  var scheduler = junction(main_and_side), backlogs: List<Amount> = [40, 1]
   expect tick(edit scheduler, edit backlogs, [side_exit]) == plan_of(side_road, [(1, 1)], 1)
   scheduler.mark_jam(side_exit)
   for number in 0..20 {
@@ -115,15 +100,18 @@ fn greens_with_jams(take scheduler: Scheduler) -> Text {
 }
 
 test "a marked jam doesn't keep its turn by the changeover" {
-  expect greens_with_jams(roads([none, 3], changeover: 20)) == "MMMa" + "M".repeat(17)
+  roads = [Road {}, Road { longest_wait: 3 }]
+  expect greens_with_jams(junction(roads, changeover: 20)) == "MMMa" + "M".repeat(17)
 }
 
 test "two marked jams finish their shortest runs, and get no more" {
-  expect greens_with_jams(roads([none, 6, 6], shortest_run: 4)) == "MMMMMMaaaabbbb" + "M".repeat(14)
+  side = Road { shortest_run: 4, longest_wait: 6 }
+  roads = [Road { shortest_run: 4 }, side, side]
+  expect greens_with_jams(junction(roads)) == "MMMMMMaaaabbbb" + "M".repeat(14)
 }
 
 test "an order from an overdue queue doesn't end its wait if it's marked before the report" {
-  var scheduler = roads([none, 0])
+  var scheduler = junction(main_and_side)
   expect scheduler.choose([40, 1]) == plan_of(side_road, [(1, 1)], 1)
   scheduler.mark_jam(side_exit)
   scheduler.record(side_road, [], [40, 1])
@@ -133,7 +121,7 @@ test "an order from an overdue queue doesn't end its wait if it's marked before 
 // The tests from here on show the limits that README.md warns of.
 
 test "an unmarked jam can hold up another queue for good" {
-  var scheduler = roads([none, 0]), backlogs: List<Amount> = [40, 1]
+  var scheduler = junction(main_and_side), backlogs: List<Amount> = [40, 1]
   for _ in 0..1000 { _ = tick(edit scheduler, edit backlogs, [side_exit]) }
   expect backlogs == [40, 1]
 }

@@ -2,29 +2,15 @@
 import backpressure {
   Amount, Combination, CombinationId, Cost, Network, Queue, QueueId, Scheduler, Transfer,
 }
+import ./networks { a, at_a_cost, b, belt, c, d, roomy, scheduler_of, waiting }
 
 const most = Int.max_value()
 const all = CombinationId(0)
-const roomy = Queue { capacity: none }
 
-data Route { from: Int, to: Int? = none, rate: Amount, unit_costs: List<Amount> = [] }
-
-fn waiting(longest_wait: Amount) -> Queue { Queue { capacity: none, longest_wait } }
-
-// One combination lists every route. The one budget is as deep in debt as it can be.
-fn scheduler_of(queues: [Queue], routes: [Route], waits: [Amount]) -> Scheduler {
-  var network = Network.new()
-  for queue in queues { _ = network.add_queue(queue.capacity, queue.longest_wait) }
-  budget = network.add_budget(limit: 0)
-  transfers = routes.map(route => network.add_transfer(Transfer {
-    from: QueueId(route.from),
-    to: route.to.map(n => QueueId(n)),
-    rate: route.rate,
-    unit_costs: route.unit_costs.map(amount => Cost { budget, amount }),
-  }))
-
-  _ = network.add_combination(Combination { transfers })
-  var scheduler = Scheduler.new(network)
+// One combination lists every transfer. The one budget is as deep in debt as it can be.
+fn deep_in_debt(queues: [Queue], transfers: [Transfer], waits: [Amount]) -> Scheduler {
+  listed = List.filled_by(transfers.size, n => Int(n))
+  var scheduler = scheduler_of(queues, transfers, [listed], limit: 0)
   scheduler.restore([most], none, waits: waits)
   scheduler
 }
@@ -37,60 +23,55 @@ fn served(scheduler: Scheduler, backlogs: [Amount]) -> (List<(Int, Int)>, i128) 
 
 test "an overdue queue gets room before a transfer with a greater gain" {
   queues = [roomy, waiting(4), Queue { capacity: 5 }]
-  routes = [Route { from: 0, to: 2, rate: 5 }, Route { from: 1, to: 2, rate: 5 }]
-  expect served(scheduler_of(queues, routes, [0, each(0, 3), 0]), [20, 2, 1]) == ([(0, 4)], 76)
-  expect served(scheduler_of(queues, routes, [0, 4, 0]), [20, 2, 1]) == ([(1, 2), (0, 2)], 40)
+  belts = [belt(a, c, rate: 5), belt(b, c, rate: 5)]
+  expect served(deep_in_debt(queues, belts, [0, each(0, 3), 0]), [20, 2, 1]) == ([(0, 4)], 76)
+  expect served(deep_in_debt(queues, belts, [0, 4, 0]), [20, 2, 1]) == ([(1, 2), (0, 2)], 40)
 }
 
 test "the greatest lateness is served first, and then the queue that was added first" {
   queues = [waiting(9), waiting(0), waiting(2)]
-  routes = [2, 1, 0].map(from => Route { from, rate: 1 })
-  expect served(scheduler_of(queues, routes, [10, 1, 4]), [1, 3, 2])
-    == ([(0, 1), (2, 1), (1, 1)], 6)
+  belts = [c, b, a].map(from => belt(from, rate: 1))
+  expect served(deep_in_debt(queues, belts, [10, 1, 4]), [1, 3, 2]) == ([(0, 1), (2, 1), (1, 1)], 6)
 }
 
 test "an overdue queue gets one order, by its best transfer that can move anything" {
   queues = [waiting(0), Queue { capacity: 1 }, roomy, roomy]
-  routes = [(1, 2), (3, 2), (2, 0), (2, 2), (2, 3)].map(((to, rate)) => Route { from: 0, to, rate })
-  expect served(scheduler_of(queues, routes, [0, 0, 0, 0]), [9, 1, 10, 11]) == ([(3, 2)], -2)
+  belts = [(b, 2), (d, 2), (c, 0), (c, 2), (c, 3)].map(((to, rate)) => belt(a, to, rate))
+  expect served(deep_in_debt(queues, belts, [0, 0, 0, 0]), [9, 1, 10, 11]) == ([(3, 2)], -2)
 }
 
 test "an overdue queue's other transfers follow by gain, and none is ordered twice" {
-  routes = [Route { from: 0, rate: 1 }, Route { from: 0, rate: 2 }, Route { from: 1, rate: 1 }]
-  expect served(scheduler_of([waiting(0), roomy], routes, [0, 0]), [5, 9])
+  belts = [belt(a, rate: 1), belt(a, rate: 2), belt(b, rate: 1)]
+  expect served(deep_in_debt([waiting(0), roomy], belts, [0, 0]), [5, 9])
     == ([(0, 1), (2, 1), (1, 2)], 24)
 }
 
 test "an overdue queue passes over a transfer just when its gain is below the smallest i128" {
   // This price is 1 less than the largest i128.
-  routes = [Route { from: 0, to: 1, rate: 1, unit_costs: [most, most, 4] }]
-  scheduler = scheduler_of([waiting(0), roomy], routes, [0, 0])
+  belts = [at_a_cost(belt(a, b, rate: 1), [most, most, 4])]
+  scheduler = deep_in_debt([waiting(0), roomy], belts, [0, 0])
   expect served(scheduler, [1, 3]) == ([(0, 1)], i128.min_value())
   expect served(scheduler, [1, 4]) == ([], 0)
 }
 
 test "a loss beyond an i128 is refused, unless the gains bring the score back" {
-  routes = [Route { from: 0, rate: 3, unit_costs: [most] }, Route { from: 1, rate: most }]
-  scheduler = scheduler_of([waiting(0), roomy], routes, [0, 0])
+  belts = [at_a_cost(belt(a, rate: 3), [most]), belt(b, rate: most)]
+  scheduler = deep_in_debt([waiting(0), roomy], belts, [0, 0])
   expect served(scheduler, [3, 0]) fails :score_too_large
   expect served(scheduler, [3, most]) == ([(0, 3), (1, most)], 9 - 2 * i128(most) * most)
 }
 
 test "if nothing moves, an order ends a wait only if its queue was overdue" {
   queues = [waiting(2), waiting(2), waiting(2), Queue { capacity: 1 }]
-  routes = [
-    Route { from: 0, to: 3, rate: 1 },
-    Route { from: 1, to: 3, rate: 1 },
-    Route { from: 2, rate: 1 },
-  ]
-  var scheduler = scheduler_of(queues, routes, [2, 3, 1, 0])
+  belts = [belt(a, d, rate: 1), belt(b, d, rate: 1), belt(c, rate: 1)]
+  var scheduler = deep_in_debt(queues, belts, [2, 3, 1, 0])
   expect served(scheduler, [1, 1, 1, 0]) == ([(1, 1), (2, 1)], 2)
   scheduler.record(all, [], [1, 1, 1, 0])
   expect scheduler.waits == [3, 0, 2, 0]
 }
 
 test "an order ends a wait even if its plan's score is too low to hold" {
-  var scheduler = scheduler_of([waiting(0)], [Route { from: 0, rate: 3, unit_costs: [most] }], [5])
+  var scheduler = deep_in_debt([waiting(0)], [at_a_cost(belt(a, rate: 3), [most])], [5])
   expect served(scheduler, [3]) fails :score_too_large
   scheduler.record(all, [], [3])
   expect scheduler.waits == [0]

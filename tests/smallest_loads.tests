@@ -4,33 +4,10 @@ import backpressure {
   Transfer, TransferId,
 }
 import ./helpers { tick }
+import ./networks { a, at_a_cost, b, belt, bin, c, cart, roomy, scheduler_of }
 
-const a = QueueId(0)
-const b = QueueId(1)
-const c = QueueId(2)
-const roomy = Queue { capacity: none }
-const bin = Queue { capacity: 10 }
 const overdue = Queue { capacity: none, longest_wait: 0 }
 const timed = Queue { capacity: none, longest_wait: 3 }
-
-fn cart(from: QueueId, to: QueueId? = none) -> Transfer {
-  Transfer { from, to, rate: 10, smallest_load: 6 }
-}
-
-fn belt(from: QueueId, to: QueueId? = none) -> Transfer { Transfer { from, to, rate: 3 } }
-
-// Each combination lists its transfers by their positions. There's one budget, with a limit of 1.
-fn scheduler_of(queues: [Queue], transfers: [Transfer], combinations: [List<Int>]) -> Scheduler {
-  var network = Network.new()
-  for queue in queues { _ = network.add_queue(queue.capacity, queue.longest_wait) }
-  _ = network.add_budget(limit: 1)
-  for transfer in transfers { _ = network.add_transfer(transfer) }
-  for listed in combinations {
-    _ = network.add_combination(Combination { transfers: listed.map(n => TransferId(n)) })
-  }
-
-  Scheduler.new(network)
-}
 
 // Returns the chosen combination, each order's transfer and amount, and the score.
 fn chosen(scheduler: Scheduler, backlogs: [Amount]) -> (Int, List<(Int, Int)>, i128) {
@@ -71,14 +48,13 @@ test "a cart gets the items that are left in its turn, and takes none if they're
 }
 
 test "a short load doesn't win a tick that the belt could use" {
-  scheduler = scheduler_of([roomy, roomy], [cart(a), Transfer { ..belt(b), rate: 2 }], [[0], [1]])
+  scheduler = scheduler_of([roomy, roomy], [cart(a), belt(b, rate: 2)], [[0], [1]])
   expect chosen(scheduler, [5, 3]) == (1, [(1, 2)], 6)
   expect chosen(scheduler, [6, 3]) == (0, [(0, 6)], 36)
 }
 
 test "a report of less than a smallest load is accepted and charged" {
-  unit_costs: List<Cost> = [Cost { budget: BudgetId(0), amount: 2 }]
-  var scheduler = scheduler_of([roomy], [Transfer { ..cart(a), unit_costs }], [[0]])
+  var scheduler = scheduler_of([roomy], [at_a_cost(cart(a), [2])], [[0]])
   expect chosen(scheduler, [8]) == (0, [(0, 8)], 64)
   scheduler.record(CombinationId(0), [Move { transfer: TransferId(0), amount: 2 }])
   expect scheduler.debts == [3]
@@ -88,7 +64,7 @@ test "a report of less than a smallest load is accepted and charged" {
 
 test "a load that's short of items or room is sent once its queue is overdue, and no sooner" {
   (held, ahead, score) = each((5, 0, 25), (20, 5, 75))
-  var scheduler = scheduler_of([Queue { ..roomy, longest_wait: 3 }, bin], [cart(a, b)], [[], [0]])
+  var scheduler = scheduler_of([timed, bin], [cart(a, b)], [[], [0]])
   for _ in 0..3 {
     expect chosen(scheduler, [held, ahead]) == (0, [], 0)
     scheduler.record(CombinationId(0), [], [held, ahead])
@@ -157,14 +133,10 @@ test "a queue between two carts can get stuck, unless it holds both loads less o
   expect chosen(scheduler, [99, held]).1.is_empty() == (stuck_at == held)
 }
 
-fn at_a_cost(transfer: Transfer, amount: Amount) -> Transfer {
-  Transfer { ..transfer, unit_costs: [Cost { budget: BudgetId(0), amount }] }
-}
-
 // A dock's exits are a cart, and then a courier that takes any load at 100 a parcel.
 fn dock_with_courier(cart_cost: Amount = 0) -> Scheduler {
   courier = Transfer { from: a, to: none, rate: 10 }
-  scheduler_of([timed], [at_a_cost(cart(a), cart_cost), at_a_cost(courier, 100)], [[], [0, 1]])
+  scheduler_of([timed], [at_a_cost(cart(a), [cart_cost]), at_a_cost(courier, [100])], [[], [0, 1]])
 }
 
 test "an overdue queue prefers a full load only at a positive gain, or in a tie" {
@@ -192,8 +164,8 @@ test "debt deters a dear courier, though the free cart is short of its load" {
 
 // Two docks each have a cart as an exit, and a belt to the other.
 fn docks_in_a_loop() -> Scheduler {
-  belts = [belt(a, b), belt(b, a)].map(way => Transfer { ..way, rate: 1 })
-  scheduler_of([timed, timed], [cart(a), cart(b)] + belts, [[0, 1, 2, 3]])
+  transfers = [cart(a), cart(b), belt(a, b, rate: 1), belt(b, a, rate: 1)]
+  scheduler_of([timed, timed], transfers, [[0, 1, 2, 3]])
 }
 
 test "overdue docks send their short carts, and don't swap parcels for no gain" {

@@ -3,26 +3,13 @@ import backpressure {
   Amount, Combination, CombinationId, Cost, Network, Scheduler, Transfer, TransferId,
 }
 import ./helpers { plan_of, tick }
+import ./networks { Road, junction }
 
 const main_road = CombinationId(0)
 const side_road = CombinationId(1)
 
-data Road { shortest_run: Amount = 0, longest_wait: Amount? = none }
-
-// Each road has an exit at rate 2, and a combination of just that exit.
-fn junction(main: Road = Road {}, side: Road = Road {}, changeover: Amount = 0) -> Scheduler {
-  var network = Network.new()
-  for Road { shortest_run, longest_wait } in [main, side] {
-    from = network.add_queue(longest_wait: longest_wait)
-    exit = network.add_transfer(Transfer { from, to: none, rate: 2 })
-    _ = network.add_combination(Combination { transfers: [exit], changeover, shortest_run })
-  }
-
-  Scheduler.new(network)
-}
-
 test "a combination is kept until its shortest run is over, even with nothing to move" {
-  var scheduler = junction(side: Road { shortest_run: 3 }), backlogs: List<Amount> = [0, 1]
+  var scheduler = junction([Road {}, Road { shortest_run: 3 }]), backlogs: List<Amount> = [0, 1]
   expect tick(edit scheduler, edit backlogs) == plan_of(side_road, [(1, 1)], 1)
   backlogs[0] += 10
   for _ in 0..2 {
@@ -34,7 +21,7 @@ test "a combination is kept until its shortest run is over, even with nothing to
 }
 
 test "a shortest run doesn't keep a combination that isn't allowed" {
-  var scheduler = junction(side: Road { shortest_run: 3 }), backlogs: List<Amount> = [0, 1]
+  var scheduler = junction([Road {}, Road { shortest_run: 3 }]), backlogs: List<Amount> = [0, 1]
   _ = tick(edit scheduler, edit backlogs)
   expect scheduler.choose_among([10, 0], [main_road]) == plan_of(main_road, [(0, 2)], 20)
   expect scheduler.choose_among([10, 0], []) is none
@@ -61,7 +48,7 @@ test "a shortest run is kept at any loss that a score can hold, and no greater o
 }
 
 fn slow_junction(main: Road = Road {}) -> Scheduler {
-  junction(main, side: Road { longest_wait: 3 }, changeover: 20)
+  junction([main, Road { longest_wait: 3 }], changeover: 20)
 }
 
 // Runs the first three ticks from backlogs of 40 and 1, which leaves 34 and 1.
@@ -106,7 +93,7 @@ test "an unmarked jam's order ends its wait, so the other queue runs until it's 
 }
 
 test "the greatest lateness wins, and the score decides between equals" {
-  var scheduler = junction(Road { longest_wait: 2 }, Road { longest_wait: 10 })
+  var scheduler = junction([Road { longest_wait: 2 }, Road { longest_wait: 10 }])
   scheduler.restore([], side_road, run_length: 1, waits: [5, 12])
   expect scheduler.choose([1, 9]) == plan_of(main_road, [(0, 1)], 1)
   expect scheduler.choose([0, 9]) == plan_of(side_road, [(1, 2)], 18)
@@ -188,7 +175,7 @@ test "a plan whose score is too low to hold is passed over, though it serves an 
 
 test "README.md's junction gives the greens that it shows" {
   side = Road { shortest_run: 2, longest_wait: 6 }
-  var scheduler = junction(Road { shortest_run: 4 }, side, changeover: 20)
+  var scheduler = junction([Road { shortest_run: 4 }, side], changeover: 20)
   var backlogs: List<Amount> = [30, 1], greens = ""
   for number in 0..24 {
     greens.add(["M", "s"][Int(tick(edit scheduler, edit backlogs).combination)])
