@@ -1,6 +1,5 @@
-import backpressure {
-  Amount, Combination, CombinationId, Cost, Move, Network, Plan, Scheduler, Transfer, TransferId,
-}
+import backpressure { Combination, CombinationId, Cost, Network, Scheduler, Transfer, TransferId }
+import ./helpers { plan_of }
 import ./networks { Road, junction }
 
 const north = CombinationId(0)
@@ -11,8 +10,7 @@ const south = CombinationId(2)
 const roads = [Road { rate: 1 }; 3]
 
 test "the longest queue is served" {
-  expect junction(roads).choose([3, 8, 5])
-    == Plan { combination: east, orders: [Move { transfer: TransferId(1), amount: 1 }], score: 8 }
+  expect junction(roads).choose([3, 8, 5]) == plan_of(east, [(1, 1)], 8)
 }
 
 test "a tie goes to the running combination, wherever it's listed" {
@@ -86,8 +84,7 @@ test "a combination is judged by its best transfer, when its transfers compete f
   either = network.add_combination(Combination { transfers })
 
   // Parking the items would score 10, and lose to the 81 for draining the buffer.
-  expect Scheduler.new(network).choose([10, 9])
-    == Plan { combination: either, orders: [Move { transfer: exit, amount: 10 }], score: 100 }
+  expect Scheduler.new(network).choose([10, 9]) == plan_of(either, [(Int(exit), 10)], 100)
 }
 
 // NOTES.md records the decision to serve by gain all the same.
@@ -115,6 +112,6 @@ test "with nothing allowed there's no plan" {
 test "a bad request is refused, whatever else it allows" {
   expect junction(roads).choose([1, 2]) fails :wrong_backlog_count(3)
   expect junction(roads).choose_among([1, 2], []) fails :wrong_backlog_count(3)
-  expect junction(roads)
-    .choose_among([1, 2, 3], [north, CombinationId(3)]) fails :unknown_combination(_)
+  allowed = [north, CombinationId(3)]
+  expect junction(roads).choose_among([1, 2, 3], allowed) fails :unknown_combination(_)
 }

@@ -1,7 +1,6 @@
 // What reports and restores do to the counts.
-import backpressure {
-  Amount, Combination, CombinationId, Cost, Move, Network, Scheduler, Transfer, TransferId,
-}
+import backpressure { Amount, CombinationId, Cost, Network, Scheduler, Transfer }
+import ./helpers { moves_of }
 import ./networks { Road, junction }
 
 const most = Int.max_value()
@@ -48,17 +47,13 @@ test "a restored run length has to be 0 just when nothing is running" {
   expect scheduler.running == second and scheduler.run_length == 7
 }
 
-fn left_by(exit: Int, amount: Amount) -> List<Move> {
-  [Move { transfer: TransferId(exit), amount }]
-}
-
 test "a wait grows until its queue begins a tick empty, or an item leaves it" {
   var scheduler = junction([Road { longest_wait: each(none, 9) }, Road {}])
   expect scheduler.waits == [0, 0]
   scheduler.record(none, [], [5, 5])
-  scheduler.record(first, left_by(0, 0), [5, 5])
+  scheduler.record(first, moves_of([(0, 0)]), [5, 5])
   expect scheduler.waits == [2, 2]
-  scheduler.record(first, left_by(1, 1), [5, 5])  // That exit isn't even in the combination.
+  scheduler.record(first, moves_of([(1, 1)]), [5, 5])  // That exit isn't even in the combination.
   expect scheduler.waits == [3, 0]
   scheduler.record(none, [], [0, 4])
   expect scheduler.waits == [0, 1]
@@ -67,7 +62,7 @@ test "a wait grows until its queue begins a tick empty, or an item leaves it" {
 test "a report with no backlogs leaves the waits alone" {
   var scheduler = junction(roads)
   scheduler.restore([], none, waits: [3, 4])
-  scheduler.record(first, left_by(0, 2))
+  scheduler.record(first, moves_of([(0, 2)]))
   expect scheduler.waits == [3, 4]
 }
 
@@ -103,13 +98,13 @@ test "a report or a restore with an older fault too is refused for that" {
   var scheduler = Scheduler.new(network)
   backlogs: List<Amount>? = each(none, [1, 1])
   expect scheduler.record(first, [], backlogs) fails :unknown_combination(_)
-  expect scheduler.record(none, left_by(1, 1), backlogs) fails :unknown_transfer(_)
-  expect scheduler.record(none, left_by(0, most), backlogs) fails :debt_too_large(_)
+  expect scheduler.record(none, moves_of([(1, 1)]), backlogs) fails :unknown_transfer(_)
+  expect scheduler.record(none, moves_of([(0, most)]), backlogs) fails :debt_too_large(_)
   expect scheduler.restore([], none, run_length: 1, waits: []) fails :wrong_debt_count(1)
   expect scheduler.restore([0], first, run_length: 0, waits: []) fails :unknown_combination(_)
   expect scheduler.restore([0], none, run_length: 1, waits: []) fails :wrong_wait_count(1)
 
   // A report that's refused for its backlogs alone isn't charged.
-  expect scheduler.record(none, left_by(0, 1), backlogs) fails _
+  expect scheduler.record(none, moves_of([(0, 1)]), backlogs) fails _
   expect scheduler == Scheduler.new(network)
 }

@@ -1,5 +1,5 @@
 // What the worked examples share.
-import backpressure { Amount, CombinationId, Move, Plan, Scheduler, TransferId }
+import backpressure { Amount, CombinationId, Move, Plan, Problem, Scheduler, TransferId }
 
 // Carries out the best plan, and reports it with its backlogs. A stuck transfer moves nothing.
 pub fn tick(edit scheduler: Scheduler, edit backlogs: [Amount], stuck: [TransferId] = []) -> Plan {
@@ -15,8 +15,17 @@ pub fn tick(edit scheduler: Scheduler, edit backlogs: [Amount], stuck: [Transfer
   plan
 }
 
-// Each order is a transfer's number and an amount.
+// Each pair is a transfer's number and an amount.
+pub fn moves_of(pairs: [(Int, Amount)]) -> List<Move> {
+  pairs.map(((transfer, amount)) => Move { transfer: TransferId(transfer), amount })
+}
+
 pub fn plan_of(combination: CombinationId, orders: [(Int, Amount)], score: i128) -> Plan {
-  moves = orders.map(((transfer, amount)) => Move { transfer: TransferId(transfer), amount })
-  Plan { combination, orders: moves, score }
+  Plan { combination, orders: moves_of(orders), score }
+}
+
+// Returns why the call was refused, or none if it was accepted.
+pub fn refusal<T>(call: fn() -> T fails Problem) -> Problem? {
+  _ = call() catch problem { return problem }
+  none
 }

@@ -1,7 +1,8 @@
 // The line between a large score that's exact and one that's refused.
 import backpressure {
-  Amount, Combination, CombinationId, Cost, Move, Network, Plan, Scheduler, Transfer, Weight,
+  Amount, Combination, CombinationId, Cost, Network, Scheduler, Transfer, Weight,
 }
+import ./helpers { plan_of }
 
 const most = Int.max_value()
 const first = CombinationId(0)
@@ -69,14 +70,14 @@ test "a huge pressure and a huge price cancel before they're multiplied by the a
 test "start costs can't get the running combination refused" {
   var scheduler = indebted([], [most, most, most], changeover: most)
   scheduler.restore([most, most], first)
-  expect scheduler.choose([]) == Plan { combination: first, orders: [], score: 0 }
+  expect scheduler.choose([]) == plan_of(first, [], 0)
 }
 
 test "a combination that debt has priced beyond an i128 loses, like any that costs too much" {
   amounts: List<Amount> = [most, most, 5]
   split = each(0..=3)
   scheduler = indebted(amounts[..split], amounts[split..], changeover: 0)
-  expect scheduler.choose([]) == Plan { combination: idle, orders: [], score: 0 }
+  expect scheduler.choose([]) == plan_of(idle, [], 0)
   expect scheduler.choose_among([], [idle, first])?.combination == idle
 
   // By itself it has to be chosen, and there's no score to give for it.
@@ -111,6 +112,5 @@ test "a transfer that debt has priced beyond an i128 is left out, like any that 
   both = network.add_combination(Combination { transfers: [dear, free] })
   var scheduler = Scheduler.new(network, pressure_weight: most)
   scheduler.restore([most], none)
-  expect scheduler.choose([1, most])
-    == Plan { combination: both, orders: [Move { transfer: free, amount: 1 }], score: most }
+  expect scheduler.choose([1, most]) == plan_of(both, [(Int(free), 1)], most)
 }

@@ -1,10 +1,12 @@
 import backpressure {
-  Amount, Combination, CombinationId, Cost, Move, Network, Plan, Scheduler, Transfer, TransferId,
-  Weight,
+  Combination, CombinationId, Cost, Network, Scheduler, Transfer, TransferId, Weight,
 }
+import ./helpers { moves_of, plan_of }
 
-const to_left = TransferId(0)
-const to_right = TransferId(1)
+// The belts' numbers.
+const to_left = 0
+const to_right = 1
+
 const both = CombinationId(0)
 
 // A hopper feeds two bins. Only the right-hand belt has a cost for each item.
@@ -24,7 +26,7 @@ fn splitter(weight: Weight = 1) -> Scheduler {
   })
 
   _ = network.add_combination(Combination {
-    transfers: [to_right, to_left],
+    transfers: [TransferId(to_right), TransferId(to_left)],
     running_costs: [Cost { budget: power, amount: 2 }],
     start_costs: [Cost { budget: wear, amount: 3 }],
     changeover: 7,
@@ -33,42 +35,34 @@ fn splitter(weight: Weight = 1) -> Scheduler {
   Scheduler.new(network, weight)
 }
 
-fn moves(pairs: [(TransferId, Amount)]) -> List<Move> {
-  pairs.map(((transfer, amount)) => Move { transfer, amount })
-}
-
 test "the shortest destination is served first" {
-  expect splitter().plan([10, 1, 4], both) == Plan {
-    combination: both,
-    orders: moves([(to_left, 6), (to_right, 4)]),
-    score: 6 * 9 + 4 * 6 - 7,
-  }
+  expect splitter().plan([10, 1, 4], both)
+    == plan_of(both, [(to_left, 6), (to_right, 4)], 6 * 9 + 4 * 6 - 7)
 }
 
 test "transfers that tie are served in the order that the combination lists them" {
-  expect splitter().plan([10, 2, 2], both).orders == moves([(to_right, 6), (to_left, 4)])
+  expect splitter().plan([10, 2, 2], both)
+    == plan_of(both, [(to_right, 6), (to_left, 4)], 10 * 8 - 7)
 }
 
 test "nothing is sent to a queue that's as long as its source" {
-  expect splitter().plan([10, 10, 11], both) == Plan { combination: both, orders: [], score: -7 }
+  expect splitter().plan([10, 10, 11], both) == plan_of(both, [], -7)
 }
 
 test "debt lowers a transfer's gain, and prices running and starting" {
   var scheduler = splitter()
   scheduler.restore([0, 5], none)
-  scheduler.record(none, moves([(to_right, 4)]))
+  scheduler.record(none, moves_of([(to_right, 4)]))
   expect scheduler.debts == [4, 5]
-  plan = scheduler.plan([10, 3, 0], both)
-  expect plan.orders == moves([(to_left, 6), (to_right, 4)])
-  expect plan.score == 6 * 7 + 4 * (10 - 4) - 4 * 2 - 5 * 3 - 7
+  score = 6 * 7 + 4 * (10 - 4) - 4 * 2 - 5 * 3 - 7
+  expect scheduler.plan([10, 3, 0], both) == plan_of(both, [(to_left, 6), (to_right, 4)], score)
 }
 
 test "the running combination pays no changeover, and holds back a transfer that costs too much" {
   var scheduler = splitter()
-  scheduler.record(both, moves([(to_right, 8)]))
+  scheduler.record(both, moves_of([(to_right, 8)]))
   expect scheduler.debts == [10, 3]
-  expect scheduler.plan([10, 3, 0], both)
-    == Plan { combination: both, orders: moves([(to_left, 6)]), score: 6 * 7 - 10 * 2 }
+  expect scheduler.plan([10, 3, 0], both) == plan_of(both, [(to_left, 6)], 6 * 7 - 10 * 2)
 }
 
 test "the weight multiplies pressure and nothing else" {

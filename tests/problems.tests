@@ -1,8 +1,9 @@
 // A refusal has to name the part that's at fault, so each bad id here stands among good ones.
 import backpressure {
-  BudgetId, Combination, CombinationId, Cost, Move, Network, Problem, QueueId, Scheduler, Transfer,
+  BudgetId, Combination, CombinationId, Cost, Move, Network, QueueId, Scheduler, Transfer,
   TransferId,
 }
+import ./helpers { refusal }
 
 const tank = QueueId(1)
 const drain = TransferId(1)
@@ -25,11 +26,6 @@ fn station() -> Network {
   network
 }
 
-fn refusal<T>(call: fn() -> T fails Problem) -> Text {
-  _ = call() catch problem { return "{problem}" }
-  "accepted"
-}
-
 test "a refused transfer names its fault" {
   var network = station()
   exit = Transfer { from: tank, to: none, rate: 1 }
@@ -41,7 +37,7 @@ test "a refused transfer names its fault" {
     (Transfer { ..exit, smallest_load: 2 }, "a transfer's smallest load can't be above its rate"),
   )
 
-  expect refusal(() => network.add_transfer(transfer)) == message
+  expect refusal(() => network.add_transfer(transfer))?.text() == message
 }
 
 test "a refused combination names its fault" {
@@ -60,35 +56,35 @@ test "a refused combination names its fault" {
     ),
   )
 
-  expect refusal(() => network.add_combination(combination)) == message
+  expect refusal(() => network.add_combination(combination))?.text() == message
 }
 
 test "a refused request, report, mark or restored state names its fault" {
   var scheduler = Scheduler.new(station())
   stray = CombinationId(7)
-  expect refusal(() => scheduler.choose([0]))
+  expect refusal(() => scheduler.choose([0]))?.text()
     == "there must be one backlog for each queue, 2 in all"
-  expect refusal(() => scheduler.choose_among([0, 0], [idle, stray]))
+  expect refusal(() => scheduler.choose_among([0, 0], [idle, stray]))?.text()
     == "the network has no combination 7"
-  expect refusal(() => scheduler.restore([0], idle))
+  expect refusal(() => scheduler.restore([0], idle))?.text()
     == "there must be one debt for each budget, 3 in all"
-  expect refusal(() => scheduler.restore([0, 0, 0], stray)) == "the network has no combination 7"
-  expect refusal(() => scheduler.restore([0, 0, 0], idle, run_length: 0))
+  expect refusal(() => scheduler.restore([0, 0, 0], stray))?.text()
+    == "the network has no combination 7"
+  expect refusal(() => scheduler.restore([0, 0, 0], idle, run_length: 0))?.text()
     == "the run length must be 0 if nothing is running, and otherwise above 0"
-  expect refusal(() => scheduler.restore([0, 0, 0], idle, waits: [0]))
+  expect refusal(() => scheduler.restore([0, 0, 0], idle, waits: [0]))?.text()
     == "there must be one wait for each queue, 2 in all"
-  expect refusal(() => scheduler.record(stray, [])) == "the network has no combination 7"
-  expect refusal(() => scheduler.mark_jam(TransferId(7))) == "the network has no transfer 7"
-  expect refusal(() => scheduler.clear_jam(TransferId(7))) == "the network has no transfer 7"
+  expect refusal(() => scheduler.record(stray, []))?.text() == "the network has no combination 7"
+  expect refusal(() => scheduler.mark_jam(TransferId(7)))?.text() == "the network has no transfer 7"
+  expect refusal(() => scheduler.clear_jam(TransferId(7)))?.text()
+    == "the network has no transfer 7"
 
   drained = Move { transfer: drain, amount: 1 }
-  expect refusal(() => scheduler.record(idle, [
-    drained,
-    Move { transfer: TransferId(7), amount: 1 },
-  ])) == "the network has no transfer 7"
+  moved = [drained, Move { transfer: TransferId(7), amount: 1 }]
+  expect refusal(() => scheduler.record(idle, moved))?.text() == "the network has no transfer 7"
 
   scheduler.restore([0, Int.max_value(), 0], idle)
-  expect refusal(() => scheduler.record(idle, [drained]))
+  expect refusal(() => scheduler.record(idle, [drained]))?.text()
     == "the debt of budget 1 wouldn't fit in an Int"
 }
 
@@ -96,6 +92,6 @@ test "a report that lacks its backlogs is told why it needs them" {
   var network = station()
   _ = network.add_queue(longest_wait: 3)
   var scheduler = Scheduler.new(network)
-  expect refusal(() => scheduler.record(idle, []))
+  expect refusal(() => scheduler.record(idle, []))?.text()
     == "a report must give the backlogs if any queue has a longest wait"
 }

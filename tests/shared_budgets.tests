@@ -4,6 +4,7 @@ import backpressure {
   Transfer, TransferId,
 }
 import random { Rng }
+import ./helpers { refusal }
 
 const tank = QueueId(0)
 const fuel = BudgetId(0)
@@ -23,11 +24,6 @@ fn cost(amount: Amount, budget: BudgetId) -> Cost { Cost { budget, amount } }
 fn exit(unit_costs: [Cost]) -> Transfer { Transfer { from: tank, to: none, rate: 1, unit_costs } }
 
 fn stop(start_costs: [Cost]) -> Combination { Combination { transfers: [], start_costs } }
-
-fn refusal<T>(call: fn() -> T fails Problem) -> Problem? {
-  _ = call() catch problem { return problem }
-  none
-}
 
 test "a start cost and a running cost can't share a budget, whichever comes first" {
   var network = station()

@@ -1,76 +1,71 @@
 // Transfers that aren't worth sending with only a few items.
 import backpressure {
-  Amount, BudgetId, Combination, CombinationId, Cost, Move, Network, Queue, QueueId, Scheduler,
-  Transfer, TransferId,
+  Amount, BudgetId, Combination, CombinationId, Cost, Network, Queue, QueueId, Scheduler, Transfer,
+  TransferId,
 }
-import ./helpers { tick }
+import ./helpers { moves_of, plan_of, tick }
 import ./networks { a, at_a_cost, b, belt, bin, c, cart, roomy, scheduler_of }
 
+const first = CombinationId(0)
+const second = CombinationId(1)
 const overdue = Queue { capacity: none, longest_wait: 0 }
 const timed = Queue { capacity: none, longest_wait: 3 }
 
-// Returns the chosen combination, each order's transfer and amount, and the score.
-fn chosen(scheduler: Scheduler, backlogs: [Amount]) -> (Int, List<(Int, Int)>, i128) {
-  plan = scheduler.choose(backlogs) else panic("there are combinations")
-  orders = plan.orders.map(order => (Int(order.transfer), Int(order.amount)))
-  (Int(plan.combination), orders, plan.score)
-}
-
 test "a cart waits for its smallest load, and then takes as much as it can" {
   scheduler = scheduler_of([roomy], [cart(a)], [[], [0]])
-  own = scheduler.plan([5], CombinationId(1))
-  expect own.orders.is_empty() and own.score == 0
-  expect chosen(scheduler, [5]) == (0, [], 0)
-  expect chosen(scheduler, [6]) == (1, [(0, 6)], 36)
-  expect chosen(scheduler, [7]) == (1, [(0, 7)], 49)
-  expect chosen(scheduler, [13]) == (1, [(0, 10)], 130)
+  expect scheduler.plan([5], second) == plan_of(second, [], 0)
+  expect scheduler.choose([5]) == plan_of(first, [], 0)
+  expect scheduler.choose([6]) == plan_of(second, [(0, 6)], 36)
+  expect scheduler.choose([7]) == plan_of(second, [(0, 7)], 49)
+  expect scheduler.choose([13]) == plan_of(second, [(0, 10)], 130)
 }
 
 test "a cart waits for room for its smallest load" {
   scheduler = scheduler_of([roomy, bin], [cart(a, b)], [[0]])
-  expect chosen(scheduler, [20, 4]) == (0, [(0, 6)], 96)
-  expect chosen(scheduler, [20, 5]) == (0, [], 0)
+  expect scheduler.choose([20, 4]) == plan_of(first, [(0, 6)], 96)
+  expect scheduler.choose([20, 5]) == plan_of(first, [], 0)
 }
 
 test "a cart gets the room that's left in its turn, and takes none if that's too little" {
   scheduler = scheduler_of([roomy, roomy, bin], [cart(a, c), belt(b, c)], [[0, 1]])
-  expect chosen(scheduler, [20, 9, 5]) == (0, [(1, 3)], 12)
-  expect chosen(scheduler, [20, 30, 2]) == (0, [(1, 3)], 84)
-  expect chosen(scheduler, [20, 30, 1]) == (0, [(1, 3), (0, 6)], 201)
+  expect scheduler.choose([20, 9, 5]) == plan_of(first, [(1, 3)], 12)
+  expect scheduler.choose([20, 30, 2]) == plan_of(first, [(1, 3)], 84)
+  expect scheduler.choose([20, 30, 1]) == plan_of(first, [(1, 3), (0, 6)], 201)
 }
 
 test "a cart gets the items that are left in its turn, and takes none if they're too few" {
-  expect chosen(scheduler_of([roomy], [cart(a), belt(a)], [[0, 1]]), [5]) == (0, [(1, 3)], 15)
+  cart_first = scheduler_of([roomy], [cart(a), belt(a)], [[0, 1]])
+  expect cart_first.choose([5]) == plan_of(first, [(1, 3)], 15)
 
   belt_first = scheduler_of([roomy], [cart(a), belt(a)], [[1, 0]])
-  expect chosen(belt_first, [8]) == (0, [(1, 3)], 24)
-  expect chosen(belt_first, [9]) == (0, [(1, 3), (0, 6)], 81)
+  expect belt_first.choose([8]) == plan_of(first, [(1, 3)], 24)
+  expect belt_first.choose([9]) == plan_of(first, [(1, 3), (0, 6)], 81)
 }
 
 test "a short load doesn't win a tick that the belt could use" {
   scheduler = scheduler_of([roomy, roomy], [cart(a), belt(b, rate: 2)], [[0], [1]])
-  expect chosen(scheduler, [5, 3]) == (1, [(1, 2)], 6)
-  expect chosen(scheduler, [6, 3]) == (0, [(0, 6)], 36)
+  expect scheduler.choose([5, 3]) == plan_of(second, [(1, 2)], 6)
+  expect scheduler.choose([6, 3]) == plan_of(first, [(0, 6)], 36)
 }
 
 test "a report of less than a smallest load is accepted and charged" {
   var scheduler = scheduler_of([roomy], [at_a_cost(cart(a), [2])], [[0]])
-  expect chosen(scheduler, [8]) == (0, [(0, 8)], 64)
-  scheduler.record(CombinationId(0), [Move { transfer: TransferId(0), amount: 2 }])
+  expect scheduler.choose([8]) == plan_of(first, [(0, 8)], 64)
+  scheduler.record(first, moves_of([(0, 2)]))
   expect scheduler.debts == [3]
-  expect chosen(scheduler, [6]) == (0, [], 0)
-  expect chosen(scheduler, [7]) == (0, [(0, 7)], 7)
+  expect scheduler.choose([6]) == plan_of(first, [], 0)
+  expect scheduler.choose([7]) == plan_of(first, [(0, 7)], 7)
 }
 
 test "a load that's short of items or room is sent once its queue is overdue, and no sooner" {
   (held, ahead, score) = each((5, 0, 25), (20, 5, 75))
   var scheduler = scheduler_of([timed, bin], [cart(a, b)], [[], [0]])
   for _ in 0..3 {
-    expect chosen(scheduler, [held, ahead]) == (0, [], 0)
-    scheduler.record(CombinationId(0), [], [held, ahead])
+    expect scheduler.choose([held, ahead]) == plan_of(first, [], 0)
+    scheduler.record(first, [], [held, ahead])
   }
 
-  expect chosen(scheduler, [held, ahead]) == (1, [(0, 5)], score)
+  expect scheduler.choose([held, ahead]) == plan_of(second, [(0, 5)], score)
 }
 
 test "a smallest load above the rate is refused, and changes nothing" {
@@ -102,35 +97,35 @@ test "a load above the rate is named after an unknown part, and before a shared 
 
 test "an overdue queue sends no short load if another transfer can serve it at a positive gain" {
   scheduler = scheduler_of([overdue, bin], [cart(a), belt(a, b)], [[0, 1]])
-  expect chosen(scheduler, [6, 1]) == (0, [(0, 6)], 36)
-  expect chosen(scheduler, [5, 1]) == (0, [(1, 3)], 12)
-  expect chosen(scheduler, [5, 4]) == (0, [(1, 3)], 3)
-  expect chosen(scheduler, [5, each(5, 9)]) == (0, [(0, 5)], 25)
-  expect chosen(scheduler, [5, 10]) == (0, [(0, 5)], 25)
+  expect scheduler.choose([6, 1]) == plan_of(first, [(0, 6)], 36)
+  expect scheduler.choose([5, 1]) == plan_of(first, [(1, 3)], 12)
+  expect scheduler.choose([5, 4]) == plan_of(first, [(1, 3)], 3)
+  expect scheduler.choose([5, each(5, 9)]) == plan_of(first, [(0, 5)], 25)
+  expect scheduler.choose([5, 10]) == plan_of(first, [(0, 5)], 25)
 }
 
 test "an overdue queue sends one short load at most, by the greatest gain and then as listed" {
   scheduler = scheduler_of([overdue, bin, bin], [cart(a, b), cart(a, c)], [[1, 0]])
-  expect chosen(scheduler, [20, 7, 8]) == (0, [(0, 3)], 39)
-  expect chosen(scheduler, [20, 8, 8]) == (0, [(1, 2)], 24)
+  expect scheduler.choose([20, 7, 8]) == plan_of(first, [(0, 3)], 39)
+  expect scheduler.choose([20, 8, 8]) == plan_of(first, [(1, 2)], 24)
 }
 
 test "a short load keeps its queue's place among the overdue ones" {
   var scheduler = scheduler_of([overdue, overdue, bin], [cart(a, c), cart(b, c)], [[0, 1]])
   scheduler.restore([0], none, waits: [0, 1, 0])
-  expect chosen(scheduler, [20, 2, 0]) == (0, [(1, 2), (0, 8)], 164)
+  expect scheduler.choose([20, 2, 0]) == plan_of(first, [(1, 2), (0, 8)], 164)
 }
 
 test "a short load competes on score with another combination's full one" {
   scheduler = scheduler_of([overdue], [cart(a), belt(a)], [[0], [1]])
-  expect chosen(scheduler, [5]) == (0, [(0, 5)], 25)
+  expect scheduler.choose([5]) == plan_of(first, [(0, 5)], 25)
 }
 
 test "a queue between two carts can get stuck, unless it holds both loads less one" {
   (capacity, stuck_at) = each((10, 5), (11, none))
   scheduler = scheduler_of([roomy, Queue { capacity }], [cart(a, b), cart(b)], [[0, 1]])
   held = each(0..=11)
-  expect chosen(scheduler, [99, held]).1.is_empty() == (stuck_at == held)
+  expect scheduler.choose([99, held])?.orders.is_empty() == (stuck_at == held)
 }
 
 // A dock's exits are a cart, and then a courier that takes any load at 100 a parcel.
@@ -144,7 +139,7 @@ test "an overdue queue prefers a full load only at a positive gain, or in a tie"
     each((0, 0, 1, 16), (1, 0, 0, 16), (1, 99, 0, -380), (1, 100, 1, -384), (1, 101, 1, -384))
   var scheduler = dock_with_courier(cart_cost)
   scheduler.restore([debt], none, waits: [3])
-  expect chosen(scheduler, [4]) == (1, [(way, 4)], score)
+  expect scheduler.choose([4]) == plan_of(second, [(way, 4)], score)
 }
 
 test "debt deters a dear courier, though the free cart is short of its load" {
@@ -171,7 +166,7 @@ fn docks_in_a_loop() -> Scheduler {
 test "overdue docks send their short carts, and don't swap parcels for no gain" {
   var scheduler = docks_in_a_loop(), backlogs: List<Amount> = [5, 5]
   for _ in 0..3 { expect tick(edit scheduler, edit backlogs).orders.is_empty() }
-  expect chosen(scheduler, backlogs) == (0, [(0, 5), (1, 5)], 50)
+  expect scheduler.choose(backlogs) == plan_of(first, [(0, 5), (1, 5)], 50)
 }
 
 test "in a loop, a parcel can still go back and forth for good, and no queue is ever overdue" {
