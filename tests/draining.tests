@@ -1,7 +1,7 @@
 // With a longest wait on every queue, nothing is left behind in a network with no loop.
 import backpressure { Amount, Combination, Cost, Network, QueueId, Scheduler, Transfer, TransferId }
 import random { Rng }
-import ./helpers { tick }
+import ./plant { Plant }
 
 const queue_count = 4
 const most_wait = 5
@@ -41,12 +41,13 @@ fn random_network(edit rng: Rng) -> Network {
 }
 
 test "a random network with no loop empties, within README.md's number of ticks" (seed: u32) {
-  var rng = random.new(seed), scheduler = Scheduler.new(random_network(edit rng))
-  var backlogs = List.filled_by(queue_count, _ => Amount(rng.below(9)))
-  var ticks_left = backlogs.sum() * queue_count * (most_wait + longest_run)
-  while backlogs.sum() > 0 {
+  var rng = random.new(seed)
+  scheduler = Scheduler.new(random_network(edit rng))
+  var plant = Plant.new(scheduler, List.filled_by(queue_count, _ => Amount(rng.below(9))))
+  var ticks_left = plant.backlogs.sum() * queue_count * (most_wait + longest_run)
+  while plant.backlogs.sum() > 0 {
     expect ticks_left > 0
-    _ = tick(edit scheduler, edit backlogs)
+    _ = plant.tick()
     ticks_left -= 1
   }
 }

@@ -1,19 +1,5 @@
-// What the worked examples share.
-import backpressure { Amount, CombinationId, Move, Plan, Problem, Scheduler, TransferId }
-
-// Carries out the best plan, and reports it with its backlogs. A stuck transfer moves nothing.
-pub fn tick(edit scheduler: Scheduler, edit backlogs: [Amount], stuck: [TransferId] = []) -> Plan {
-  plan = scheduler.choose(backlogs) else panic("there are combinations")
-  moved = plan.orders.filter(order => not stuck.has(order.transfer))
-  scheduler.record(plan.combination, moved, backlogs)
-  for order in moved {
-    transfer = scheduler.network.transfers[order.transfer]
-    backlogs[Int(transfer.from)] -= order.amount
-    if transfer.to is some(to) { backlogs[Int(to)] += order.amount }
-  }
-
-  plan
-}
+// Short ways to write the answers that the tests expect.
+import backpressure { Amount, CombinationId, Move, Plan, Problem, TransferId }
 
 // Each pair is a transfer's number and an amount.
 pub fn moves_of(pairs: [(Int, Amount)]) -> List<Move> {

@@ -2,8 +2,9 @@
 import backpressure {
   Amount, Combination, CombinationId, Move, Network, Queue, Scheduler, Transfer, TransferId,
 }
-import ./helpers { plan_of, tick }
+import ./helpers { plan_of }
 import ./networks { Road, a, at_a_cost, belt, junction, scheduler_of }
+import ./plant { Plant }
 
 const both = CombinationId(0)
 const first_exit = TransferId(0)
@@ -67,32 +68,36 @@ const side_road = CombinationId(1)
 const side_exit = TransferId(1)
 const main_and_side = [Road {}, Road { longest_wait: 0 }]
 
+fn with_side_road_stuck() -> Plant {
+  Plant { ..Plant.new(junction(main_and_side), [40, 1]), stuck: [side_exit] }
+}
+
 test "once its exit is marked, a jammed side road leaves the main road its ticks" {
-  var scheduler = junction(main_and_side), backlogs: List<Amount> = [40, 1]
-  expect tick(edit scheduler, edit backlogs, [side_exit]) == plan_of(side_road, [(1, 1)], 1)
-  scheduler.mark_jam(side_exit)
+  var plant = with_side_road_stuck()
+  expect plant.tick() == plan_of(side_road, [(1, 1)], 1)
+  plant.scheduler.mark_jam(side_exit)
   for number in 0..20 {
-    expect tick(edit scheduler, edit backlogs, [side_exit])
-      == plan_of(main_road, [(0, 2)], 80 - 4 * number)
+    expect plant.tick() == plan_of(main_road, [(0, 2)], 80 - 4 * number)
   }
 
-  expect backlogs == [0, 1] and scheduler.waits == [0, 20]
-  expect scheduler.plan(backlogs, side_road) == plan_of(side_road, [], 0)
-  scheduler.clear_jam(side_exit)
-  expect scheduler.choose([40, 1]) == plan_of(side_road, [(1, 1)], 1)
+  expect plant.backlogs == [0, 1] and plant.scheduler.waits == [0, 20]
+  expect plant.scheduler.plan(plant.backlogs, side_road) == plan_of(side_road, [], 0)
+  plant.scheduler.clear_jam(side_exit)
+  expect plant.scheduler.choose([40, 1]) == plan_of(side_road, [(1, 1)], 1)
 }
 
 // The main road has 40 cars. Each side road has one, and a jammed exit that's marked after its
 // first order. Returns the road that got each tick until the main road was empty, for 100 at most.
 fn greens_with_jams(take scheduler: Scheduler) -> Text {
   stuck = List.filled_by(scheduler.network.queues.size - 1, n => TransferId(n + 1))
-  var backlogs: List<Amount> = [40], greens = ""
+  var backlogs: List<Amount> = [40]
   backlogs.grow_by(stuck.size, 1)
-  while backlogs[0] > 0 and greens.size < 100 {
-    plan = tick(edit scheduler, edit backlogs, stuck)
+  var plant = Plant { ..Plant.new(scheduler, backlogs), stuck }, greens = ""
+  while plant.backlogs[0] > 0 and greens.size < 100 {
+    plan = plant.tick()
     greens.add(["M", "a", "b"][Int(plan.combination)])
     for order in plan.orders {
-      if stuck.has(order.transfer) { scheduler.mark_jam(order.transfer) }
+      if stuck.has(order.transfer) { plant.scheduler.mark_jam(order.transfer) }
     }
   }
 
@@ -121,9 +126,7 @@ test "an order from an overdue queue doesn't end its wait if it's marked before 
 // The tests from here on show the limits that README.md warns of.
 
 test "an unmarked jam can hold up another queue for good" {
-  var scheduler = junction(main_and_side), backlogs: List<Amount> = [40, 1]
-  for _ in 0..1000 { _ = tick(edit scheduler, edit backlogs, [side_exit]) }
-  expect backlogs == [40, 1]
+  expect with_side_road_stuck().after_steady_load([]).backlogs == [40, 1]
 }
 
 test "a mark that comes before its tick's report can take another queue past the bound on waits" {
@@ -137,11 +140,11 @@ test "a mark that comes before its tick's report can take another queue past the
 
   // The bound is 0 + 2 × 1 − 1.
   (is_marked_early, wait) = each((false, 0), (true, 2))
-  var scheduler = Scheduler.new(network), backlogs: List<Amount> = [9, 1]
-  expect scheduler.choose(backlogs) == plan_of(CombinationId(0), [(0, 1)], 9)
-  if is_marked_early { scheduler.mark_jam(first_exit) }
-  scheduler.record(CombinationId(0), [], backlogs)
-  scheduler.mark_jam(first_exit)
-  _ = tick(edit scheduler, edit backlogs)
-  expect scheduler.waits[1] == wait
+  var plant = Plant.new(Scheduler.new(network), [9, 1])
+  expect plant.scheduler.choose(plant.backlogs) == plan_of(CombinationId(0), [(0, 1)], 9)
+  if is_marked_early { plant.scheduler.mark_jam(first_exit) }
+  plant.scheduler.record(CombinationId(0), [], plant.backlogs)
+  plant.scheduler.mark_jam(first_exit)
+  _ = plant.tick()
+  expect plant.scheduler.waits[1] == wait
 }

@@ -1,83 +1,19 @@
 // Long runs with several budgets and every kind of cost, and the edges of the promise that the
 // limit wins. The tests do their own accounts, and work out their own bounds from README.md.
 import backpressure {
-  Amount, BudgetId, Combination, CombinationId, Cost, Move, Network, Plan, QueueId, Scheduler,
-  Transfer, TransferId,
+  Amount, BudgetId, Combination, CombinationId, Cost, Move, Network, QueueId, Scheduler, Transfer,
+  TransferId,
 }
 import random { Rng }
 import ./helpers { plan_of }
-
-const ticks = 1000
-
-type Plant {
-  scheduler: Scheduler,
-  backlogs: List<Amount>,
-  spent: List<Int>,
-  cutoff: Amount? = none,
-  is_strict: Bool = false,  // Only idleness is allowed while any debt is above the cutoff.
-  delivered: Int = 0,
-  dear_starts: Int = 0,  // Those that spent a budget that was in debt.
-}
-
-fn Plant.new(take scheduler: Scheduler) -> Plant {
-  backlogs = List<Amount>.filled(scheduler.network.queues.size, 0)
-  spent = List.filled(scheduler.network.budgets.size, 0)
-  Plant { scheduler, backlogs, spent }
-}
-
-// Items that don't fit are turned away, unless the plant relies on a cutoff instead.
-fn Plant.admit(edit self, queue: Size, count: Amount) {
-  @backlogs[queue] += count
-  if @cutoff is none and @scheduler.network.queues[QueueId(queue)].capacity is some(capacity) {
-    @backlogs[queue] = min(@backlogs[queue], capacity)
-  }
-}
-
-fn Plant.best_plan(self) -> Plan? {
-  cutoff = @cutoff else return @scheduler.choose(@backlogs)
-  var allowed = @scheduler.allowed_by_cutoff(cutoff)
-  if @is_strict and @scheduler.debts.any(debt => debt > cutoff) {
-    allowed.retain(id => @scheduler.network.combinations[id] == Combination { transfers: [] })
-  }
-
-  @scheduler.choose_among(@backlogs, allowed)
-}
-
-// Carries out the best plan, except that each order falls short by `jammed` items.
-fn Plant.tick(edit self, jammed: Amount = 0) {
-  network = @scheduler.network
-  plan = @best_plan() else panic("something is always allowed")
-  combination = network.combinations[plan.combination]
-  var bills = copy combination.running_costs
-  if @scheduler.running != plan.combination {
-    bills.extend(combination.start_costs)
-    if combination.start_costs.any(cost => cost.amount * @scheduler.debts[Int(cost.budget)] > 0) {
-      @dear_starts += 1
-    }
-  }
-
-  moved = plan.orders.map(order => Move { ..order, amount: max(order.amount - jammed, 0) })
-  @scheduler.record(plan.combination, moved, @backlogs)
-  for move in moved {
-    transfer = network.transfers[move.transfer]
-    for _ in 0..move.amount { bills.extend(transfer.unit_costs) }
-    @backlogs[Int(transfer.from)] -= move.amount
-    if transfer.to is some(to) {
-      @backlogs[Int(to)] += move.amount
-    } else {
-      @delivered += move.amount
-    }
-  }
-
-  for bill in bills { @spent[Int(bill.budget)] += bill.amount }
-}
+import ./plant { Plant, ticks }
 
 fn share_of(budget: Size, costs: [Cost]) -> Int {
   costs.filter(cost => Int(cost.budget) == budget).sum(cost => Int(cost.amount))
 }
 
-fn Plant.debt_bound(self, budget: Size) -> Int {
-  network = @scheduler.network
+fn debt_bound(plant: Plant, budget: Size) -> Int {
+  network = plant.scheduler.network
   var bound = 0
   for combination in network.combinations {
     running = share_of(budget, combination.running_costs)
@@ -85,10 +21,10 @@ fn Plant.debt_bound(self, budget: Size) -> Int {
     for id in combination.transfers {
       transfer = network.transfers[id]
       var load = transfer.rate
-      if @cutoff is none {
+      if plant.cutoff is none {
         capacity = network.queues[transfer.from].capacity else panic("every queue has a capacity")
         load = min(load, capacity)
-        relief += @scheduler.pressure_weight * load * capacity
+        relief += plant.scheduler.pressure_weight * load * capacity
       }
 
       dearest += load * share_of(budget, transfer.unit_costs)
@@ -96,7 +32,7 @@ fn Plant.debt_bound(self, budget: Size) -> Int {
 
     rise = dearest - network.budgets[BudgetId(budget)].limit
     run_adds = if running > 0 { max(combination.shortest_run - 1, 0) * max(rise, 0) } else { 0 }
-    stops_above = @cutoff else (relief / max(running, 1) + run_adds)
+    stops_above = plant.cutoff else (relief / max(running, 1) + run_adds)
     bound = max(bound, stops_above + rise)
   }
 
@@ -157,12 +93,13 @@ fn overloaded_plant(
 ) -> Plant {
   var rng = random.new(seed)
   network = random_network(edit rng, needs_capacities: cutoff is none, is_timed: is_timed)
-  var plant = Plant { ..Plant.new(Scheduler.new(network, 1 + rng.below(3))), cutoff, is_strict }
-  limits = plant.scheduler.network.budgets.map(budget => budget.limit)
-  bounds = List.filled_by(limits.size, b => plant.debt_bound(b))
+  scheduler = Scheduler.new(network, 1 + rng.below(3))
+  var plant = Plant { ..Plant.new(scheduler), cutoff, is_strict, may_overflow: cutoff is not none }
+  limits = network.budgets.map(budget => budget.limit)
+  bounds = List.filled_by(limits.size, b => debt_bound(plant, b))
   for elapsed in 1..=ticks {
     plant.admit(rng.below(3), rng.below(9))
-    plant.tick(jammed: if rng.below(5) == 0 { rng.below(4) } else { 0 })
+    _ = plant.tick(shortfall: if rng.below(5) == 0 { rng.below(4) } else { 0 })
     for b, bound in bounds {
       expect plant.spent[b] - elapsed * limits[b] <= plant.scheduler.debts[b] <= bound
     }
@@ -245,12 +182,7 @@ fn pump(fuel_limit: Amount, power_limit: Amount, wear_limit: Amount) -> Plant {
 // A scheduler that never ran anything would keep every limit too.
 test "under overload, as much is delivered as the tightest budget pays for" {
   (fuel_limit, power_limit, paid_for) = each((2, 4, 1), (6, 4, 3), (8, 2, 2), (6, 1, 1), (8, 4, 4))
-  var plant = pump(fuel_limit, power_limit, wear_limit: 5)
-  for _ in 0..ticks {
-    plant.admit(0, 5)
-    plant.tick()
-  }
-
+  plant = pump(fuel_limit, power_limit, wear_limit: 5).after_steady_load([5])
   expect ticks * paid_for * 99 / 100 <= plant.delivered <= ticks * paid_for * 102 / 100
 }
 
@@ -268,10 +200,10 @@ test "a budget that only starts spend is kept, though switching in every tick wo
   var plant = Plant.new(Scheduler.new(network))
   for tick in 0..ticks {
     plant.admit(tick % 2, 4)
-    plant.tick()
+    _ = plant.tick()
   }
 
-  expect ticks * 99 / 100 <= plant.spent[0] <= ticks + plant.debt_bound(0)
+  expect ticks * 99 / 100 <= plant.spent[0] <= ticks + debt_bound(plant, 0)
 }
 
 // A queue that holds 5 loses an item in each tick that it drips, for 1 of a budget with a limit
@@ -296,20 +228,15 @@ fn tap(idle_cost: Amount = 0, shortest_run: Amount = 0, longest_wait: Amount? = 
 }
 
 test "a debt can reach its bound exactly" {
-  var plant = tap()
-  for _ in 0..ticks {
-    plant.admit(0, 5)
-    plant.tick()
-  }
-
-  expect plant.scheduler.debts == [6] and plant.debt_bound(0) == 6
+  plant = tap().after_steady_load([5])
+  expect plant.scheduler.debts == [6] and debt_bound(plant, 0) == 6
 }
 
 test "a shortest run that starts at the highest debt that it can reaches its bound exactly" {
   var plant = tap(shortest_run: 10)
   plant.scheduler.restore([5], running: none)
   plant = plant.after_steady_load([5])
-  expect plant.scheduler.debts == [15] and plant.debt_bound(0) == 15
+  expect plant.scheduler.debts == [15] and debt_bound(plant, 0) == 15
 }
 
 test "a run that's restored part of the way through adds the rest of it to the restored debt" {
@@ -322,27 +249,17 @@ test "a capacity doesn't hold the limit against a longest wait, but a cutoff doe
   (cutoff, debt) = each((none, 254), (20, 21))
   var network = tap(longest_wait: 3).scheduler.network
   _ = network.add_combination(Combination { transfers: [] })  // For the cutoff to allow.
-  plant = Plant { ..Plant.new(Scheduler.new(network)), cutoff }.after_steady_load([5])
-  expect plant.scheduler.debts == [debt]
+  plant = Plant { ..Plant.new(Scheduler.new(network)), cutoff, may_overflow: cutoff is not none }
+  expect plant.after_steady_load([5]).scheduler.debts == [debt]
 }
 
 test "a capacity doesn't hold the limit if the backlog is let past it" {
-  var plant = tap()
-  for _ in 0..ticks {
-    plant.backlogs[0] += 5
-    plant.tick()
-  }
-
+  plant = Plant { ..tap(), may_overflow: true }.after_steady_load([5])
   expect plant.scheduler.debts == [ticks]
 }
 
 test "a capacity doesn't hold the limit if idleness costs as much as running" {
-  var plant = tap(idle_cost: 1)
-  for _ in 0..ticks {
-    plant.admit(0, 5)
-    plant.tick()
-  }
-
+  plant = tap(idle_cost: 1).after_steady_load([5])
   expect plant.scheduler.debts == [ticks]
 }
 
@@ -355,12 +272,10 @@ test "with a cutoff alone, a debt keeps to its bound though the backlog is past 
   combination = network.add_combination(Combination { transfers: [exit] })
 
   (debt, score, new_debt) = each((0, 100, 9), (5, 50, 14))
-  var plant = Plant { ..Plant.new(Scheduler.new(network)), backlogs: [10], cutoff: 5 }
+  var plant = Plant { ..Plant.new(Scheduler.new(network), [10]), cutoff: 5 }
   plant.scheduler.restore([debt], running: none)
-  expect plant.best_plan()
-    == Plan { combination, orders: [Move { transfer: exit, amount: 10 }], score }
-  plant.tick()
-  expect plant.scheduler.debts == [new_debt] and plant.debt_bound(0) == 14
+  expect plant.tick() == plan_of(combination, [(Int(exit), 10)], score)
+  expect plant.scheduler.debts == [new_debt] and debt_bound(plant, 0) == 14
 }
 
 test "a cutoff stops the exit that's in debt, and leaves the free one running" {
@@ -373,10 +288,9 @@ test "a cutoff stops the exit that's in debt, and leaves the free one running" {
     _ = network.add_combination(Combination { transfers: [exit] })
   }
 
-  var plant = Plant { ..Plant.new(Scheduler.new(network)), backlogs: [5, 5], cutoff: 5 }
+  var plant = Plant { ..Plant.new(Scheduler.new(network), [5, 5]), cutoff: 5 }
   for (road, amount, score) in [(0, 2, 10), (1, 2, 10), (1, 2, 6), (1, 1, 1)] {
-    expect plant.best_plan() == plan_of(CombinationId(road + 1), [(road, amount)], score)
-    plant.tick()
+    expect plant.tick() == plan_of(CombinationId(road + 1), [(road, amount)], score)
     expect plant.scheduler.debts == [20]
   }
 }
@@ -399,16 +313,6 @@ fn two_pumps(are_starts_apart: Bool, capacity: Amount?) -> Plant {
   }
 
   Plant.new(Scheduler.new(network, pressure_weight: 20))
-}
-
-// The same number of items arrives at each of the first few queues in every tick.
-fn Plant.after_steady_load(take self, arrivals: [Amount]) -> Plant {
-  for _ in 0..ticks {
-    for queue, count in arrivals { @admit(queue, count) }
-    @tick()
-  }
-
-  self
 }
 
 test "a tank whose debt would keep the cheaper pump from starting is refused" {
@@ -449,7 +353,7 @@ test "with a budget of its own for stopping, the belt moves its one item and nev
   var plant = belt(are_starts_apart: true)
   plant.admit(0, 1)
   for tick in 0..ticks {
-    plant.tick()
+    _ = plant.tick()
     expect plant.scheduler.running == CombinationId(if tick == 0 { 1 } else { 0 })
   }
 

@@ -3,8 +3,9 @@ import backpressure {
   Amount, BudgetId, Combination, CombinationId, Cost, Network, Queue, QueueId, Scheduler, Transfer,
   TransferId,
 }
-import ./helpers { moves_of, plan_of, tick }
+import ./helpers { moves_of, plan_of }
 import ./networks { a, at_a_cost, b, belt, bin, c, cart, roomy, scheduler_of }
+import ./plant { Plant }
 
 const first = CombinationId(0)
 const second = CombinationId(1)
@@ -143,18 +144,8 @@ test "an overdue queue prefers a full load only at a positive gain, or in a tie"
 }
 
 test "debt deters a dear courier, though the free cart is short of its load" {
-  var scheduler = dock_with_courier(), backlogs: List<Amount> = [0], taken = [0, 0]
-  var highest_debt = 0
-  for _ in 0..1000 {
-    backlogs[0] += 1
-    for order in tick(edit scheduler, edit backlogs).orders {
-      taken[Int(order.transfer)] += order.amount
-    }
-
-    highest_debt = max(highest_debt, scheduler.debts[0])
-  }
-
-  expect taken == [984, 13] and highest_debt == 399
+  plant = Plant.new(dock_with_courier()).after_steady_load([1])
+  expect plant.carried == [984, 13] and plant.highest_debt == 399
 }
 
 // Two docks each have a cart as an exit, and a belt to the other.
@@ -164,19 +155,14 @@ fn docks_in_a_loop() -> Scheduler {
 }
 
 test "overdue docks send their short carts, and don't swap parcels for no gain" {
-  var scheduler = docks_in_a_loop(), backlogs: List<Amount> = [5, 5]
-  for _ in 0..3 { expect tick(edit scheduler, edit backlogs).orders.is_empty() }
-  expect scheduler.choose(backlogs) == plan_of(first, [(0, 5), (1, 5)], 50)
+  var plant = Plant.new(docks_in_a_loop(), [5, 5])
+  for _ in 0..3 { expect plant.tick().orders.is_empty() }
+  expect plant.scheduler.choose(plant.backlogs) == plan_of(first, [(0, 5), (1, 5)], 50)
 }
 
 test "in a loop, a parcel can still go back and forth for good, and no queue is ever overdue" {
-  var scheduler = docks_in_a_loop(), backlogs: List<Amount> = [5, 0]
-  for _ in 0..1000 {
-    _ = tick(edit scheduler, edit backlogs)
-    expect scheduler.waits.all(wait => wait < 3)
-  }
-
-  expect backlogs.sum() == 5
+  plant = Plant.new(docks_in_a_loop(), [5, 0]).after_steady_load([])
+  expect plant.backlogs.sum() == 5 and plant.highest_wait < 3
 }
 
 // Belts with a rate of 1 join the queues in a line, and the last one's exit is a cart. A parcel
@@ -185,16 +171,8 @@ fn delivered_by_line(queues: [Queue]) -> Int {
   last = queues.size - 1
   belts = List.filled_by(last, n => Transfer { from: QueueId(n), to: QueueId(n + 1), rate: 1 })
   listed = List.filled_by(queues.size, n => Int(n))
-  var scheduler = scheduler_of(queues, belts + [cart(QueueId(last))], [listed])
-  var backlogs = List<Amount>.filled(queues.size, 0), delivered = 0
-  for _ in 0..1000 {
-    if backlogs[0] != queues[0].capacity { backlogs[0] += 1 }
-    for order in tick(edit scheduler, edit backlogs).orders {
-      if Int(order.transfer) == last { delivered += order.amount }
-    }
-  }
-
-  delivered
+  scheduler = scheduler_of(queues, belts + [cart(QueueId(last))], [listed])
+  Plant.new(scheduler).after_steady_load([1]).delivered
 }
 
 const bay = Queue { capacity: 100 }

@@ -1,33 +1,29 @@
 // Worked examples of shortest runs and longest waits.
-import backpressure {
-  Amount, Combination, CombinationId, Cost, Network, Scheduler, Transfer, TransferId,
-}
-import ./helpers { plan_of, tick }
+import backpressure { Combination, CombinationId, Cost, Network, Scheduler, Transfer, TransferId }
+import ./helpers { plan_of }
 import ./networks { Road, junction }
+import ./plant { Plant }
 
 const main_road = CombinationId(0)
 const side_road = CombinationId(1)
 
 test "a combination is kept until its shortest run is over, even with nothing to move" {
-  var scheduler = junction([Road {}, Road { shortest_run: 3 }]), backlogs: List<Amount> = [0, 1]
-  expect tick(edit scheduler, edit backlogs) == plan_of(side_road, [(1, 1)], 1)
-  backlogs[0] += 10
-  for _ in 0..2 {
-    expect tick(edit scheduler, edit backlogs) == plan_of(side_road, [], 0)
-  }
+  var plant = Plant.new(junction([Road {}, Road { shortest_run: 3 }]), [0, 1])
+  expect plant.tick() == plan_of(side_road, [(1, 1)], 1)
+  plant.backlogs[0] += 10
+  for _ in 0..2 { expect plant.tick() == plan_of(side_road, [], 0) }
 
-  expect scheduler.run_length == 3
-  expect tick(edit scheduler, edit backlogs) == plan_of(main_road, [(0, 2)], 20)
+  expect plant.scheduler.run_length == 3
+  expect plant.tick() == plan_of(main_road, [(0, 2)], 20)
 }
 
 test "a shortest run doesn't keep a combination that isn't allowed" {
-  var scheduler = junction([Road {}, Road { shortest_run: 3 }]), backlogs: List<Amount> = [0, 1]
-  _ = tick(edit scheduler, edit backlogs)
-  expect scheduler.choose_among([10, 0], [main_road]) == plan_of(main_road, [(0, 2)], 20)
-  expect scheduler.choose_among([10, 0], []) is none
-  expect scheduler.choose_among([10, 0], [side_road, CombinationId(2)]) fails :unknown_combination(
-    _
-  )
+  var plant = Plant.new(junction([Road {}, Road { shortest_run: 3 }]), [0, 1])
+  _ = plant.tick()
+  expect plant.scheduler.choose_among([10, 0], [main_road]) == plan_of(main_road, [(0, 2)], 20)
+  expect plant.scheduler.choose_among([10, 0], []) is none
+  allowed = [side_road, CombinationId(2)]
+  expect plant.scheduler.choose_among([10, 0], allowed) fails :unknown_combination(_)
 }
 
 test "a shortest run is kept at any loss that a score can hold, and no greater one" {
@@ -53,42 +49,35 @@ fn slow_junction(main: Road = Road {}) -> Scheduler {
 
 // Runs the first three ticks from backlogs of 40 and 1, which leaves 34 and 1.
 fn with_side_road_overdue(take scheduler: Scheduler) -> Scheduler {
-  var backlogs: List<Amount> = [40, 1]
-  for score in [60, 76, 72] {
-    expect tick(edit scheduler, edit backlogs) == plan_of(main_road, [(0, 2)], score)
-  }
+  var plant = Plant.new(scheduler, [40, 1])
+  for score in [60, 76, 72] { expect plant.tick() == plan_of(main_road, [(0, 2)], score) }
 
-  expect scheduler.waits == [0, 3] and backlogs == [34, 1]
-  scheduler
+  expect plant.scheduler.waits == [0, 3] and plant.backlogs == [34, 1]
+  plant.scheduler
 }
 
 test "an overdue queue is served, even at a loss" {
-  var scheduler = with_side_road_overdue(slow_junction()), backlogs: List<Amount> = [34, 1]
-  expect tick(edit scheduler, edit backlogs) == plan_of(side_road, [(1, 1)], -19)
-  expect scheduler.waits == [1, 0]
-  expect tick(edit scheduler, edit backlogs) == plan_of(main_road, [(0, 2)], 48)
+  var plant = Plant.new(with_side_road_overdue(slow_junction()), [34, 1])
+  expect plant.tick() == plan_of(side_road, [(1, 1)], -19)
+  expect plant.scheduler.waits == [1, 0]
+  expect plant.tick() == plan_of(main_road, [(0, 2)], 48)
 }
 
 test "an overdue queue waits for a shortest run to end" {
-  var scheduler = with_side_road_overdue(slow_junction(main: Road { shortest_run: 5 }))
-  var backlogs: List<Amount> = [34, 1]
-  for score in [68, 64] {
-    expect tick(edit scheduler, edit backlogs) == plan_of(main_road, [(0, 2)], score)
-  }
+  scheduler = with_side_road_overdue(slow_junction(main: Road { shortest_run: 5 }))
+  var plant = Plant.new(scheduler, [34, 1])
+  for score in [68, 64] { expect plant.tick() == plan_of(main_road, [(0, 2)], score) }
 
-  expect scheduler.waits == [0, 5]
-  expect tick(edit scheduler, edit backlogs) == plan_of(side_road, [(1, 1)], -19)
+  expect plant.scheduler.waits == [0, 5]
+  expect plant.tick() == plan_of(side_road, [(1, 1)], -19)
 }
 
 test "an unmarked jam's order ends its wait, so the other queue runs until it's overdue again" {
-  var scheduler = slow_junction(), backlogs: List<Amount> = [40, 1]
+  var plant = Plant.new(slow_junction(), [40, 1])
+  plant.stuck = [TransferId(1)]
   for number in 1..=9 {
-    plan = scheduler.choose(backlogs) else panic("there are combinations")
-    expect plan.combination == if number is 4 | 8 { side_road } else { main_road }
-    moved = plan.orders.filter(order => order.transfer == TransferId(0))
-    scheduler.record(plan.combination, moved, backlogs)
-    for move in moved { backlogs[0] -= move.amount }
-    expect scheduler.waits[1] == number % 4
+    expect plant.tick().combination == if number is 4 | 8 { side_road } else { main_road }
+    expect plant.scheduler.waits[1] == number % 4
   }
 }
 
@@ -109,18 +98,16 @@ test "an overdue queue is served against the pressure, but only if there's room"
   feed = network.add_transfer(Transfer { from: chute, to: store, rate: 5 })
   idle = network.add_combination(Combination { transfers: [] })
   feeding = network.add_combination(Combination { transfers: [feed] })
-  var scheduler = Scheduler.new(network), backlogs: List<Amount> = [10, 12]
-  for _ in 0..2 {
-    expect tick(edit scheduler, edit backlogs) == plan_of(idle, [], 0)
-  }
+  var plant = Plant.new(Scheduler.new(network), [10, 12])
+  for _ in 0..2 { expect plant.tick() == plan_of(idle, [], 0) }
 
-  expect tick(edit scheduler, edit backlogs) == plan_of(feeding, [(0, 5)], -10)
+  expect plant.tick() == plan_of(feeding, [(0, 5)], -10)
 
-  scheduler.restore([], idle, run_length: 1, waits: [2, 0])
-  expect scheduler.choose([10, 198]) == plan_of(feeding, [(0, 2)], -376)
-  backlogs = [10, 200]
-  expect tick(edit scheduler, edit backlogs) == plan_of(idle, [], 0)
-  expect scheduler.waits[0] == 3
+  plant.scheduler.restore([], idle, run_length: 1, waits: [2, 0])
+  expect plant.scheduler.choose([10, 198]) == plan_of(feeding, [(0, 2)], -376)
+  plant.backlogs = [10, 200]
+  expect plant.tick() == plan_of(idle, [], 0)
+  expect plant.scheduler.waits[0] == 3
 }
 
 test "a longest wait outranks debt, and what it spends is charged" {
@@ -130,11 +117,11 @@ test "a longest wait outranks debt, and what it spends is charged" {
   exit = network.add_transfer(Transfer { from, to: none, rate: 2, unit_costs })
   idle = network.add_combination(Combination { transfers: [] })
   leaving = network.add_combination(Combination { transfers: [exit] })
-  var scheduler = Scheduler.new(network), backlogs: List<Amount> = [4]
-  scheduler.restore([50], idle, run_length: 1, waits: [2])
-  expect scheduler.choose_among([4], [idle]) == plan_of(idle, [], 0)
-  expect tick(edit scheduler, edit backlogs) == plan_of(leaving, [(0, 2)], -292)
-  expect scheduler.debts == [55] and scheduler.waits == [0]
+  var plant = Plant.new(Scheduler.new(network), [4])
+  plant.scheduler.restore([50], idle, run_length: 1, waits: [2])
+  expect plant.scheduler.choose_among([4], [idle]) == plan_of(idle, [], 0)
+  expect plant.tick() == plan_of(leaving, [(0, 2)], -292)
+  expect plant.scheduler.debts == [55] and plant.scheduler.waits == [0]
 }
 
 test "a refused report or restore leaves the counts as they were" {
@@ -174,15 +161,15 @@ test "a plan whose score is too low to hold is passed over, though it serves an 
 }
 
 test "README.md's junction gives the greens that it shows" {
-  side = Road { shortest_run: 2, longest_wait: 6 }
-  var scheduler = junction([Road { shortest_run: 4 }, side], changeover: 20)
-  var backlogs: List<Amount> = [30, 1], greens = ""
+  roads = [Road { shortest_run: 4 }, Road { shortest_run: 2, longest_wait: 6 }]
+  var plant = Plant.new(junction(roads, changeover: 20), [30, 1])
+  var greens = ""
   for number in 0..24 {
-    greens.add(["M", "s"][Int(tick(edit scheduler, edit backlogs).combination)])
-    backlogs[0] += 1
-    if number % 3 == 0 { backlogs[1] += 1 }
+    greens.add(["M", "s"][Int(plant.tick().combination)])
+    plant.backlogs[0] += 1
+    if number % 3 == 0 { plant.backlogs[1] += 1 }
   }
 
   expect greens == "MMMMMMssMMMMMMMMssMMMMMM"
-  expect scheduler.run_length == 6 and scheduler.waits == [0, 5]
+  expect plant.scheduler.run_length == 6 and plant.scheduler.waits == [0, 5]
 }
