@@ -194,7 +194,7 @@ The reason is that in a shared budget, the debt from work raises the price of le
 
 **To carry a saved debt over,** give `restore` two debts that add up to the saved one, so that none is forgiven. The simplest way leaves it all with the work budget: if `debts` was `[40]`, call `restore([40, 0], running)`. A budget with a limit of 0 never pays its part off.
 
-**Too small a share for starts can leave a load uncarried,** since their debt then holds off changeovers. Allow for a start's cost, divided by the ticks that you can wait between starts. In tests/limits.tests, a junction with a limit of 8 in all carries its load if starts get 2 of that, four fifths of it if they get 1, and half if they get none.
+**Too small a share for starts can leave a load uncarried,** since their debt then holds off changeovers. Allow for a start's cost, divided by the ticks that you can wait between starts. In tests/start_budgets.tests, a junction with a limit of 8 in all carries its load if starts get 2 of that, four fifths of it if they get 1, and half if they get none.
 
 ## Making the limit win
 

@@ -90,7 +90,7 @@ test "a report needs one backlog for each queue, or may have none if no queue ha
   expect timed.running is none and untimed == junction(roads)
 }
 
-test "a report or a restore with an older fault too is refused for that" {
+test "an unknown part or a fault in the debts is named before one in the backlogs or counts" {
   var network = Network.new()
   from = network.add_queue(longest_wait: 1)
   unit_costs: List<Cost> = [Cost { budget: network.add_budget(limit: 0), amount: 2 }]

@@ -1,8 +1,7 @@
 // Long runs with several budgets and every kind of cost, and the edges of the promise that the
-// limit wins. The tests do their own accounts, and work out their own bounds from README.md.
+// limit wins. The tests work out their own bounds, from the formulas that users are given.
 import backpressure {
-  Amount, BudgetId, Combination, CombinationId, Cost, Move, Network, QueueId, Scheduler, Transfer,
-  TransferId,
+  Amount, BudgetId, Combination, CombinationId, Cost, Network, QueueId, Scheduler, Transfer,
 }
 import random { Rng }
 import ./helpers { plan_of }
@@ -12,7 +11,7 @@ fn share_of(budget: Size, costs: [Cost]) -> Int {
   costs.filter(cost => Int(cost.budget) == budget).sum(cost => Int(cost.amount))
 }
 
-fn debt_bound(plant: Plant, budget: Size) -> Int {
+pub fn debt_bound(plant: Plant, budget: Size) -> Int {
   network = plant.scheduler.network
   var bound = 0
   for combination in network.combinations {
@@ -47,7 +46,7 @@ fn random_costs(edit rng: Rng, budgets: [BudgetId]) -> List<Cost> {
 
 // The limits are low, so that a scheduler that ignored its debts would soon pass the bound.
 // Longest waits need a cutoff, so a network that relies on capacities has none.
-fn random_network(edit rng: Rng, needs_capacities: Bool, is_timed: Bool) -> Network {
+pub fn random_costly_network(edit rng: Rng, needs_capacities: Bool, is_timed: Bool) -> Network {
   var network = Network.new()
   for _ in 0..3 {
     _ = network.add_queue(
@@ -92,7 +91,7 @@ fn overloaded_plant(
   is_strict: Bool = false,
 ) -> Plant {
   var rng = random.new(seed)
-  network = random_network(edit rng, needs_capacities: cutoff is none, is_timed: is_timed)
+  network = random_costly_network(edit rng, needs_capacities: cutoff is none, is_timed: is_timed)
   scheduler = Scheduler.new(network, 1 + rng.below(3))
   var plant = Plant { ..Plant.new(scheduler), cutoff, is_strict, may_overflow: cutoff is not none }
   limits = network.budgets.map(budget => budget.limit)
@@ -134,27 +133,6 @@ test "with shortest runs and longest waits, a cutoff holds each budget to the sa
   _ = overloaded_plant(seed, Int(cutoff), is_timed: true, is_strict: is_strict)
 }
 
-test "a cutoff bars just the combinations that could add to a debt that's above it" (seed: u32) {
-  var rng = random.new(seed)
-  network = random_network(edit rng, needs_capacities: false, is_timed: false)
-  var scheduler = Scheduler.new(network)
-  debts = List.filled_by(network.budgets.size, _ => Amount(rng.below(8)))
-  scheduler.restore(debts, CombinationId(rng.below(4)))
-  for n, combination in network.combinations {
-    // Each debt begins at its limit, so what's left is what a start and an item by each transfer
-    // spend.
-    var trial = Scheduler.new(network)
-    moved = combination.transfers.map(transfer => Move { transfer, amount: 1 })
-    trial.restore(network.budgets.map(budget => budget.limit), none)
-    trial.record(CombinationId(n), moved)
-    for cutoff in 0..8 {
-      adds_to_it =
-        List.filled_by(debts.size, b => b).any(b => debts[b] > cutoff and trial.debts[b] > 0)
-      expect scheduler.allowed_by_cutoff(cutoff).has(CombinationId(n)) == not adds_to_it
-    }
-  }
-}
-
 test "the overloaded networks reach starts that debt has made dear" {
   plants = List.filled_by(20, seed => overloaded_plant(u32(seed)))
   expect plants.count(plant => plant.dear_starts > 0) >= 10
@@ -184,26 +162,6 @@ test "under overload, as much is delivered as the tightest budget pays for" {
   (fuel_limit, power_limit, paid_for) = each((2, 4, 1), (6, 4, 3), (8, 2, 2), (6, 1, 1), (8, 4, 4))
   plant = pump(fuel_limit, power_limit, wear_limit: 5).after_steady_load([5])
   expect ticks * paid_for * 99 / 100 <= plant.delivered <= ticks * paid_for * 102 / 100
-}
-
-test "a budget that only starts spend is kept, though switching in every tick would score more" {
-  var network = Network.new()
-  wear = network.add_budget(limit: 1)
-  _ = network.add_combination(Combination { transfers: [] })
-  for _ in 0..2 {
-    road = network.add_queue(capacity: 4)
-    exit = network.add_transfer(Transfer { from: road, to: none, rate: 4 })
-    start_costs: List<Cost> = [Cost { budget: wear, amount: 5 }]
-    _ = network.add_combination(Combination { transfers: [exit], start_costs })
-  }
-
-  var plant = Plant.new(Scheduler.new(network))
-  for tick in 0..ticks {
-    plant.admit(tick % 2, 4)
-    _ = plant.tick()
-  }
-
-  expect ticks * 99 / 100 <= plant.spent[0] <= ticks + debt_bound(plant, 0)
 }
 
 // A queue that holds 5 loses an item in each tick that it drips, for 1 of a budget with a limit
@@ -276,157 +234,4 @@ test "with a cutoff alone, a debt keeps to its bound though the backlog is past 
   plant.scheduler.restore([debt], running: none)
   expect plant.tick() == plan_of(combination, [(Int(exit), 10)], score)
   expect plant.scheduler.debts == [new_debt] and debt_bound(plant, 0) == 14
-}
-
-test "a cutoff stops the exit that's in debt, and leaves the free one running" {
-  var network = Network.new()
-  dear: List<Cost> = [Cost { budget: network.add_budget(limit: 0), amount: 10 }]
-  _ = network.add_combination(Combination { transfers: [] })
-  for unit_costs in [dear, []] {
-    from = network.add_queue(capacity: 10)
-    exit = network.add_transfer(Transfer { from, to: none, rate: 2, unit_costs })
-    _ = network.add_combination(Combination { transfers: [exit] })
-  }
-
-  var plant = Plant { ..Plant.new(Scheduler.new(network), [5, 5]), cutoff: 5 }
-  for (road, amount, score) in [(0, 2, 10), (1, 2, 10), (1, 2, 6), (1, 1, 1)] {
-    expect plant.tick() == plan_of(CombinationId(road + 1), [(road, amount)], score)
-    expect plant.scheduler.debts == [20]
-  }
-}
-
-// A tank has two pumps. The dear one takes 10 of power for an item. The cheap one takes 2, and 20
-// to start. The limit is 4 in all, of which 1 may be set aside for starts.
-fn two_pumps(are_starts_apart: Bool, capacity: Amount?) -> Plant {
-  var network = Network.new()
-  from = network.add_queue(capacity)
-  power = network.add_budget(limit: if are_starts_apart { 3 } else { 4 })
-  starts = if are_starts_apart { network.add_budget(limit: 1) } else { power }
-  _ = network.add_combination(Combination { transfers: [] })
-  for (unit_cost, start_cost) in [(10, 0), (2, 20)] {
-    unit_costs: List<Cost> = [Cost { budget: power, amount: unit_cost }]
-    drain = network.add_transfer(Transfer { from, to: none, rate: 2, unit_costs })
-    _ = network.add_combination(Combination {
-      transfers: [drain],
-      start_costs: [Cost { budget: starts, amount: start_cost }],
-    })
-  }
-
-  Plant.new(Scheduler.new(network, pressure_weight: 20))
-}
-
-test "a tank whose debt would keep the cheaper pump from starting is refused" {
-  expect two_pumps(are_starts_apart: false, capacity: each(none, 30)) fails :shared_budget(_)
-}
-
-test "with a budget of their own, start costs let the cheaper combination in" {
-  plant = two_pumps(are_starts_apart: true, capacity: each(none, 30)).after_steady_load([1])
-  expect plant.delivered == ticks and plant.spent == [10 + 2 * (ticks - 1), 20]
-}
-
-// A belt takes 5 of power a tick, and 5 to stop. The limit is 2 in all, of which 1 may be set aside
-// for starts.
-fn belt(are_starts_apart: Bool) -> Plant {
-  var network = Network.new()
-  from = network.add_queue(capacity: 10)
-  power = network.add_budget(limit: if are_starts_apart { 1 } else { 2 })
-  starts = if are_starts_apart { network.add_budget(limit: 1) } else { power }
-  exit = network.add_transfer(Transfer { from, to: none, rate: 1 })
-  _ = network.add_combination(Combination {
-    transfers: [],
-    start_costs: [Cost { budget: starts, amount: 5 }],
-  })
-
-  _ = network.add_combination(Combination {
-    transfers: [exit],
-    running_costs: [Cost { budget: power, amount: 5 }],
-  })
-
-  Plant.new(Scheduler.new(network))
-}
-
-test "a belt whose debt would keep it from ever stopping is refused" {
-  expect belt(are_starts_apart: false) fails :shared_budget(_)
-}
-
-test "with a budget of its own for stopping, the belt moves its one item and never runs again" {
-  var plant = belt(are_starts_apart: true)
-  plant.admit(0, 1)
-  for tick in 0..ticks {
-    _ = plant.tick()
-    expect plant.scheduler.running == CombinationId(if tick == 0 { 1 } else { 0 })
-  }
-
-  expect plant.delivered == 1 and plant.spent == [5, 5] and plant.scheduler.debts == [0, 0]
-}
-
-test "a saved debt that's divided between two budgets takes their limits as long to pay, or longer" {
-  (start_debt, ticks_to_pay) = each((0, 40), (10, 30), (20, 20))
-  var scheduler = belt(are_starts_apart: true).scheduler
-  scheduler.restore([40 - start_debt, start_debt], running: none)
-  for elapsed in 1..=ticks_to_pay {
-    scheduler.record(none, [])
-    owed = scheduler.debts[0] + scheduler.debts[1]
-    expect owed >= 40 - 2 * elapsed and (owed == 0) == (elapsed == ticks_to_pay)
-  }
-}
-
-// The tests from here on show the drawbacks that README.md warns of, each beside a way around it.
-
-test "too small a share of the limit for starts leaves a load uncarried" {
-  (share, delivered) = each((0, 1000), (1, 1600), (2, 1997))
-  var network = Network.new()
-  unit_costs: List<Cost> = [Cost { budget: network.add_budget(limit: 8 - share), amount: 1 }]
-  start_costs: List<Cost> = [Cost { budget: network.add_budget(limit: share), amount: 5 }]
-  _ = network.add_combination(Combination { transfers: [] })
-  for _ in 0..2 {
-    road = network.add_queue(capacity: 4)
-    exit = network.add_transfer(Transfer { from: road, to: none, rate: 4, unit_costs })
-    _ = network.add_combination(Combination { transfers: [exit], start_costs })
-  }
-
-  expect Plant.new(Scheduler.new(network)).after_steady_load([1, 1]).delivered == delivered
-}
-
-test "a full queue is never served if a tick's gain can't beat the changeover" {
-  (weight, delivered) = each((1, 0), (2, ticks))
-  var network = Network.new()
-  from = network.add_queue(capacity: 10)
-  exit = network.add_transfer(Transfer { from, to: none, rate: 2 })
-  _ = network.add_combination(Combination { transfers: [] })
-  _ = network.add_combination(Combination { transfers: [exit], changeover: 20 })
-  expect Plant.new(Scheduler.new(network, weight)).after_steady_load([1]).delivered == delivered
-}
-
-test "a line of ten queues runs at half its rate if they're too small to slope all the way" {
-  (capacity, delivered) = each((5, 496), (10, 946))
-  var network = Network.new()
-  queues = List.filled_by(10, _ => network.add_queue(capacity))
-  transfers = List.filled_by(10, n => {
-    network.add_transfer(Transfer { from: queues[n], to: queues.get(n + 1), rate: 1 })
-  })
-
-  _ = network.add_combination(Combination { transfers })
-  expect Plant.new(Scheduler.new(network)).after_steady_load([1]).delivered == delivered
-}
-
-test "serving by gain can starve a queue for good, unless the other split is listed too" {
-  (is_split_listed, delivered) = each((false, 5 * ticks), (true, 7 * ticks))
-  var network = Network.new()
-  long = network.add_queue(capacity: 5)
-  short = network.add_queue(capacity: 4)
-  bin = network.add_queue(capacity: 5)
-  long_to_bin = network.add_transfer(Transfer { from: long, to: bin, rate: 5 })
-  others: List<TransferId> = [
-    network.add_transfer(Transfer { from: long, to: none, rate: 5 }),
-    network.add_transfer(Transfer { from: short, to: bin, rate: 5 }),
-    network.add_transfer(Transfer { from: bin, to: none, rate: 5 }),
-  ]
-
-  _ = network.add_combination(Combination { transfers: [long_to_bin] + others })
-  if is_split_listed {
-    _ = network.add_combination(Combination { transfers: others })
-  }
-
-  expect Plant.new(Scheduler.new(network)).after_steady_load([5, 4]).delivered == delivered
 }
