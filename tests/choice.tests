@@ -1,6 +1,6 @@
 import backpressure { Combination, CombinationId, Cost, Network, Scheduler, Transfer, TransferId }
 import ./helpers { plan_of }
-import ./networks { Road, junction }
+import ./builders { Road, junction }
 
 const north = CombinationId(0)
 const east = CombinationId(1)

@@ -1,7 +1,7 @@
 // What reports and restores do to the counts.
 import backpressure { Amount, CombinationId, Cost, Network, Scheduler, Transfer }
 import ./helpers { moves_of }
-import ./networks { Road, junction }
+import ./builders { Road, junction }
 
 const most = Int.max_value()
 const first = CombinationId(0)

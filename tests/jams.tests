@@ -3,7 +3,7 @@ import backpressure {
   Amount, Combination, CombinationId, Move, Network, Queue, Scheduler, Transfer, TransferId,
 }
 import ./helpers { plan_of }
-import ./networks { Road, a, at_a_cost, belt, junction, scheduler_of }
+import ./builders { Road, a, at_a_cost, belt, junction, scheduler_of }
 import ./plant { Plant }
 
 const both = CombinationId(0)

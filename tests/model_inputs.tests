@@ -3,7 +3,7 @@ import backpressure {
   Amount, Budget, BudgetId, Combination, CombinationId, Cost, Queue, QueueId, Transfer, TransferId,
 }
 import random { Rng }
-import ./networks { Blueprint }
+import ./builders { Blueprint }
 
 const work_budgets = [BudgetId(0), BudgetId(1)]
 pub const start_budgets = [BudgetId(2), BudgetId(3)]

@@ -6,7 +6,7 @@ import ./model_inputs {
   budget_count, combination_count, queue_count, random_allowed, random_backlogs, random_blueprint,
   start_budgets,
 }
-import ./networks { Blueprint }
+import ./builders { Blueprint }
 
 fn scaled_costs(costs: [Cost], factor: Amount, copies: Size = 1) -> List<Cost> {
   costs.flat_map(cost => List.filled(copies, Cost { ..cost, amount: cost.amount * factor }))

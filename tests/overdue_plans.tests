@@ -3,7 +3,7 @@ import backpressure {
   Amount, Combination, CombinationId, Cost, Network, Queue, Scheduler, Transfer,
 }
 import ./helpers { plan_of }
-import ./networks { a, at_a_cost, b, belt, c, d, roomy, scheduler_of, waiting }
+import ./builders { a, at_a_cost, b, belt, c, d, roomy, scheduler_of, waiting }
 
 const most = Int.max_value()
 const all = CombinationId(0)

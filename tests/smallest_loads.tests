@@ -4,7 +4,7 @@ import backpressure {
   TransferId,
 }
 import ./helpers { moves_of, plan_of }
-import ./networks { a, at_a_cost, b, belt, bin, c, cart, roomy, scheduler_of }
+import ./builders { a, at_a_cost, b, belt, bin, c, cart, roomy, scheduler_of }
 import ./plant { Plant }
 
 const first = CombinationId(0)

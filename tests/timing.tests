@@ -1,7 +1,7 @@
 // Worked examples of shortest runs and longest waits.
 import backpressure { Combination, CombinationId, Cost, Network, Scheduler, Transfer, TransferId }
 import ./helpers { plan_of }
-import ./networks { Road, junction }
+import ./builders { Road, junction }
 import ./plant { Plant }
 
 const main_road = CombinationId(0)
