@@ -1,5 +1,7 @@
 // Known limits of going by pressure, each beside its cure.
-import backpressure { Combination, Network, Scheduler, Transfer, TransferId }
+import backpressure { Combination, CombinationId, Network, Scheduler, Transfer, TransferId }
+import ./builders { a, b, belt, roomy, scheduler_of, waiting }
+import ./helpers { plan_of }
 import ./plant { Plant, ticks }
 
 test "a full queue is never served if a tick's gain can't beat the changeover" {
@@ -43,4 +45,21 @@ test "serving by gain can starve a queue for good, unless the other split is lis
   }
 
   expect Plant.new(Scheduler.new(network)).after_steady_load([5, 4]).delivered == delivered
+}
+
+const loop_with_slow_exit = [belt(a, b), belt(b, a), belt(a, rate: 1)]
+
+test "items can circle for good with no smallest loads, whether or not they're overdue" {
+  queue = each(roomy, waiting(0))
+  var plant = Plant.new(scheduler_of([queue, queue], loop_with_slow_exit, [[0], [1], [2]]), [3, 0])
+  for tick in 0..ticks {
+    expect plant.tick() == plan_of(CombinationId(tick % 2), [(tick % 2, 3)], 9)
+  }
+
+  expect plant.delivered == 0
+}
+
+test "those items leave if the exit is listed first in the combination of the belt beside it" {
+  scheduler = scheduler_of([roomy, roomy], loop_with_slow_exit, [[2, 0], [1], [2]])
+  expect Plant.new(scheduler, [3, 0]).after_steady_load([]).delivered == 3
 }

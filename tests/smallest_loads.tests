@@ -4,13 +4,13 @@ import backpressure {
   TransferId,
 }
 import ./helpers { moves_of, plan_of }
-import ./builders { a, at_a_cost, b, belt, bin, c, cart, roomy, scheduler_of }
-import ./plant { Plant }
+import ./builders { a, at_a_cost, b, belt, bin, c, cart, roomy, scheduler_of, waiting }
+import ./plant { Plant, ticks }
 
 const first = CombinationId(0)
 const second = CombinationId(1)
-const overdue = Queue { capacity: none, longest_wait: 0 }
-const timed = Queue { capacity: none, longest_wait: 3 }
+const overdue = waiting(0)
+const timed = waiting(3)
 
 test "a cart waits for its smallest load, and then takes as much as it can" {
   scheduler = scheduler_of([roomy], [cart(a)], [[], [0]])
@@ -189,4 +189,22 @@ test "a small queue does that from further upstream too, and has the same cures"
   queues = [small, Queue { capacity: 6 }, Queue { ..small, longest_wait: 0 }]
   expect queues.map(queue => delivered_by_line([queue, bay, bay])) == [0, 738, 990]
   expect queues.map(queue => delivered_by_line([bay, queue, bay, bay])) == [0, 534, 990]
+}
+
+test "a belt can take a cart's room for good, unless the cart's dock has a longest wait" {
+  (dock, by_cart, by_belt) = each((roomy, 0, 4995), (waiting(8), 555, 4440))
+  transfers = [cart(a, c), belt(b, c, rate: 5), belt(c, rate: 10)]
+  scheduler = scheduler_of([dock, roomy, bin], transfers, [[0, 1, 2]])
+  expect Plant.new(scheduler).after_steady_load([1, 5]).carried[..2] == [by_cart, by_belt]
+}
+
+test "too low a longest wait makes every load short" {
+  (dock, trips, load) = each((waiting(3), 250, 4), (waiting(5), 166, 6), (roomy, 166, 6))
+  var plant = Plant.new(scheduler_of([dock], [cart(a)], [[0]])), loads = List<Int>()
+  for _ in 0..ticks {
+    plant.admit(0, 1)
+    for order in plant.tick().orders { loads.push(order.amount) }
+  }
+
+  expect loads == List.filled(trips, load)
 }

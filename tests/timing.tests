@@ -173,3 +173,10 @@ test "README.md's junction gives the greens that it shows" {
   expect greens == "MMMMMMssMMMMMMMMssMMMMMM"
   expect plant.scheduler.run_length == 6 and plant.scheduler.waits == [0, 5]
 }
+
+test "longest waits can starve a queue that has none, until it's given one too" {
+  (first_wait, others_wait, left) = each((none, none, 1000), (none, 4, 4), (20, 4, 988))
+  other = Road { rate: 10, shortest_run: 4, longest_wait: others_wait }
+  scheduler = junction([Road { ..other, longest_wait: first_wait }, other, other])
+  expect Plant.new(scheduler).after_steady_load([1, 1, 1]).carried[0] == left
+}
