@@ -7,7 +7,8 @@ must only panic explicitly
 
 import big
 
-part network, purposes, debts, timing, jams, orders, serving, plans, choice, cutoffs, bounds
+part network, purposes, debts, timing, jams, orders, serving, plans, choice, cutoffs
+part lookups, bounds
 part proofs/draining
 part proofs/loads
 part proofs/marks

@@ -125,7 +125,7 @@ pub proof fn no_tick_is_dearer(
 }
 
 pub spec fn has_running_cost(combination: Combination, b: Int) -> Bool {
-  cost_to(b, combination.running_costs) > 0
+  spends(combination.running_costs, b)
 }
 
 // The report is of the plan's combination or of none, and no transfer moved more than was ordered.
@@ -183,22 +183,11 @@ spec fn most_moved(network: Network, ceilings: [Amount], id: TransferId) -> Int 
   min(transfer.rate, backlog_of(ceilings, transfer.from))
 }
 
-spec fn rate_of(network: Network, id: TransferId) -> Int {
-  network.transfers.get(Int(id))?.rate else 0
-}
-
 spec fn most_pressure(network: Network, weight: Weight, ceilings: [Amount], id: TransferId) -> Int {
   claim result >= 0
 
   transfer = network.transfers.get(Int(id)) else return 0
   weight * backlog_of(ceilings, transfer.from)
-}
-
-spec fn unit_cost(network: Network, id: TransferId, b: Int) -> Int {
-  claim result >= 0
-
-  transfer = network.transfers.get(Int(id)) else return 0
-  cost_to(b, transfer.unit_costs)
 }
 
 pub spec fn stays_within(backlogs: [Amount], ceilings: [Amount]) -> Bool {

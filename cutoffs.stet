@@ -26,7 +26,7 @@ pub fn Scheduler.allowed_by_cutoff(self, cutoff: Amount) -> List<CombinationId> 
 fn Scheduler.spends_above(self, costs: [Cost], cutoff: Amount) -> Bool {
   proved require are_sound_costs(costs, @debts.size)
 
-  claim result == any b, debt in @debts { debt > cutoff and cost_to(b, costs) > 0 }
+  claim result == any b, debt in @debts { debt > cutoff and spends(costs, b) }
 
   costs.any(cost => cost.amount > 0 and @debts[Int(cost.budget)] > cutoff)
 }
@@ -34,8 +34,8 @@ fn Scheduler.spends_above(self, costs: [Cost], cutoff: Amount) -> Bool {
 // The budget's debt is above the cutoff, and the combination has a cost above 0 in it.
 pub spec fn is_cut_off(scheduler: Scheduler, id: CombinationId, b: Int, cutoff: Int) -> Bool {
   combination = scheduler.network.combinations.get(Int(id)) else return false
-  (scheduler.debts.get(b) else 0) > cutoff
-    and (cost_to(b, combination.running_costs) > 0
-      or cost_to(b, combination.start_costs) > 0
-      or any way in combination.transfers { unit_cost(scheduler.network, way, b) > 0 })
+  debt_of(scheduler, b) > cutoff
+    and (spends(combination.running_costs, b)
+      or spends(combination.start_costs, b)
+      or any way in combination.transfers { spends(unit_costs_of(scheduler.network, way), b) })
 }

@@ -133,9 +133,7 @@ pub spec fn are_sound_backlogs(network: Network, backlogs: [Amount]?) -> Bool {
 
 // A budget's debt after a tick, or if it's negative, how much of the limit went unused.
 pub spec fn balance_after(before: Scheduler, ran: CombinationId?, moved: [Move], b: Int) -> Int {
-  (before.debts.get(b) else 0)
-    + spending(before, ran, moved, b)
-    - (before.network.budgets.get(b)?.limit else 0)
+  debt_of(before, b) + spending(before, ran, moved, b) - limit_of(before.network, b)
 }
 
 // What a tick spends of one budget.
@@ -153,12 +151,5 @@ spec fn fixed_spending(before: Scheduler, ran: CombinationId?, b: Int) -> Int {
 spec fn move_spending(network: Network, move: Move, b: Int) -> Int {
   claim result >= 0
 
-  transfer = network.transfers.get(Int(move.transfer)) else return 0
-  move.amount * cost_to(b, transfer.unit_costs)
-}
-
-spec fn cost_to(b: Int, costs: [Cost]) -> Int {
-  claim result >= 0
-
-  costs.sum(cost => if Int(cost.budget) == b { cost.amount } else { 0 })
+  move.amount * unit_cost(network, move.transfer, b)
 }

@@ -135,37 +135,13 @@ spec fn moved_by(moves: [Move], id: TransferId) -> Int {
 spec fn taken_from(network: Network, orders: [Move], queue: QueueId) -> Int {
   claim result >= 0
 
-  orders.sum(
-    order => if network.transfers.get(Int(order.transfer)) is some(transfer)
-        and transfer.from == queue {
-      order.amount
-    } else {
-      0
-    }
-  )
+  orders.sum(order => if source_of(network, order.transfer) == queue { order.amount } else { 0 })
 }
 
 spec fn sent_to(network: Network, orders: [Move], queue: QueueId) -> Int {
   claim result >= 0
 
-  orders.sum(
-    order => if network.transfers.get(Int(order.transfer)) is some(transfer)
-        and transfer.to == queue {
-      order.amount
-    } else {
-      0
-    }
-  )
-}
-
-spec fn position_in(ids: [TransferId], id: TransferId) -> Int { ids.find(id) else ids.size }
-
-spec fn backlog_of(backlogs: [Amount], queue: QueueId) -> Int { backlogs.get(Int(queue)) else 0 }
-
-spec fn capacity_of(network: Network, queue: QueueId) -> Amount? {
-  (try network.queues.get(Int(queue))).capacity
-}
-
-spec fn smallest_load_of(network: Network, id: TransferId) -> Int {
-  network.transfers.get(Int(id))?.smallest_load else 0
+  orders.sum(order => {
+    if destination_of(network, order.transfer) == queue { order.amount } else { 0 }
+  })
 }

@@ -202,5 +202,5 @@ spec fn gain_of(scheduler: Scheduler, backlogs: [Amount], id: TransferId) -> Int
 spec fn price_of(scheduler: Scheduler, costs: [Cost]) -> Int {
   claim result >= 0
 
-  costs.sum(cost => (scheduler.debts.get(Int(cost.budget)) else 0) * cost.amount)
+  costs.sum(cost => debt_of(scheduler, Int(cost.budget)) * cost.amount)
 }

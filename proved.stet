@@ -7,7 +7,7 @@ import ./backpressure {
   greatest_lateness, has_counted, has_running_cost, is_cut_off, is_on_course, is_overdue,
   is_right_plan, is_sound_request, keeps_to, lateness_of, longest_wait_of, most_spending,
   no_tick_is_dearer, on_course_is_in_time, one_tick_stays_on_course, runs_fit_in, spending,
-  stays_within, stopping_debt, ticks_owed_to, timed_queue_count, wait_of, wins_against,
+  stays_within, stopping_debt, ticks_owed_to, timed_queue_count, wait_of, wins_against, limit_of,
 }
 
 pub data Report { ran: CombinationId?, moved: List<Move>, backlogs: List<Amount>? }
@@ -232,7 +232,7 @@ spec fn dearest_rise(
   combination: Combination,
   b: Int,
 ) -> Int {
-  most_spending(network, ceilings, combination, b) - (network.budgets.get(b)?.limit else 0)
+  most_spending(network, ceilings, combination, b) - limit_of(network, b)
 }
 
 // The most that a tick of a shortest run can add to a debt, however high that is already.

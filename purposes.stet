@@ -20,9 +20,9 @@ fn assign_purposes(edit purposes: [Purpose?], work_costs: [Cost], start_costs: [
   claim if succeeds {
     every budget: BudgetId {
       has_purpose(purposes, budget, :work)
-          == (has_purpose(old purposes, budget, :work) or spends(work_costs, budget))
+          == (has_purpose(old purposes, budget, :work) or spends(work_costs, Int(budget)))
         and has_purpose(purposes, budget, :starts)
-          == (has_purpose(old purposes, budget, :starts) or spends(start_costs, budget))
+          == (has_purpose(old purposes, budget, :starts) or spends(start_costs, Int(budget)))
     }
   } else {
     purposes == old purposes
@@ -39,7 +39,7 @@ fn assign_purposes(edit purposes: [Purpose?], work_costs: [Cost], start_costs: [
 }
 
 fn budgets_spent_by(costs: [Cost]) -> Set<BudgetId> {
-  claim every budget: BudgetId { result.has(budget) == spends(costs, budget) }
+  claim every budget: BudgetId { result.has(budget) == spends(costs, Int(budget)) }
 
   var budgets = Set<BudgetId>()
   for cost in costs {
@@ -59,8 +59,8 @@ spec fn would_share(
   start_costs: [Cost],
   budget: BudgetId,
 ) -> Bool {
-  (has_purpose(purposes, budget, :work) or spends(work_costs, budget))
-    and (has_purpose(purposes, budget, :starts) or spends(start_costs, budget))
+  (has_purpose(purposes, budget, :work) or spends(work_costs, Int(budget)))
+    and (has_purpose(purposes, budget, :starts) or spends(start_costs, Int(budget)))
 }
 
 spec fn keeps_starts_apart(transfers: [Transfer], combinations: [Combination]) -> Bool {
@@ -76,7 +76,7 @@ spec fn pays_for_both(
 }
 
 spec fn pays_for_starts(combinations: [Combination], budget: BudgetId) -> Bool {
-  any combination in combinations { spends(combination.start_costs, budget) }
+  any combination in combinations { spends(combination.start_costs, Int(budget)) }
 }
 
 spec fn pays_for_work(
@@ -84,10 +84,6 @@ spec fn pays_for_work(
   combinations: [Combination],
   budget: BudgetId,
 ) -> Bool {
-  (any combination in combinations { spends(combination.running_costs, budget) })
-    or any transfer in transfers { spends(transfer.unit_costs, budget) }
-}
-
-spec fn spends(costs: [Cost], budget: BudgetId) -> Bool {
-  any cost in costs { cost.budget == budget and cost.amount > 0 }
+  (any combination in combinations { spends(combination.running_costs, Int(budget)) })
+    or any transfer in transfers { spends(transfer.unit_costs, Int(budget)) }
 }

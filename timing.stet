@@ -109,14 +109,6 @@ pub spec fn lateness_of(scheduler: Scheduler, queue: QueueId) -> Int {
   wait_of(scheduler, queue) - longest_wait
 }
 
-pub spec fn longest_wait_of(network: Network, queue: QueueId) -> Amount? {
-  (try network.queues.get(Int(queue))).longest_wait
-}
-
-pub spec fn wait_of(scheduler: Scheduler, queue: QueueId) -> Int {
-  scheduler.waits.get(Int(queue)) else 0
-}
-
 pub spec fn wait_after(
   before: Scheduler,
   backlogs: [Amount],
@@ -152,8 +144,4 @@ pub spec fn draws_on(network: Network, moves: [Move], queue: QueueId) -> Bool {
   any move in moves {
     move.amount > 0 and source_of(network, move.transfer) == queue
   }
-}
-
-spec fn source_of(network: Network, id: TransferId) -> QueueId? {
-  network.transfers.get(Int(id))?.from
 }

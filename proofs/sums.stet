@@ -42,7 +42,7 @@ proof fn benefit_is_bounded(
   spec network = scheduler.network
   spec listed = combination.transfers
   spec weight = scheduler.pressure_weight
-  spec debt = scheduler.debts.get(b) else 0
+  spec debt = debt_of(scheduler, b)
 
   claim benefit_of(scheduler, backlogs, orders)
       + debt * orders.sum(move => move_spending(network, move, b))
@@ -68,7 +68,7 @@ proof fn gains_come_from_pressure(
 
   spec network = scheduler.network
   spec weight = scheduler.pressure_weight
-  spec debt = scheduler.debts.get(b) else 0
+  spec debt = debt_of(scheduler, b)
 
   claim benefit_of(scheduler, backlogs, orders)
       + debt * orders.sum(move => move_spending(network, move, b))
@@ -83,7 +83,7 @@ proof fn gains_come_from_pressure(
 }
 
 proof fn price_covers_budget(scheduler: Scheduler, costs: [Cost], b: Int) {
-  claim (scheduler.debts.get(b) else 0) * cost_to(b, costs) <= price_of(scheduler, costs)
+  claim debt_of(scheduler, b) * cost_to(b, costs) <= price_of(scheduler, costs)
 }
 
 proof fn spending_is_bounded(
