@@ -15,7 +15,7 @@ part proofs/marks
 part proofs/one_plan
 part proofs/ranks
 part proofs/sums
-part proofs/turns
+part proofs/waits
 
 // A count of items, or of whole units of a budget.
 pub type Amount = Int where it >= 0

@@ -46,7 +46,7 @@ fn Scheduler.orders_for(self, backlogs: [Amount], listed: [TransferId]) -> List<
       if outranks(self, backlogs, listed, other, id) { ranked[..at].has(other) }
     }
 
-    prove if is_urgent(self, backlogs, earlier, id) {
+    prove if is_still_in_overdue_round(self, backlogs, earlier, id) {
       is_saturated(@network, backlogs, earlier, id)
     }
 
@@ -57,7 +57,7 @@ fn Scheduler.orders_for(self, backlogs: [Amount], listed: [TransferId]) -> List<
   draft.orders
 }
 
-// Gives each overdue queue one order, in the first of its turns that can still move anything.
+// Gives each overdue queue one order, in the first of its attempts that can still move anything.
 fn Scheduler.serve_overdue(self, backlogs: [Amount], listed: [TransferId]) -> Draft {
   proved require backlogs.size == @network.queues.size
   proved require are_sound_ids(listed, @network.transfers.size)
@@ -67,67 +67,67 @@ fn Scheduler.serve_overdue(self, backlogs: [Amount], listed: [TransferId]) -> Dr
   claim has_served_overdue(self, backlogs, listed, result.orders)
 
   var draft = Draft {}
-  turns = @overdue_turns(backlogs, listed)
-  for at, turn in turns {
+  attempts = @overdue_attempts(backlogs, listed)
+  for at, attempt in attempts {
     invariant is_sound_draft(@network, backlogs, draft)
     invariant is_served_by_rank(self, backlogs, listed, draft.orders)
-    invariant every done in turns[..at] { is_used_up(self, backlogs, draft.orders, done) }
+    invariant every done in attempts[..at] { is_used_up(self, backlogs, draft.orders, done) }
 
-    if (draft.taken.get(turn.from) else 0) > 0 { continue }
+    if (draft.taken.get(attempt.from) else 0) > 0 { continue }
     spec earlier = draft.orders
-    proof next_turn_is_right(self, backlogs, listed, turns, at, earlier)
-    draft.fill(@network, backlogs, turn.id, turn.may_be_short)
-    proof fill_keeps_rank(self, backlogs, listed, earlier, draft.orders, turn.id)
+    proof next_attempt_is_right(self, backlogs, listed, attempts, at, earlier)
+    draft.fill(@network, backlogs, attempt.id, attempt.may_be_short)
+    proof fill_keeps_rank(self, backlogs, listed, earlier, draft.orders, attempt.id)
   }
 
   draft
 }
 
 // A transfer's chance to serve an overdue queue.
-type Turn { id: TransferId, from: QueueId, lateness: Amount, gain: i128, may_be_short: Bool }
+type Attempt { id: TransferId, from: QueueId, lateness: Amount, gain: i128, may_be_short: Bool }
 
 // A full load only goes before a greater gain if it gains something itself. Otherwise no debt could
 // deter it, and it could move items round a loop in place of letting them out.
-fn Turn.is_preferred(self) -> Bool { @gain > 0 and not @may_be_short }
+fn Attempt.is_preferred(self) -> Bool { @gain > 0 and not @may_be_short }
 
-// Returns a turn for each transfer from an overdue queue, even one that loses. A queue mustn't wait
-// for ever to make up a load, so each transfer that needs more than one item has a second turn, in
-// which its load may be short.
+// Returns an attempt for each transfer from an overdue queue, even one that loses. A queue mustn't
+// wait for ever to make up a load, so each transfer that needs more than one item has a second
+// attempt, in which its load may be short.
 //
-// They're in order of lateness and of their sources. A queue's preferred turns come first, and then
-// the greatest gain, a full load, and the first listed.
-fn Scheduler.overdue_turns(self, backlogs: [Amount], ids: [TransferId]) -> List<Turn> {
+// They're in order of lateness and of their sources. A queue's preferred attempts come first, and
+// then the greatest gain, a full load, and the first listed.
+fn Scheduler.overdue_attempts(self, backlogs: [Amount], ids: [TransferId]) -> List<Attempt> {
   proved require backlogs.size == @network.queues.size
   proved require are_sound_ids(ids, @network.transfers.size)
 
-  claim are_turns_of(self, backlogs, ids, result) and are_in_turn(ids, result)
+  claim are_attempts_of(self, backlogs, ids, result) and are_in_order(ids, result)
 
-  var turns = List<Turn>()
+  var attempts = List<Attempt>()
   for at, id in ids {
-    invariant are_turns_of(self, backlogs, ids[..at], turns)
-    invariant every i, turn in turns {
+    invariant are_attempts_of(self, backlogs, ids[..at], attempts)
+    invariant every i, attempt in attempts {
       every j in 0..i {
-        turns[j].may_be_short != turn.may_be_short
-          or position_in(ids, turns[j].id) < position_in(ids, turn.id)
+        attempts[j].may_be_short != attempt.may_be_short
+          or position_in(ids, attempts[j].id) < position_in(ids, attempt.id)
       }
     }
 
     Transfer { from, smallest_load, .. } = @network.transfers[id]
     if @lateness(backlogs, from) is some(lateness) and @gain(backlogs, id) is some(gain) {
-      first = Turn { id, from, lateness, gain, may_be_short: false }
-      turns.push(first)
-      if smallest_load > 1 { turns.push(Turn { ..first, may_be_short: true }) }
+      first = Attempt { id, from, lateness, gain, may_be_short: false }
+      attempts.push(first)
+      if smallest_load > 1 { attempts.push(Attempt { ..first, may_be_short: true }) }
     }
   }
 
-  turns.sort_with((a, b) => {
+  attempts.sort_with((a, b) => {
     if a.lateness != b.lateness { return a.lateness > b.lateness }
     if a.from != b.from { return a.from < b.from }
     if a.is_preferred() != b.is_preferred() { return a.is_preferred() }
     if a.gain != b.gain { a.gain > b.gain } else { b.may_be_short and not a.may_be_short }
   })
 
-  turns
+  attempts
 }
 
 type Candidate { id: TransferId, gain: i128 }
@@ -192,7 +192,7 @@ pub spec fn are_right_orders(
     and is_served_by_rank(scheduler, backlogs, listed, orders)
 }
 
-// Each order is given in its turn, and takes all that the earlier ones left for it.
+// Each order is for a transfer that may go next, and takes all that the earlier ones left for it.
 pub spec fn is_served_by_rank(
   scheduler: Scheduler,
   backlogs: [Amount],
@@ -201,13 +201,13 @@ pub spec fn is_served_by_rank(
 ) -> Bool {
   every i, order in orders {
     order.amount > 0
-      and has_its_turn(scheduler, backlogs, listed, orders[..i], order.transfer)
+      and may_go_next(scheduler, backlogs, listed, orders[..i], order.transfer)
       and is_saturated(scheduler.network, backlogs, orders[..i + 1], order.transfer)
   }
 }
 
 // After the earlier orders, the transfer is wanted, and none that comes before it could move more.
-spec fn has_its_turn(
+spec fn may_go_next(
   scheduler: Scheduler,
   backlogs: [Amount],
   listed: [TransferId],
@@ -228,22 +228,23 @@ spec fn is_wanted(
   id: TransferId,
 ) -> Bool {
   (gain_of(scheduler, backlogs, id) > 0 and not is_short(scheduler.network, backlogs, earlier, id))
-    or is_urgent(scheduler, backlogs, earlier, id)
+    or is_still_in_overdue_round(scheduler, backlogs, earlier, id)
 }
 
-// The transfer is late, and its source has had no order yet.
-spec fn is_urgent(
+// The transfer entered the overdue round, and the earlier orders took nothing from its source.
+spec fn is_still_in_overdue_round(
   scheduler: Scheduler,
   backlogs: [Amount],
   earlier: [Move],
   id: TransferId,
 ) -> Bool {
   from = source_of(scheduler.network, id) else return false
-  is_late(scheduler, backlogs, id) and taken_from(scheduler.network, earlier, from) == 0
+  enters_overdue_round(scheduler, backlogs, id)
+    and taken_from(scheduler.network, earlier, from) == 0
 }
 
 // The transfer's source is overdue, and its gain fits in a score.
-spec fn is_late(scheduler: Scheduler, backlogs: [Amount], id: TransferId) -> Bool {
+spec fn enters_overdue_round(scheduler: Scheduler, backlogs: [Amount], id: TransferId) -> Bool {
   from = source_of(scheduler.network, id) else return false
   is_overdue(scheduler, backlogs, from) and gain_of(scheduler, backlogs, id) >= i128.min_value()
 }
@@ -256,7 +257,7 @@ spec fn has_served_overdue(
   orders: [Move],
 ) -> Bool {
   every id in ids {
-    if is_urgent(scheduler, backlogs, orders, id) {
+    if is_still_in_overdue_round(scheduler, backlogs, orders, id) {
       is_saturated(scheduler.network, backlogs, orders, id)
     }
   }
@@ -274,11 +275,11 @@ spec fn comes_before(
   a: TransferId,
   b: TransferId,
 ) -> Bool {
-  if is_urgent(scheduler, backlogs, earlier, b) {
-    is_urgent(scheduler, backlogs, earlier, a)
-      and is_more_urgent(scheduler, backlogs, listed, earlier, a, b)
+  if is_still_in_overdue_round(scheduler, backlogs, earlier, b) {
+    is_still_in_overdue_round(scheduler, backlogs, earlier, a)
+      and goes_first_in_overdue_round(scheduler, backlogs, listed, earlier, a, b)
   } else {
-    is_urgent(scheduler, backlogs, earlier, a)
+    is_still_in_overdue_round(scheduler, backlogs, earlier, a)
       or (outranks(scheduler, backlogs, listed, a, b)
         and not is_short(scheduler.network, backlogs, earlier, a))
   }
@@ -286,7 +287,7 @@ spec fn comes_before(
 
 // Transfer `a` is from a later queue than `b`, or from one that's as late and was added first. Or
 // they're from the same one, and `a` is its better way out.
-spec fn is_more_urgent(
+spec fn goes_first_in_overdue_round(
   scheduler: Scheduler,
   backlogs: [Amount],
   listed: [TransferId],

@@ -41,8 +41,8 @@ fn Scheduler.waits_after(
     if move.amount > 0 { waits[Int(@network.transfers[move.transfer].from)] = 0 }
   }
 
-  // An overdue queue has had its turn even if nothing left it, so that a jam doesn't keep it ahead
-  // of the other overdue queues.
+  // An order ends an overdue queue's wait even if nothing left it, so that a jam doesn't keep it
+  // ahead of the other overdue queues.
   if ran is some(id) and @network.has_longest_waits {
     combination = @network.combinations[id]
     orders = @unjammed_orders(backlogs, combination)

@@ -92,7 +92,7 @@ pub proof fn a_load_of_one_changes_no_plan(
   listed = unjammed(a, a.network.combinations[plan.combination])
   loads_change_no_total(a, b, backlogs, plan.orders)
   prove every i, order in plan.orders {
-    has_its_turn(b, backlogs, listed, plan.orders[..i], order.transfer)
+    may_go_next(b, backlogs, listed, plan.orders[..i], order.transfer)
       and is_saturated(b.network, backlogs, plan.orders[..i + 1], order.transfer)
   } by {
     less_would_not_saturate(a.network, backlogs, plan.orders, i, 0)

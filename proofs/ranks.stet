@@ -2,7 +2,7 @@
 
 part of backpressure
 
-// Filling a transfer in its turn keeps the orders in rank, and undoes nothing that was settled.
+// Filling the next transfer keeps the orders in rank, and undoes nothing that was settled.
 proof fn fill_keeps_rank(
   scheduler: Scheduler,
   backlogs: [Amount],
@@ -12,7 +12,7 @@ proof fn fill_keeps_rank(
   id: TransferId,
 ) {
   require is_served_by_rank(scheduler, backlogs, listed, earlier)
-  require orders == earlier or has_its_turn(scheduler, backlogs, listed, earlier, id)
+  require orders == earlier or may_go_next(scheduler, backlogs, listed, earlier, id)
   require orders == earlier or is_saturated(scheduler.network, backlogs, orders, id)
   require adds_at_most(earlier, orders, id)
 
@@ -30,45 +30,47 @@ proof fn fill_keeps_rank(
   }
 
   claim every other: TransferId {
-    if is_urgent(scheduler, backlogs, orders, other) {
-      is_urgent(scheduler, backlogs, earlier, other)
+    if is_still_in_overdue_round(scheduler, backlogs, orders, other) {
+      is_still_in_overdue_round(scheduler, backlogs, earlier, other)
     }
   }
 }
 
-// Just the late transfers have turns. Each has a first, and a second if it needs several items.
-spec fn are_turns_of(
+// Just the transfers that enter the round have attempts. Each has a first, and a second if it needs
+// several items.
+spec fn are_attempts_of(
   scheduler: Scheduler,
   backlogs: [Amount],
   ids: [TransferId],
-  turns: [Turn],
+  attempts: [Attempt],
 ) -> Bool {
-  (every turn in turns {
-    ids.has(turn.id)
-      and is_late(scheduler, backlogs, turn.id)
-      and source_of(scheduler.network, turn.id) == turn.from
-      and turn.lateness == lateness_of(scheduler, turn.from)
-      and turn.gain == gain_of(scheduler, backlogs, turn.id)
+  (every attempt in attempts {
+    ids.has(attempt.id)
+      and enters_overdue_round(scheduler, backlogs, attempt.id)
+      and source_of(scheduler.network, attempt.id) == attempt.from
+      and attempt.lateness == lateness_of(scheduler, attempt.from)
+      and attempt.gain == gain_of(scheduler, backlogs, attempt.id)
   })
     and (every id in ids {
-      if is_late(scheduler, backlogs, id) {
-        any turn in turns { turn.id == id and not turn.may_be_short }
+      if enters_overdue_round(scheduler, backlogs, id) {
+        any attempt in attempts { attempt.id == id and not attempt.may_be_short }
       }
     })
     and every id in ids {
-      if is_late(scheduler, backlogs, id) and smallest_load_of(scheduler.network, id) > 1 {
-        any turn in turns { turn.id == id and turn.may_be_short }
+      if enters_overdue_round(scheduler, backlogs, id)
+          and smallest_load_of(scheduler.network, id) > 1 {
+        any attempt in attempts { attempt.id == id and attempt.may_be_short }
       }
     }
 }
 
-spec fn are_in_turn(listed: [TransferId], turns: [Turn]) -> Bool {
-  every i, turn in turns {
-    every j in 0..i { is_earlier_turn(listed, turns[j], turn) }
+spec fn are_in_order(listed: [TransferId], attempts: [Attempt]) -> Bool {
+  every i, attempt in attempts {
+    every j in 0..i { is_earlier_attempt(listed, attempts[j], attempt) }
   }
 }
 
-spec fn is_earlier_turn(listed: [TransferId], a: Turn, b: Turn) -> Bool {
+spec fn is_earlier_attempt(listed: [TransferId], a: Attempt, b: Attempt) -> Bool {
   if a.lateness != b.lateness { return a.lateness > b.lateness }
   if a.from != b.from { return a.from < b.from }
   if a.is_preferred() != b.is_preferred() { return a.is_preferred() }
@@ -77,33 +79,40 @@ spec fn is_earlier_turn(listed: [TransferId], a: Turn, b: Turn) -> Bool {
   position_in(listed, a.id) < position_in(listed, b.id)
 }
 
-// After these orders, the turn would give no other.
-spec fn is_used_up(scheduler: Scheduler, backlogs: [Amount], orders: [Move], turn: Turn) -> Bool {
-  not is_urgent(scheduler, backlogs, orders, turn.id)
-    or is_saturated(scheduler.network, backlogs, orders, turn.id)
-    or (is_short(scheduler.network, backlogs, orders, turn.id) and not turn.may_be_short)
+// After these orders, the attempt would give no other.
+spec fn is_used_up(
+  scheduler: Scheduler,
+  backlogs: [Amount],
+  orders: [Move],
+  attempt: Attempt,
+) -> Bool {
+  not is_still_in_overdue_round(scheduler, backlogs, orders, attempt.id)
+    or is_saturated(scheduler.network, backlogs, orders, attempt.id)
+    or (is_short(scheduler.network, backlogs, orders, attempt.id) and not attempt.may_be_short)
 }
 
-// The first turn that isn't used up belongs to the transfer that the rules put next.
-proof fn next_turn_is_right(
+// The first attempt that isn't used up belongs to the transfer that the rules put next.
+proof fn next_attempt_is_right(
   scheduler: Scheduler,
   backlogs: [Amount],
   listed: [TransferId],
-  turns: [Turn],
+  attempts: [Attempt],
   at: Int,
   earlier: [Move],
 ) {
-  require are_turns_of(scheduler, backlogs, listed, turns), are_in_turn(listed, turns)
-  require 0 <= at < turns.size
-  require every done in turns[..at] { is_used_up(scheduler, backlogs, earlier, done) }
+  require are_attempts_of(scheduler, backlogs, listed, attempts), are_in_order(listed, attempts)
+  require 0 <= at < attempts.size
+  require every done in attempts[..at] { is_used_up(scheduler, backlogs, earlier, done) }
 
-  spec next = turns[at]
+  spec next = attempts[at]
 
   claim is_used_up(scheduler, backlogs, earlier, next)
-    or has_its_turn(scheduler, backlogs, listed, earlier, next.id)
+    or may_go_next(scheduler, backlogs, listed, earlier, next.id)
 
-  prove every turn in turns {
-    if is_earlier_turn(listed, turn, next) { is_used_up(scheduler, backlogs, earlier, turn) }
+  prove every attempt in attempts {
+    if is_earlier_attempt(listed, attempt, next) {
+      is_used_up(scheduler, backlogs, earlier, attempt)
+    }
   }
 }
 

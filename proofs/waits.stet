@@ -1,4 +1,4 @@
-// Shows that overdue queues take turns. Once a queue is overdue, every choice that's free serves it
+// The lemmas behind the bound on waits. Once a queue is overdue, every choice that's free serves it
 // or one that's at least as late, and a queue that has been served stays behind it.
 
 part of backpressure
@@ -135,14 +135,19 @@ pub proof fn one_tick_stays_on_course(
         // That ends its wait, whatever moved.
         prove was_ordered_from(before, backlogs, chosen.combination, served)
         none_catches_up(before, after, lateness, count, served)
-        a_turn_frees_a_slot(before, after, queue, slot)
+        a_served_queue_frees_a_slot(before, after, queue, slot)
       }
     }
   }
 }
 
 // A queue that was as late has dropped behind, and its slot covers this tick and the run it began.
-proof fn a_turn_frees_a_slot(before: Scheduler, after: Scheduler, queue: QueueId, slot: Int) {
+proof fn a_served_queue_frees_a_slot(
+  before: Scheduler,
+  after: Scheduler,
+  queue: QueueId,
+  slot: Int,
+) {
   spec lateness = lateness_of(before, queue)
   spec as_late = queues_as_late(before, lateness, before.waits.size)
   spec still_as_late = queues_as_late(after, lateness + 1, after.waits.size)
@@ -168,7 +173,7 @@ proof fn a_way_out_is_served(scheduler: Scheduler, backlogs: [Amount], plan: Pla
 
   listed = unjammed(scheduler, scheduler.network.combinations[plan.combination])
   if listed.first_where(way => is_way_out(scheduler, backlogs, way, queue)) is some(way) {
-    prove has_its_turn(scheduler, backlogs, listed, plan.orders[..0], plan.orders[0].transfer)
+    prove may_go_next(scheduler, backlogs, listed, plan.orders[..0], plan.orders[0].transfer)
     prove lateness_behind(scheduler, backlogs, plan.orders[0]) >= lateness_of(scheduler, queue)
   }
 }
