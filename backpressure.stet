@@ -8,6 +8,9 @@ must only panic explicitly
 import big
 
 part network, purposes, debts, timing, jams, orders, serving, plans, choice, cutoffs
+part serving/overdue_round
+part serving/gain_round
+part serving/rules
 part lookups, bounds
 part proofs/draining
 part proofs/loads

@@ -33,20 +33,3 @@ pub fn Scheduler.clear_jam(edit self, id: TransferId) fails Problem {
   if Int(id) >= @network.transfers.size { fail :unknown_transfer(id) }
   @jammed.swap_remove(id)
 }
-
-// Returns a combination's orders, as if its marked transfers weren't listed.
-fn Scheduler.unjammed_orders(self, backlogs: [Amount], combination: Combination) -> List<Move> {
-  proved require backlogs.size == @network.queues.size
-  proved require are_sound_ids(combination.transfers, @network.transfers.size)
-
-  claim are_right_orders(self, backlogs, unjammed(self, combination), result)
-
-  // With no marks, the list needn't be copied.
-  if @jammed.is_empty() { return @orders_for(backlogs, combination.transfers) }
-  @orders_for(backlogs, combination.transfers.filter(id => not @jammed.has(id)))
-}
-
-// The combination's transfers that aren't marked, in the order that it lists them.
-pub spec fn unjammed(scheduler: Scheduler, combination: Combination) -> [TransferId] {
-  combination.transfers.filter(id => not scheduler.jammed.has(id))
-}

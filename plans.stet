@@ -44,7 +44,7 @@ fn Scheduler.plan_unless_hopeless(self, backlogs: [Amount], id: CombinationId) -
 
   @check_backlogs(backlogs)
   combination = @network.combinations.get(Int(id)) else fail :unknown_combination(id)
-  orders = @unjammed_orders(backlogs, combination)
+  orders = @orders_for(backlogs, combination)
 
   // These are the only right orders, so they settle whether the score is too large.
   prove every other: List<Move> {

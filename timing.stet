@@ -45,7 +45,7 @@ fn Scheduler.waits_after(
   // ahead of the other overdue queues.
   if ran is some(id) and @network.has_longest_waits {
     combination = @network.combinations[id]
-    orders = @unjammed_orders(backlogs, combination)
+    orders = @orders_for(backlogs, combination)
     spec listed = unjammed(self, combination)
     prove every other: List<Move> {
       if are_right_orders(self, backlogs, listed, other) { other == orders }

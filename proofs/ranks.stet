@@ -1,4 +1,4 @@
-// The lemmas about the order of serving that serving.stet and choice.stet need.
+// The lemmas about the order of serving that the rounds and choice.stet need.
 
 part of backpressure
 
@@ -34,61 +34,6 @@ proof fn fill_keeps_rank(
       is_still_in_overdue_round(scheduler, backlogs, earlier, other)
     }
   }
-}
-
-// Just the transfers that enter the round have attempts. Each has a first, and a second if it needs
-// several items.
-spec fn are_attempts_of(
-  scheduler: Scheduler,
-  backlogs: [Amount],
-  ids: [TransferId],
-  attempts: [Attempt],
-) -> Bool {
-  (every attempt in attempts {
-    ids.has(attempt.id)
-      and enters_overdue_round(scheduler, backlogs, attempt.id)
-      and source_of(scheduler.network, attempt.id) == attempt.from
-      and attempt.lateness == lateness_of(scheduler, attempt.from)
-      and attempt.gain == gain_of(scheduler, backlogs, attempt.id)
-  })
-    and (every id in ids {
-      if enters_overdue_round(scheduler, backlogs, id) {
-        any attempt in attempts { attempt.id == id and not attempt.may_be_short }
-      }
-    })
-    and every id in ids {
-      if enters_overdue_round(scheduler, backlogs, id)
-          and smallest_load_of(scheduler.network, id) > 1 {
-        any attempt in attempts { attempt.id == id and attempt.may_be_short }
-      }
-    }
-}
-
-spec fn are_in_order(listed: [TransferId], attempts: [Attempt]) -> Bool {
-  every i, attempt in attempts {
-    every j in 0..i { is_earlier_attempt(listed, attempts[j], attempt) }
-  }
-}
-
-spec fn is_earlier_attempt(listed: [TransferId], a: Attempt, b: Attempt) -> Bool {
-  if a.lateness != b.lateness { return a.lateness > b.lateness }
-  if a.from != b.from { return a.from < b.from }
-  if a.is_preferred() != b.is_preferred() { return a.is_preferred() }
-  if a.gain != b.gain { return a.gain > b.gain }
-  if a.may_be_short != b.may_be_short { return b.may_be_short }
-  position_in(listed, a.id) < position_in(listed, b.id)
-}
-
-// After these orders, the attempt would give no other.
-spec fn is_used_up(
-  scheduler: Scheduler,
-  backlogs: [Amount],
-  orders: [Move],
-  attempt: Attempt,
-) -> Bool {
-  not is_still_in_overdue_round(scheduler, backlogs, orders, attempt.id)
-    or is_saturated(scheduler.network, backlogs, orders, attempt.id)
-    or (is_short(scheduler.network, backlogs, orders, attempt.id) and not attempt.may_be_short)
 }
 
 // The first attempt that isn't used up belongs to the transfer that the rules put next.
