@@ -20,14 +20,7 @@ pub fn Scheduler.choose(self, backlogs: [Amount]) -> Plan? fails Problem {
   }
 
   claim if succeeds { (result is none) == @network.combinations.is_empty() }
-  claim if succeeds and result is some(best) {
-    is_right_plan(self, backlogs, best) and every id: CombinationId {
-      if Int(id) < @network.combinations.size and not loses_too_much(self, backlogs, id) {
-        wins_against(self, backlogs, best, @plan(backlogs, id))
-      }
-    }
-  }
-
+  claim if succeeds and result is some(best) { is_right_plan(self, backlogs, best) }
   claim if succeeds and result is some(best) {
     every rival: Plan {
       if is_right_plan(self, backlogs, rival) { wins_against(self, backlogs, best, rival) }
@@ -62,16 +55,9 @@ pub fn Scheduler.choose_among(self, backlogs: [Amount], allowed: [CombinationId]
   }
 
   claim if succeeds { (result is none) == allowed.is_empty() }
+  claim if succeeds and result is some(best) { best == @plan(backlogs, best.combination) }
   claim if succeeds and result is some(best) {
-    allowed.has(best.combination)
-      and best == @plan(backlogs, best.combination)
-      and is_right_plan(self, backlogs, best)
-  }
-
-  claim if succeeds and result is some(best) {
-    every id in allowed {
-      loses_too_much(self, backlogs, id) or wins_against(self, backlogs, best, @plan(backlogs, id))
-    }
+    allowed.has(best.combination) and is_right_plan(self, backlogs, best)
   }
 
   // Nothing cuts an allowed combination's shortest run off, but a score that's too low to hold.
@@ -82,7 +68,8 @@ pub fn Scheduler.choose_among(self, backlogs: [Amount], allowed: [CombinationId]
     }
   }
 
-  // This goes by the rules alone, and not by what `plan` returns.
+  // The rivals are all the plans that the rules allow. That covers whatever `plan` returns, since
+  // it claims to return a right plan.
   claim if succeeds and result is some(best) {
     every rival: Plan {
       if allowed.has(rival.combination) and is_right_plan(self, backlogs, rival) {
