@@ -18,8 +18,6 @@
 15. A transfer or a combination is refused only if it would break rule 11, names a part that the network lacks, leads from a queue to itself, has a smallest load above its rate or lists a transfer twice.
 
 ## Other rules that a user would notice
-- Transfers are served by gain even if they compete both for a short source and for a nearly full destination, where that can starve a queue.
-- A queue with no longest wait has no limit on waiting.
 - The first combination to run pays its changeover and start costs, and so does one that follows a tick in which nothing ran.
 - A queue may be reported as over its capacity. It's then sent nothing.
 - A queue with no capacity may be sent enough to take its backlog past the largest Int. A capacity of `Int.max_value()` prevents that.

@@ -104,7 +104,7 @@ pub fn the_limit_wins(
   proof_only(if applies { scheduler.debts[budget] <= bound and overspent <= bound })
 }
 
-// README.md's bound for a cutoff alone is one that `the_limit_wins` holds for, however long the
+// The reference's bound for a cutoff alone is one that `the_limit_wins` holds for, however long the
 // queues get, and with any timing.
 pub proof fn a_cutoff_needs_no_capacities(
   scheduler: Scheduler,

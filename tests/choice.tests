@@ -87,7 +87,7 @@ test "a combination is judged by its best transfer, when its transfers compete f
   expect Scheduler.new(network).choose([10, 9]) == plan_of(either, [(Int(exit), 10)], 100)
 }
 
-// NOTES.md records the decision to serve by gain all the same.
+// Serving by gain is the rule all the same, and docs/known-limits.md warns of this.
 test "a split that beats serving by gain is found only if it's listed as a combination" {
   var network = Network.new()
   long = network.add_queue()

@@ -104,7 +104,7 @@ fn greens_with_jams(take scheduler: Scheduler) -> Text {
   greens
 }
 
-test "a marked jam doesn't keep its turn by the changeover" {
+test "a marked jam isn't kept running by the changeover" {
   roads = [Road {}, Road { longest_wait: 3 }]
   expect greens_with_jams(junction(roads, changeover: 20)) == "MMMa" + "M".repeat(17)
 }
@@ -123,7 +123,7 @@ test "an order from an overdue queue doesn't end its wait if it's marked before 
   expect scheduler.waits == [1, 1]
 }
 
-// The tests from here on show the limits that README.md warns of.
+// The tests from here on show the limits that docs/known-limits.md warns of.
 
 test "an unmarked jam can hold up another queue for good" {
   expect with_side_road_stuck().after_steady_load([]).backlogs == [40, 1]

@@ -55,8 +55,8 @@ pub fn Model.count_waits(edit self, backlogs: [Amount], ran: CombinationId?, mov
     (ran.map(id => @plan(backlogs, id).orders) else []).map(order => @source(order.transfer))
   @waits = List.filled_by(@waits.size, q => {
     has_left = moved.any(move => move.amount > 0 and @source(move.transfer) == q)
-    had_its_turn = @lateness(backlogs, q) is not none and ordered_from.has(q)
-    if backlogs[q] == 0 or has_left or had_its_turn { 0 } else { @waits[q] + 1 }
+    was_served = @lateness(backlogs, q) is not none and ordered_from.has(q)
+    if backlogs[q] == 0 or has_left or was_served { 0 } else { @waits[q] + 1 }
   })
 }
 

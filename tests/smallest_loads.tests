@@ -27,14 +27,14 @@ test "a cart waits for room for its smallest load" {
   expect scheduler.choose([20, 5]) == plan_of(first, [], 0)
 }
 
-test "a cart gets the room that's left in its turn, and takes none if that's too little" {
+test "a cart gets the room that earlier orders left, and takes none if that's too little" {
   scheduler = scheduler_of([roomy, roomy, bin], [cart(a, c), belt(b, c)], [[0, 1]])
   expect scheduler.choose([20, 9, 5]) == plan_of(first, [(1, 3)], 12)
   expect scheduler.choose([20, 30, 2]) == plan_of(first, [(1, 3)], 84)
   expect scheduler.choose([20, 30, 1]) == plan_of(first, [(1, 3), (0, 6)], 201)
 }
 
-test "a cart gets the items that are left in its turn, and takes none if they're too few" {
+test "a cart gets the items that earlier orders left, and takes none if they're too few" {
   cart_first = scheduler_of([roomy], [cart(a), belt(a)], [[0, 1]])
   expect cart_first.choose([5]) == plan_of(first, [(1, 3)], 15)
 

@@ -160,7 +160,7 @@ test "a plan whose score is too low to hold is passed over, though it serves an 
   expect scheduler.choose([3]) == plan_of(idle, [], 0)
 }
 
-test "README.md's junction gives the greens that it shows" {
+test "the reference's junction gives the greens that it shows" {
   roads = [Road { shortest_run: 4 }, Road { shortest_run: 2, longest_wait: 6 }]
   var plant = Plant.new(junction(roads, changeover: 20), [30, 1])
   var greens = ""
