@@ -77,6 +77,10 @@ pub proof fn left_out_is_as_if_unlisted(
   prove every i, id in rest { position_in(rest, id) == i }
 }
 
+spec fn has_order_for(orders: [Move], id: TransferId) -> Bool {
+  any order in orders { order.transfer == id }
+}
+
 // A smallest load of 0 is what a transfer has if it's given none, and one of 1 gives the same
 // plans.
 pub proof fn a_load_of_one_changes_no_plan(

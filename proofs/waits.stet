@@ -130,8 +130,6 @@ pub proof fn one_tick_stays_on_course(
       if chosen.orders.first_where(order => lateness_behind(before, backlogs, order) >= lateness)
             is some(order)
           and source_of(before.network, order.transfer) is some(served) {
-        prove draws_on(before.network, chosen.orders, served)
-
         // That ends its wait, whatever moved.
         prove was_ordered_from(before, backlogs, chosen.combination, served)
         none_catches_up(before, after, lateness, count, served)
@@ -158,6 +156,7 @@ proof fn a_served_queue_frees_a_slot(
 
   claim is_on_course(after, queue, slot)
 
+  // One queue fewer is ahead, which saves a whole slot.
   mul_monotonic(still_as_late, as_late - 1, slot)
 
   // A queue that has only just become overdue can have every other one ahead of it.

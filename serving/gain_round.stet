@@ -21,7 +21,6 @@ fn Scheduler.serve_by_gain(
   if not draft.orders.is_empty() { served = Set.of(draft.orders.map(order => order.transfer)) }
   spec first_round = draft.orders
 
-  prove every id: TransferId { served.has(id) == has_order_for(first_round, id) }
   prove every order in first_round {
     is_saturated(@network, backlogs, first_round, order.transfer)
   } by {
@@ -30,8 +29,9 @@ fn Scheduler.serve_by_gain(
 
   ranked = @ranked(backlogs, listed)
   for at, id in ranked {
+    // The orders stay safe and in rank, as the overdue round left them.
     invariant is_sound_draft(@network, backlogs, draft)
-    invariant is_served_by_rank(self, backlogs, listed, draft.orders)
+      and is_served_by_rank(self, backlogs, listed, draft.orders)
     invariant has_served_overdue(self, backlogs, listed, draft.orders)
     invariant every order in draft.orders {
       served.has(order.transfer) or ranked[..at].has(order.transfer)
@@ -48,10 +48,6 @@ fn Scheduler.serve_by_gain(
     spec earlier = draft.orders
     prove every other in listed {
       if outranks(self, backlogs, listed, other, id) { ranked[..at].has(other) }
-    }
-
-    prove if is_still_in_overdue_round(self, backlogs, earlier, id) {
-      is_saturated(@network, backlogs, earlier, id)
     }
 
     draft.fill(@network, backlogs, id)
@@ -103,8 +99,4 @@ fn Scheduler.ranked(self, backlogs: [Amount], ids: [TransferId]) -> List<Transfe
 
   candidates.sort_with((a, b) => a.gain > b.gain)
   candidates.map(candidate => candidate.id)
-}
-
-spec fn has_order_for(orders: [Move], id: TransferId) -> Bool {
-  any order in orders { order.transfer == id }
 }
