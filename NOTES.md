@@ -12,7 +12,7 @@
 9. My overspending has a bound, however long I run, if idleness is free and allowed and I do no more than I'm told. I must also keep to a cutoff (or bar more than it does), or else keep my backlogs within capacities and give no queue a longest wait.
 10. A cutoff bars just the combinations that have a running, start or unit cost above 0 in a budget whose debt is above it. It counts a marked transfer's unit costs.
 11. In any network that I can describe, no budget pays for both starts and work. So staying in a combination never makes it dearer to start another.
-12. If I run what's chosen and report those backlogs before I change any mark, a queue's wait never passes its longest wait + N × S − 1, so long as some allowed combination could move an item from it in every tick, at a score that fits. N counts the queues with a longest wait, and S is the largest shortest run, or 1 if that's greater.
+12. If I run what's chosen and report those backlogs before I change any mark, a queue's wait never passes its longest wait + N × S − 1, so long as some allowed combination could move an item from it in every tick, at a gain and a score that fit. N counts the queues with a longest wait, and S is the largest shortest run, or 1 if that's greater.
 13. A network with no loop empties, if every queue has a longest wait and a listed transfer from it, no rate or capacity is 0, gains and scores fit, everything is allowed, nothing arrives or is marked, and I carry out and report each plan.
 14. A call that's refused changes nothing.
 15. A transfer or a combination is refused only if it would break rule 11, names a part that the network lacks, leads from a queue to itself, has a smallest load above its rate or lists a transfer twice.
